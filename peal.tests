@@ -1,0 +1,70 @@
+// Makes a grammar from the halves of its rules, whose symbols count up from 256.
+pub fn written(halves: [(Symbol, Symbol)], top: [Symbol]) -> Grammar {
+  var table = Rules.new()
+  for (left, right) in halves { _ = table.add(left, right) }
+  Grammar.assemble(table, top) else panic("too many strokes")
+}
+
+// Compares every way of reading, from every position, with the original.
+pub fn expect_plays(grammar: Grammar, original: [u8]) {
+  expect grammar.size == original.size
+  for position in 0..=original.size {
+    expect grammar.stroke_at(position) == original.get(position)
+    expect grammar.play_from(position)?.list() == original[position..].list()
+    count = min(5, original.size - position)
+    expect grammar.strokes(position, count) == original[position..position + count].list()
+  }
+}
+
+// The halves of rules that expand to 1 2, then that twice, and so on.
+pub fn doublings(count: Size) -> List<(Symbol, Symbol)> {
+  List.filled_by(count, i => if i == 0 { (1, 2) } else { (Symbol(255 + i), Symbol(255 + i)) })
+}
+
+test "a grammar worked by hand" {
+  grammar = written([(1, 2), (256, 3), (4, 257)], [257, 5, 258, 256])
+  expect_plays(grammar, [1, 2, 3, 5, 4, 1, 2, 3, 1, 2])
+  expect grammar.rule_count() == 3 and grammar.top_size() == 4
+}
+
+test "top levels that end at and around the edge of a block" {
+  size = each(0, 1, 15, 16, 17, 32, 33)
+  var top = List<Symbol>(), original = List<u8>()
+  for i in 0..size {
+    top.push(if i % 3 == 0 { 256 } else { Symbol(i) })
+    if i % 3 == 0 { original.extend([0, 255]) } else { original.push(u8(i)) }
+  }
+
+  expect_plays(written([(0, 255)], top), original)
+}
+
+test "nothing is read outside the peal" {
+  grammar = written([(1, 2)], [256, 3])
+  outside = each(-1, 4, Int.min_value(), Int.max_value())
+  expect grammar.stroke_at(outside) is none and grammar.play_from(outside) is none
+  expect grammar.strokes(outside, 0) is none and grammar.strokes(0, outside) is none
+  expect grammar.strokes(2, 2) is none
+}
+
+test "a finished player stays finished" {
+  grammar = written([(1, 2)], [256])
+  var player = try grammar.play_from(1)
+  expect player.next() == 2
+  expect player.next() is none
+  expect player.next() is none
+}
+
+test "a seek works in a peal that no memory could hold unpacked" {
+  grammar = written(doublings(62), [317, 7])
+  expect grammar.size == (1 << 62) + 1
+  expect grammar.strokes((1 << 62) - 3, 4) == [2, 1, 2, 7]
+  expect grammar.stroke_at(1 << 61) == 1
+}
+
+test "rules can nest deeper than the call stack could" {
+  depth = 200_000
+  chain =
+    List.filled_by(depth, i => (if i == 0 { Symbol(9) } else { Symbol(255 + i) }, Symbol(i % 7)))
+  grammar = written(chain, [Symbol(255 + depth)])
+  expect grammar.strokes(0, depth + 1) == [u8(9)] + List.filled_by(depth, i => u8(i % 7))
+}

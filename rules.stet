@@ -1,0 +1,28 @@
+// A grammar's table of symbols: the bells, and the rules that each join two earlier symbols.
+
+// A symbol below `first_rule` is the bell with that number, and any other is a rule.
+pub type Symbol = u32
+
+pub const first_rule = 256
+pub const max_symbols = 1 << 32
+
+// `length` is how many strokes the rule expands to.
+pub data Rule { left: Symbol, right: Symbol, length: Int }
+
+// The bells have entries too, so that looking up a length needs no branch.
+pub type Rules { pub readonly entries: List<Rule> }
+
+pub fn Rules.new() -> Rules {
+  Rules { entries: List.filled(first_rule, Rule { left: 0, right: 0, length: 1 }) }
+}
+
+pub fn Rules.length(self, symbol: Symbol) -> Int { @entries[symbol].length }
+
+// Adds a rule, and returns its symbol.
+pub fn Rules.add(edit self, left: Symbol, right: Symbol) -> Symbol {
+  require left < @entries.size, right < @entries.size, @entries.size < max_symbols
+
+  symbol = Symbol(@entries.size)
+  @entries.push(Rule { left, right, length: @length(left) + @length(right) })
+  symbol
+}
