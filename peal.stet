@@ -5,6 +5,7 @@
 
 pub module
 
+import ./pairing
 import ./rules { Rules, Symbol, first_rule }
 
 // The top level is indexed in blocks. A position for each symbol would triple its memory.
@@ -15,6 +16,24 @@ pub type Grammar {
   top: List<Symbol>,
   block_starts: List<Int>,  // The position of each block's first stroke.
   pub readonly size: Int,   // The number of strokes.
+}
+
+// The most that `build` takes, since it keeps positions in 32 bits.
+pub const max_strokes = pairing.max_strokes
+
+pub data TooLong { strokes: Size }
+
+TooLong is Shown {
+  fn text(self) -> Text { "{@strokes} strokes is over the limit of {max_strokes}" }
+}
+
+// Builds a grammar by replacing the commonest adjacent pair with a new rule until no pair repeats.
+pub fn build(strokes: [u8]) -> Grammar fails TooLong {
+  tested claim if succeeds { result.strokes(0, result.size) == strokes.list() }
+
+  if strokes.size > max_strokes { fail TooLong { strokes: strokes.size } }
+  (rules, top) = pairing.find_rules(strokes)
+  Grammar.assemble(rules, top) else panic("the lengths add up to the number of strokes")
 }
 
 // Returns none if there are more strokes than an Int can count.

@@ -68,3 +68,13 @@ test "rules can nest deeper than the call stack could" {
   grammar = written(chain, [Symbol(255 + depth)])
   expect grammar.strokes(0, depth + 1) == [u8(9)] + List.filled_by(depth, i => u8(i % 7))
 }
+
+test "a built grammar plays the original from every position" (strokes: List<u8>, copies: u8) {
+  original = strokes.first_items(40).map(bell => bell % 4).repeat(copies % 5) + strokes
+  expect_plays(build(original), original)
+}
+
+test "the shortest peals build" {
+  original = [u8(255), 255, 0].first_items(each(0..=3))
+  expect_plays(build(original), original)
+}

@@ -1,0 +1,90 @@
+import random
+
+// A plain version, which recounts the whole sequence for each rule. It leaves ties to the builder.
+
+fn replaced(symbols: [Symbol], left: Symbol, right: Symbol, by: Symbol) -> List<Symbol> {
+  var result = List<Symbol>(), at = 0
+  while at < symbols.size {
+    is_match = symbols[at] == left and symbols.get(at + 1) == right
+    result.push(if is_match { by } else { symbols[at] })
+    at += if is_match { 2 } else { 1 }
+  }
+
+  result
+}
+
+// The most occurrences, without overlap, that any one pair has.
+fn highest_count(symbols: [Symbol]) -> Int {
+  var counts = Map<(Symbol, Symbol), Int>(), last_counted = Map<(Symbol, Symbol), Int>()
+  for at in 1..symbols.size {
+    pair = (symbols[at - 1], symbols[at])
+    if last_counted.get(pair) == at - 1 { continue }
+    last_counted[pair] = at
+    counts.increment(pair)
+  }
+
+  counts.values().max() else 0
+}
+
+fn expect_plain_result(strokes: [u8]) {
+  (table, top) = find_rules(strokes)
+  var symbols = strokes.map(bell => Symbol(bell))
+  for symbol in first_rule..table.entries.size {
+    rule = table.entries[symbol]
+    shorter = replaced(symbols, rule.left, rule.right, Symbol(symbol))
+    expect 2 <= symbols.size - shorter.size == highest_count(symbols)
+    symbols = shorter
+  }
+
+  expect top == symbols
+  expect highest_count(top) < 2
+}
+
+fn depth(table: Rules) -> Int {
+  var depths = List.filled(first_rule, 0)
+  for rule in table.entries[first_rule..] {
+    depths.push(1 + max(depths[rule.left], depths[rule.right]))
+  }
+
+  depths.max() else 0
+}
+
+test "rules worked by hand" {
+  (table, top) = find_rules([1, 2, 3, 1, 2, 3, 1, 2])
+  expect table.entries[first_rule..]
+    == [rules.Rule { left: 1, right: 2, length: 2 }, rules.Rule { left: 256, right: 3, length: 3 }]
+  expect top == [257, 257, 256]
+}
+
+test "pairs that overlap count once" {
+  expect find_rules([7, 7, 7]).1 == [7, 7, 7]
+  expect find_rules([7, 7, 7, 7, 7]).1 == [256, 256, 7]
+}
+
+test "any bytes get the plain version's result" (strokes: List<u8>) { expect_plain_result(strokes) }
+
+test "so does every sequence of up to 12 strokes on two bells" {
+  for size in 0..=12 {
+    for bits in 0..1 << size {
+      expect_plain_result(List.filled_by(size, i => u8((bits >> i) & 1)))
+    }
+  }
+}
+
+// Runs that lose their ends, and runs of rules, are where the counts are hardest to keep.
+test "so do runs of a few short figures" (seed: u32) {
+  var rng = random.new(seed), strokes = List<u8>()
+  figures = List.filled_by(4, _ => List.filled_by(1 + rng.below(3), _ => u8(rng.below(3))))
+  for _ in 0..rng.below(60) {
+    strokes.append(figures[rng.below(4)].repeat(1 + rng.below(7)))
+  }
+
+  expect_plain_result(strokes)
+}
+
+test "a long passage that's rung twice gives shallow rules" {
+  var rng = random.new(1)
+  (table, top) = find_rules(rng.bytes(10_000).repeat(2))
+  expect top.size == 2
+  expect depth(table) <= 30
+}
