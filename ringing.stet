@@ -1,0 +1,168 @@
+// Invents simple methods, and rings them without repeating a row.
+//
+// A row has each bell once. Bells are numbered from 1, the treble, and places from 0.
+
+pub module
+
+import random { Rng }
+
+// Fewer than four leaves no room for a call, and the largest rings in towers have 16.
+pub const min_bells = 4
+pub const max_bells = 16
+pub type BellCount = Int where min_bells <= it <= max_bells
+
+const symbols = "1234567890ETABCD"
+
+// The places beyond the method's bells never move.
+type Row = [u8; max_bells]
+const rounds: Row = [1, 2, 3, 4, 5, 6, 7, 8, 9, 10, 11, 12, 13, 14, 15, 16]
+
+// Bit n swaps the bells in places n and n + 1. No two neighboring bits are set.
+type Change = u16
+
+// The change that ends a lead. In place notation these are 12, 14 and 1234.
+type Call = plain | bob | single
+
+// In each lead the treble hunts to the back, and then the same changes in reverse bring it home.
+// `changes` has all of a lead but the call that ends it.
+pub type Method { pub readonly bells: BellCount, changes: List<Change> }
+  where changes.size == 2 * bells - 1
+
+// `found` is the most rows that can be had with the same method and seed.
+pub data TooManyRows { found: Int }
+
+TooManyRows is Shown {
+  fn text(self) -> Text { "only {@found} rows were found before one would repeat" }
+}
+
+// The same seed always gives the same method.
+pub fn Method.invent(bells: BellCount, seed: Int) -> Method {
+  var rng = random.new(seed)
+  loop {
+    outward = List.filled_by(bells - 1, place => random_change(bells, place, edit rng))
+    half_lead = random_swaps(0, bells - 1, edit rng)
+    method = Method { bells, changes: outward + [half_lead] + outward.reversed() }
+    if method.can_reach_every_row() { return method }
+  }
+}
+
+// A change that moves the treble up from a place.
+fn random_change(bells: BellCount, treble: Int, edit rng: Rng) -> Change {
+  below = random_swaps(0, treble, edit rng)
+  below | (Change(1) << treble) | random_swaps(treble + 2, bells, edit rng)
+}
+
+// Swaps most of the bells in the places from..to.
+fn random_swaps(from: Int, to: Int, edit rng: Rng) -> Change {
+  var change: Change = 0, place = from
+  while place + 1 < to {
+    is_swapped = rng.chance(0.8)
+    if is_swapped { change |= Change(1) << place }
+    place += if is_swapped { 2 } else { 1 }
+  }
+
+  change
+}
+
+// Whether plain leads take the bell from one place through all the others behind the treble, and
+// the distance from 2nds to 3rds on that cycle has no factor in common with its length. Since a bob
+// and a single differ by a swap of just those two places, calls can then give any order.
+fn Method.can_reach_every_row(self) -> Bool {
+  lead_head = changed(@lead_end(rounds), @call_change(:plain))
+  var cycle: List<Int> = [1]
+  while lead_head[cycle[cycle.size - 1]] != 2 { cycle.push(lead_head[cycle[cycle.size - 1]] - 1) }
+
+  cycle.size == @bells - 1 and cycle.find(2) is some(distance) and distance.gcd(cycle.size) == 1
+}
+
+// Returns a plain lead in place notation, with a dot between changes, as in "x.14.x.14.x.14.x.12".
+pub fn Method.notation(self) -> Text {
+  (@changes + [@call_change(:plain)]).map(change => @places_made(change)).join(".")
+}
+
+fn Method.places_made(self, change: Change) -> Text {
+  moving = Int(change) | (Int(change) << 1)
+  var places = ""
+  for place in 0..@bells {
+    if (moving >> place) & 1 == 0 { places.add(symbols[place..place + 1]) }
+  }
+
+  if places.is_empty() { "x" } else { places }
+}
+
+// Returns the strokes of `rows` different rows, starting with rounds. The seed chooses the calls.
+pub fn Method.ring(self, rows: Size, seed: Int) -> List<u8> fails TooManyRows {
+  tested claim if succeeds { result.size == rows * @bells }
+
+  var strokes = List<u8>()
+  for lead_head in @compose(rows.ceil_div(2 * @bells), seed) {
+    var row = lead_head
+    strokes.extend(row[..@bells])
+    for change in @changes {
+      row = changed(row, change)
+      strokes.extend(row[..@bells])
+    }
+  }
+
+  strokes.truncate(rows * @bells)
+  strokes
+}
+
+// Returns the first row of each lead, found by a depth-first search that tries each lead once.
+//
+// A lead is symmetrical, so two leads have a row in common only if they start with the same row, or
+// one is the other backward. That's why only their first and last rows need remembering.
+fn Method.compose(self, leads: Int, seed: Int) -> List<Row> fails TooManyRows {
+  var rng = random.new(seed), tried = Set.of([rounds, @lead_end(rounds)])
+  var heads: List<Row> = [rounds], longest = 1
+  while heads.size < leads {
+    head = heads.last() else fail TooManyRows { found: longest * 2 * @bells }
+    end = @lead_end(head)
+    options = calls_to_try(edit rng).map(call => changed(end, @call_change(call)))
+    if options.first_where(option => not tried.has(option)) is some(next) {
+      tried.extend([next, @lead_end(next)])
+      heads.push(next)
+      longest = max(longest, heads.size)
+    } else {
+      heads.pop()
+    }
+  }
+
+  heads
+}
+
+// Most leads are plain, and singles are rare.
+fn calls_to_try(edit rng: Rng) -> [Call; 3] {
+  match rng.below(10) {
+    0 => [:single, :plain, :bob]
+    1..=2 => [:bob, :plain, :single]
+    else => [:plain, :bob, :single]
+  }
+}
+
+fn Method.call_change(self, call: Call) -> Change {
+  var change: Change = match call {
+    :plain => 0b100
+    :bob => 0b010
+    :single => 0
+  }
+
+  for place in 4..@bells - 1 by 2 { change |= Change(1) << place }
+  change
+}
+
+// The last row of the lead that starts with `head`.
+fn Method.lead_end(self, head: Row) -> Row {
+  var row = head
+  for change in @changes { row = changed(row, change) }
+  row
+}
+
+fn changed(row: Row, change: Change) -> Row {
+  var next = row
+  for place in 0..max_bells - 1 {
+    if (change >> place) & 1 == 1 { next.swap(place, place + 1) }
+  }
+
+  next
+}
