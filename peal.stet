@@ -5,8 +5,10 @@
 
 pub module
 
+part saving
+
 import ./pairing
-import ./rules { Rules, Symbol, first_rule }
+import ./rules { Rules, Symbol, first_rule, max_symbols }
 
 // The top level is indexed in blocks. A position for each symbol would triple its memory.
 const block_size = 16

@@ -1,0 +1,112 @@
+// The saved format. Each number is an unsigned LEB128 varint.
+//
+//   5 bytes    "PEAL", and the format's version, 1
+//   3 numbers  how many strokes, rules and top-level symbols there are
+//   each rule  its left symbol, its right symbol and its length
+//   the top    each top-level symbol
+//   4 bytes    the CRC-32 of all the above, lowest byte first
+//
+// Symbols 0 to 255 are bells, and the rules are numbered from 256. A rule may only use earlier
+// ones, which rules out circles without a search.
+
+part of peal
+
+import crc
+import leb128
+
+const header: [u8] = "PEAL\x01"
+
+// A case that holds a number has the offset of the rule or number that's at fault.
+pub type Damaged =
+  | not_a_grammar
+  | truncated
+  | number_too_large(Int)
+  | unknown_symbol(Int)
+  | circular_rule(Int)
+  | wrong_length(Int)
+  | wrong_total
+  | wrong_checksum
+  | trailing_bytes(Int)
+
+Damaged is Shown {
+  fn text(self) -> Text {
+    match self {
+      :not_a_grammar => "this isn't a saved grammar, or it's from another version"
+      :truncated => "the grammar is cut short"
+      :number_too_large(at) => "the number at byte {at} is too large"
+      :unknown_symbol(at) => "the symbol at byte {at} is neither a bell nor a rule"
+      :circular_rule(at) => "the rule at byte {at} uses itself or a later rule"
+      :wrong_length(at) => "the length of the rule at byte {at} isn't the sum of its halves"
+      :wrong_total => "the top level's lengths don't add up to the number of strokes"
+      :wrong_checksum => "the checksum doesn't match"
+      :trailing_bytes(at) => "there's more data after the grammar, at byte {at}"
+    }
+  }
+}
+
+pub fn Grammar.save(self) -> List<u8> {
+  var bytes = header.list()
+  for count in [@size, @rule_count(), @top.size] { leb128.put(edit bytes, u64(count)) }
+  for rule in @rules.entries[first_rule..] {
+    leb128.put(edit bytes, rule.left)
+    leb128.put(edit bytes, rule.right)
+    leb128.put(edit bytes, u64(rule.length))
+  }
+
+  for symbol in @top { leb128.put(edit bytes, symbol) }
+  bytes.put_le32(crc.crc32(0, bytes))
+  bytes
+}
+
+// Reads what `save` wrote. Nothing is expanded, and nothing is allocated on a count's word, so it
+// takes time and memory in proportion to the bytes.
+pub fn load(bytes: [u8]) -> Grammar fails Damaged {
+  if header.starts_with(bytes) { fail :truncated }
+  if not bytes.starts_with(header) { fail :not_a_grammar }
+
+  var at = header.size
+  size = read_number(bytes, edit at)
+  rule_count = read_number(bytes, edit at, limit: max_symbols - first_rule)
+  top_size = read_number(bytes, edit at)
+  symbol_count = first_rule + rule_count
+
+  var rules = Rules.new()
+  while rules.entries.size < symbol_count {
+    start = at
+    left = read_symbol(bytes, edit at, symbol_count)
+    right = read_symbol(bytes, edit at, symbol_count)
+    length = read_number(bytes, edit at)
+    if max(left, right) >= rules.entries.size { fail :circular_rule(start) }
+    if rules.length(left).checked_add(rules.length(right)) != length { fail :wrong_length(start) }
+    _ = rules.add(left, right)
+  }
+
+  var top = List<Symbol>()
+  for _ in 0..top_size { top.push(read_symbol(bytes, edit at, symbol_count)) }
+  grammar = Grammar.assemble(rules, top) else fail :wrong_total
+  if grammar.size != size { fail :wrong_total }
+
+  // Lengths can't show that one bell has become another. This comes last so that the faults above
+  // are reported by name.
+  checksum = bytes.le32(at) else fail :truncated
+  if checksum != crc.crc32(0, bytes[..at]) { fail :wrong_checksum }
+  if at + 4 < bytes.size { fail :trailing_bytes(at + 4) }
+  grammar
+}
+
+fn read_symbol(bytes: [u8], edit at: Int, symbol_count: Int) -> Symbol fails Damaged {
+  start = at
+  symbol = read_number(bytes, edit at)
+  if symbol >= symbol_count { fail :unknown_symbol(start) }
+  Symbol(symbol)
+}
+
+fn read_number(bytes: [u8], edit at: Int, limit: Int = Int.max_value()) -> Int fails Damaged {
+  start = at
+  number = leb128.read(bytes, edit at) else {
+    fail if bytes.size - start < leb128.max_size { :truncated } else { :number_too_large(start) }
+  }
+
+  if number > limit { fail :number_too_large(start) }
+  Int(number)
+}

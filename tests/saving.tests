@@ -1,0 +1,94 @@
+import crc
+import leb128
+import peal
+import ../ringing
+
+// Writes any numbers in the saved format, with a true checksum, so only their meaning can be wrong.
+// The first is at byte 5.
+fn file(numbers: [u64]) -> List<u8> {
+  var bytes: List<u8> = ['P', 'E', 'A', 'L', 1]
+  for number in numbers { leb128.put(edit bytes, number) }
+  bytes.put_le32(crc.crc32(0, bytes))
+  bytes
+}
+
+fn sample() -> List<u8> { peal.build(ringing.Method.invent(6, 1).ring(60, 1)).save() }
+
+test "the format, worked by hand" {
+  saved = peal.build([1, 2, 3, 1, 2]).save()
+  expect saved[..saved.size - 4] == ['P', 'E', 'A', 'L', 1, 5, 1, 3, 1, 2, 2, 0x80, 2, 3, 0x80, 2]
+  expect saved == file([5, 1, 3, 1, 2, 2, 256, 3, 256])
+  expect peal.load(saved).strokes(0, 5) == [1, 2, 3, 1, 2]
+  expect peal.build([]).save() == file([0, 0, 0]) and peal.load(file([0, 0, 0])).size == 0
+}
+
+test "a saved grammar loads as the same sequence" (strokes: List<u8>, copies: u8) {
+  original = strokes.map(bell => bell % 4).repeat(copies % 5) + strokes
+  saved = peal.build(original).save()
+  loaded = peal.load(saved)
+  expect loaded.play_from(0)?.list() == original
+  for position, bell in original { expect loaded.stroke_at(position) == bell }
+  expect loaded.save() == saved
+}
+
+test "a file that's cut short anywhere is refused" {
+  saved = sample()
+  for size in 0..saved.size { expect peal.load(saved[..size]) fails :truncated }
+}
+
+test "a file with any one bit flipped is refused" {
+  var saved = sample()
+  expect peal.load(saved).size == 360
+  for bit in 0..8 * saved.size {
+    saved[bit / 8] ^= u8(1) << (bit % 8)
+    expect peal.load(saved) fails _
+    saved[bit / 8] ^= u8(1) << (bit % 8)
+  }
+}
+
+test "circular rules are refused, even if nothing uses them" {
+  expect peal.load(file([2, 1, 1, 256, 1, 2, 256])) fails :circular_rule(8)
+  expect peal.load(file([2, 1, 1, 1, 256, 2, 256])) fails :circular_rule(8)
+  expect peal.load(file([3, 2, 1, 257, 1, 3, 256, 1, 2, 256])) fails :circular_rule(8)
+  expect peal.load(file([0, 1, 0, 256, 256, 0])) fails :circular_rule(8)
+}
+
+test "lengths that don't add up are refused" {
+  wrong = each(u64(0), 1, 3)
+  expect peal.load(file([wrong, 1, 1, 1, 2, wrong, 256])) fails :wrong_length(8)
+  expect peal.load(file([wrong, 1, 1, 1, 2, 2, 256])) fails :wrong_total
+}
+
+// The numbers of rules whose lengths are 2, 4, 8 and so on.
+fn doublings(count: Size) -> List<u64> {
+  var numbers: List<u64> = [1, 2, 2]
+  for i in 1..count { numbers.extend([u64(255 + i), u64(255 + i), u64(2) << i]) }
+  numbers
+}
+
+test "a huge peal loads without being unpacked, but lengths can't wrap around" {
+  huge = u64(1) << 62
+  expect peal.load(file([huge, 62, 1] + doublings(62) + [317])).stroke_at((1 << 62) - 1) == 2
+  expect peal.load(file([0, 62, 4] + doublings(62) + [317, 317, 317, 317])) fails :wrong_total
+  expect peal.load(file([0, 63, 0] + doublings(62) + [317, 317, 0])) fails :wrong_length(_)
+  expect peal.load(file([0, 63, 0] + doublings(63))) fails :number_too_large(_)
+}
+
+test "a symbol has to be a bell or a rule" {
+  expect peal.load(file([1, 0, 1, 256])) fails :unknown_symbol(8)
+  expect peal.load(file([2, 1, 1, 1, 257, 2, 256])) fails :unknown_symbol(9)
+  expect peal.load(file([1, 0, 1, 1 << 32])) fails :unknown_symbol(8)
+}
+
+test "counts aren't trusted" {
+  expect peal.load(file([0, 1 << 32, 0])) fails :number_too_large(6)
+  expect peal.load(file([0, 1 << 31, 0]).first_items(12)) fails :truncated
+  expect peal.load(file([0, 0, 1 << 62]).first_items(16)) fails :truncated
+  expect peal.load(file([]).first_items(5) + List.filled(10, u8(0xff))) fails :number_too_large(5)
+}
+
+test "other files are refused" {
+  expect peal.load("12345678") fails :not_a_grammar
+  expect peal.load("PEAL\x02") fails :not_a_grammar
+  expect peal.load(file([0, 0, 0]) + [0]) fails :trailing_bytes(12)
+}
