@@ -19,6 +19,12 @@ pub type Grammar {
   block_starts: List<Int>,  // The position of each block's first stroke.
   pub readonly size: Int,   // The number of strokes.
 }
+  claim every symbol in @top { symbol < @rules.entries.size }
+  claim @size == total_length(@rules, @top)
+
+spec fn total_length(rules: Rules, symbols: [Symbol]) -> Int {
+  symbols.sum(symbol => rules.entries.get(symbol)?.length else 0)
+}
 
 // The most that `build` takes, since it keeps positions in 32 bits.
 pub const max_strokes = pairing.max_strokes
@@ -40,8 +46,12 @@ pub fn build(strokes: [u8]) -> Grammar fails TooLong {
 
 // Returns none if there are more strokes than an Int can count.
 fn Grammar.assemble(take rules: Rules, take top: List<Symbol>) -> Grammar? {
+  require every symbol in top { symbol < rules.entries.size }
+
   var block_starts = List<Int>(), size = 0
   for index, symbol in top {
+    invariant size == total_length(rules, top[..index])
+
     if index % block_size == 0 { block_starts.push(size) }
     size = try size.checked_add(rules.length(symbol))
   }

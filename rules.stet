@@ -11,6 +11,15 @@ pub data Rule { left: Symbol, right: Symbol, length: Int }
 
 // The bells have entries too, so that looking up a length needs no branch.
 pub type Rules { pub readonly entries: List<Rule> }
+  claim first_rule <= @entries.size <= max_symbols
+  claim every bell in 0..first_rule { @entries[bell].length == 1 }
+  // No rule is part of itself, and every length adds up.
+  claim every symbol in first_rule..@entries.size {
+    rule = @entries[symbol]
+    rule.left < symbol
+      and rule.right < symbol
+      and rule.length == @entries[rule.left].length + @entries[rule.right].length
+  }
 
 pub fn Rules.new() -> Rules {
   Rules { entries: List.filled(first_rule, Rule { left: 0, right: 0, length: 1 }) }

@@ -61,6 +61,9 @@ pub fn Grammar.save(self) -> List<u8> {
 // Reads what `save` wrote. Nothing is expanded, and nothing is allocated on a count's word, so it
 // takes time and memory in proportion to the bytes.
 pub fn load(bytes: [u8]) -> Grammar fails Damaged {
+  claim never panics
+  claim terminates
+
   if header.starts_with(bytes) { fail :truncated }
   if not bytes.starts_with(header) { fail :not_a_grammar }
 
