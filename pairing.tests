@@ -1,4 +1,5 @@
 import random
+import ./ringing
 
 // A plain version, which recounts the whole sequence for each rule. It leaves ties to the builder.
 
@@ -87,4 +88,8 @@ test "a long passage that's rung twice gives shallow rules" {
   (table, top) = find_rules(rng.bytes(10_000).repeat(2))
   expect top.size == 2
   expect depth(table) <= 30
+}
+
+test "ringing gets the plain version's result" {
+  expect_plain_result(ringing.Method.invent(each(6, 7, 12), 1).ring(120, 1))
 }

@@ -1,3 +1,5 @@
+import ./ringing
+
 // Makes a grammar from the halves of its rules, whose symbols count up from 256.
 pub fn written(halves: [(Symbol, Symbol)], top: [Symbol]) -> Grammar {
   var table = Rules.new()
@@ -77,4 +79,9 @@ test "a built grammar plays the original from every position" (strokes: List<u8>
 test "the shortest peals build" {
   original = [u8(255), 255, 0].first_items(each(0..=3))
   expect_plays(build(original), original)
+}
+
+test "a saved touch plays the original from every position" {
+  original = ringing.Method.invent(8, 1).ring(64, 1)
+  expect_plays(load(build(original).save()), original)
 }
