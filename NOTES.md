@@ -11,3 +11,9 @@
 4. Each rule replaces a pair that was the commonest at the time, and building goes on until no pair repeats.
 5. Jumping to a stroke never unpacks what comes before it: 100,000 jumps take a second at most, and a million strokes build in close to linear time.
 6. Generated ringing never repeats a row, and no bell moves more than one place from one row to the next.
+
+## Other rules
+- Of pairs that are equally common, the one that has waited longest at that count is replaced first. The same strokes always give the same grammar.
+- A saved rule may only use earlier rules. One that uses a later rule is refused as circular, even if it closes no circle.
+- Bytes after the end of a saved grammar are refused.
+- The search for calls tries each lead once, so `ring` may fail before every possible row is used. On 6 to 9 bells it typically reaches two thirds of them or more.
