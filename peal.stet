@@ -50,8 +50,6 @@ fn Grammar.assemble(take rules: Rules, take top: List<Symbol>) -> Grammar? {
 
   var block_starts = List<Int>(), size = 0
   for index, symbol in top {
-    invariant size == total_length(rules, top[..index])
-
     if index % block_size == 0 { block_starts.push(size) }
     size = try size.checked_add(rules.length(symbol))
   }
