@@ -1,10 +1,11 @@
+import random
 import ./ringing
 
 // Makes a grammar from the halves of its rules, whose symbols count up from 256.
 pub fn written(halves: [(Symbol, Symbol)], top: [Symbol]) -> Grammar {
   var table = Rules.new()
   for (left, right) in halves { _ = table.add(left, right) }
-  Grammar.assemble(table, top) else panic("too many strokes")
+  Grammar.assemble(table, top, top.sum(symbol => table.length(symbol))) else panic("a wrong total")
 }
 
 // Compares every way of reading, from every position, with the original.
@@ -84,4 +85,64 @@ test "the shortest peals build" {
 test "a saved touch plays the original from every position" {
   original = ringing.Method.invent(8, 1).ring(64, 1)
   expect_plays(load(build(original).save()), original)
+}
+
+// The plain way to play a grammar, which unpacks all of it.
+fn expanded(halves: [(Symbol, Symbol)], top: [Symbol]) -> List<u8> {
+  var expansions: List<List<u8>> = List.filled_by(first_rule, bell => [u8(bell)])
+  for (left, right) in halves { expansions.push(expansions[left] + expansions[right]) }
+  top.map(symbol => expansions[symbol]).flatten()
+}
+
+// Checks a few strokes from each position, which is quick enough for a long original.
+fn expect_passages(grammar: Grammar, original: [u8], count: Size) {
+  expect grammar.play_from(0)?.list() == original.list()
+  expect grammar.strokes(0, original.size) == original.list()
+  for position, bell in original {
+    passage = original[position..].first_items(count)
+    expect grammar.stroke_at(position) == bell
+    expect grammar.strokes(position, passage.size) == passage.list()
+  }
+}
+
+// Bells from 1 to 16 are spelled in four bits, so a 0 or a 17 has to be noticed wherever it is.
+test "any mix of short and long rules plays as it expands" (seed: u32) {
+  var rng = random.new(seed), halves = List<(Symbol, Symbol)>()
+  var symbols: List<Symbol> = [1, 16, Symbol(1 + rng.below(16))]
+  stranger = [Symbol(2), 2, 0, 17, 255][rng.below(5)]
+  if rng.chance(0.5) { symbols.push(stranger) }
+  for rule in 0..rng.below(12) {
+    left = symbols[symbols.size - 1 - rng.below(3)]
+    right = symbols[rng.below(symbols.size)]
+    halves.push(if rng.chance(0.5) { (left, right) } else { (right, left) })
+    symbols.push(Symbol(first_rule + rule))
+  }
+
+  symbols.push(stranger)
+  top = List.filled_by(rng.below(40), _ => symbols[rng.below(symbols.size)])
+  expect_passages(written(halves, top), expanded(halves, top), rng.below(50))
+}
+
+test "a batch can be all of the longest spelled symbols, or all of the next length" {
+  length = each(7, 8, 14, 15)
+  first = each(Symbol(16), 200)
+  chain =
+    List.filled_by(length - 1, i => (if i == 0 { first } else { Symbol(255 + i) }, Symbol(15 - i)))
+  top = List.filled(2 * batch_size + 1, Symbol(254 + length))
+  expect_passages(written(chain, top), expanded(chain, top), 20)
+}
+
+test "a long symbol among short ones is found, wherever its mark is" {
+  top = List.filled(each(0, 1, 63, 64, 127, 128), Symbol(3))
+    + [263, 4, 262, 261, 5, 6]
+    + List.filled(20, Symbol(7))
+  expect_passages(written(doublings(8), top), expanded(doublings(8), top), 3)
+}
+
+test "the last symbol of 16 bits and the first of 17 both play" {
+  last = each(Symbol(65_535), 65_536)
+  halves =
+    List.filled_by(Int(last) - first_rule, i => (Symbol(i % 251), Symbol(i % 7))) + [(last - 1, 9)]
+  top = [last, last - 1, 256, last]
+  expect_plays(load(written(halves, top).save()), expanded(halves, top))
 }

@@ -46,14 +46,14 @@ Damaged is Shown {
 
 pub fn Grammar.save(self) -> List<u8> {
   var bytes = header.list()
-  for count in [@size, @rule_count(), @top.size] { leb128.put(edit bytes, u64(count)) }
-  for rule in @rules.entries[first_rule..] {
-    leb128.put(edit bytes, rule.left)
-    leb128.put(edit bytes, rule.right)
-    leb128.put(edit bytes, u64(rule.length))
+  for count in [@size, @rule_count(), @top.size()] { leb128.put(edit bytes, u64(count)) }
+  for rule in first_rule..@symbols.words.size {
+    leb128.put(edit bytes, @symbols.left(Symbol(rule)))
+    leb128.put(edit bytes, @symbols.right(Symbol(rule)))
+    leb128.put(edit bytes, u64(length(@symbols.words[rule])))
   }
 
-  for symbol in @top { leb128.put(edit bytes, symbol) }
+  for index in 0..@top.size() { leb128.put(edit bytes, @top.get(index)) }
   bytes.put_le32(crc.crc32(0, bytes))
   bytes
 }
@@ -78,16 +78,15 @@ pub fn load(bytes: [u8]) -> Grammar fails Damaged {
     start = at
     left = read_symbol(bytes, edit at, symbol_count)
     right = read_symbol(bytes, edit at, symbol_count)
-    length = read_number(bytes, edit at)
+    stated = read_number(bytes, edit at)
     if max(left, right) >= rules.entries.size { fail :circular_rule(start) }
-    if rules.length(left).checked_add(rules.length(right)) != length { fail :wrong_length(start) }
+    if rules.length(left).checked_add(rules.length(right)) != stated { fail :wrong_length(start) }
     _ = rules.add(left, right)
   }
 
   var top = List<Symbol>()
   for _ in 0..top_size { top.push(read_symbol(bytes, edit at, symbol_count)) }
-  grammar = Grammar.assemble(rules, top) else fail :wrong_total
-  if grammar.size != size { fail :wrong_total }
+  grammar = Grammar.assemble(rules, top, size) else fail :wrong_total
 
   // Lengths can't show that one bell has become another. This comes last so that the faults above
   // are reported by name.

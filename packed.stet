@@ -1,0 +1,43 @@
+// A list of symbols that takes 16 bits for each, if that's enough.
+
+import ./rules { Symbol }
+
+pub type Packed = narrow(List<u16>) | wide(List<Symbol>)
+
+pub fn Packed.of(symbols: [Symbol], symbol_count: Int) -> Packed {
+  if symbol_count <= 1 << 16 { :narrow(narrowed(symbols)) } else { :wide(symbols.list()) }
+}
+
+simd fn narrowed(symbols: [Symbol]) -> List<u16> { symbols.map(symbol => u16(symbol)) }
+
+pub inline fn Packed.size(self) -> Size {
+  match self {
+    :narrow(symbols) => symbols.size
+    :wide(symbols) => symbols.size
+  }
+}
+
+pub inline fn Packed.get(self, index: Int) -> Symbol {
+  match self {
+    :narrow(symbols) => symbols[index]
+    :wide(symbols) => symbols[index]
+  }
+}
+
+// Calls `visit` with each symbol in a range until it returns false, and returns where it stopped.
+pub inline fn Packed.visit_while(self, from: Int, to: Int, visit: fn(Symbol) -> Bool) -> Int {
+  match self {
+    :narrow(symbols) => {
+      for index, symbol in symbols[from..to] {
+        if not visit(symbol) { return from + index }
+      }
+    }
+    :wide(symbols) => {
+      for index, symbol in symbols[from..to] {
+        if not visit(symbol) { return from + index }
+      }
+    }
+  }
+
+  to
+}

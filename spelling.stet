@@ -1,0 +1,128 @@
+// A grammar's symbols in the form that's quickest to play. Each has one word, which gives its
+// length and, if it's short, spells out its strokes.
+//
+// A long symbol's word is minus its length. A short one has its length in the top byte, and a
+// stroke in each of the other seven. If the bells are all from 1 to 16, as a tower's are, they take
+// four bits each, and the high halves of those bytes hold another seven strokes.
+
+import ./packed { Packed }
+import ./rules { Rules, Symbol, first_rule }
+
+pub const max_spelled = 14
+
+const stroke_bytes: u64 = 0x00ff_ffff_ffff_ffff
+
+pub type Word = Int
+
+pub type Spellings {
+  pub readonly words: List<Word>,
+  halves: Packed,  // The left and then the right half of each rule.
+  pub readonly code: Code,
+}
+
+// How to get seven strokes from a word: keep the bits of `mask`, and add `lowest` to each byte.
+pub data Code { mask: u64, lowest: u64 }
+
+const tower_code = Code { mask: 0x000f_0f0f_0f0f_0f0f, lowest: 0x0001_0101_0101_0101 }
+const byte_code = Code { mask: stroke_bytes, lowest: 0 }
+
+pub fn Spellings.of(rules: Rules, top: [Symbol]) -> Spellings {
+  count = rules.entries.size
+  var halves = List.filled(2 * (count - first_rule), Symbol(0))
+  for index, rule in rules.entries[first_rule..] {
+    halves[2 * index] = rule.left
+    halves[2 * index + 1] = rule.right
+  }
+
+  is_tower = has_only_tower_bells(halves) and has_only_tower_bells(top)
+  (code, longest) = if is_tower { (tower_code, max_spelled) } else { (byte_code, 7) }
+  var words = List.filled(count, 0)
+  for bell in 0..first_rule {
+    words[bell] = (1 << 56) | Int((u64(bell) -% code.lowest) & code.mask & 0xff)
+  }
+
+  for symbol in first_rule..count {
+    rule = rules.entries[symbol]
+    words[symbol] = if rule.length > longest {
+      -rule.length
+    } else {
+      code.join(words[rule.left], words[rule.right])
+    }
+  }
+
+  Spellings { words, halves: Packed.of(halves, count), code }
+}
+
+simd fn has_only_tower_bells(symbols: [Symbol]) -> Bool {
+  var others: u32 = 0
+  for symbol in symbols {
+    others |= u32((symbol == 0) | ((symbol > 16) & (symbol < first_rule)))
+  }
+
+  others == 0
+}
+
+pub inline fn is_short(word: Word) -> Bool { word >= 0 }
+
+pub inline fn length(word: Word) -> Int {
+  if is_short(word) { word >> 56 } else { -word }
+}
+
+pub inline fn Spellings.left(self, rule: Symbol) -> Symbol {
+  @halves.get(2 * (Int(rule) - first_rule))
+}
+
+pub inline fn Spellings.right(self, rule: Symbol) -> Symbol {
+  @halves.get(2 * (Int(rule) - first_rule) + 1)
+}
+
+// Returns the word of the short symbol that's at an offset in a symbol's expansion, and the offset
+// within that. On the way down, it calls `defer` with each symbol that plays later, last first.
+pub inline fn Spellings.descend(
+  self,
+  root: Symbol,
+  root_offset: Int,
+  defer: fn(Symbol),
+) -> (Word, Int) {
+  var symbol = root, offset = root_offset
+  loop {
+    word = @words[symbol]
+    if is_short(word) { return (word, offset) }
+    (left, right) = (@left(symbol), @right(symbol))
+    left_length = length(@words[left])
+    if offset < left_length {
+      defer(right)
+      symbol = left
+    } else {
+      offset -= left_length
+      symbol = right
+    }
+  }
+}
+
+// Returns the word for two short symbols in a row, which together have to be short too.
+inline fn Code.join(self, left: Word, right: Word) -> Word {
+  strokes = @widened(left) | (@widened(right) <<% (8 * ((left >> 56) & 15)))
+  packed = (u64.wrap(strokes) & stroke_bytes) | (u64.wrap(strokes >> 56) <<% 4)
+  (((left >> 56) + (right >> 56)) << 56) | Int.wrap(packed)
+}
+
+// Gives each of a short word's strokes a byte.
+inline fn Code.widened(self, word: Word) -> i128 {
+  bits = u64.wrap(word) & stroke_bytes
+  i128(bits & @mask) | (i128((bits & ~@mask) >> 4) << 56)
+}
+
+// Returns one of a short word's strokes.
+pub inline fn Code.stroke(self, word: Word, offset: Int) -> u8 {
+  shift = 8 * offset - 52 * Int(offset >= 7)
+  u8.wrap(((u64.wrap(word) >> shift) & @mask) +% @lowest)
+}
+
+// Writes a short word's strokes at `at`, and returns where they end. It leaves junk after them.
+pub inline fn Code.spell(self, word: Word, edit out: [u8], at: Int) -> Int {
+  bits = u64.wrap(word)
+  out.store_le64(at, (bits & @mask) +% @lowest)
+  out.store_le64(at + 7, ((bits >> 4) & @mask) +% @lowest)
+  at + (word >> 56)
+}

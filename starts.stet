@@ -1,0 +1,93 @@
+// Finds the top-level symbol that has a given stroke.
+
+// Marks take 1.25 bits for each stroke, so with longer symbols than this a list is smaller.
+const longest_marked_mean = 51
+
+pub type Starts = marked(Marks) | listed(List<Int>)
+
+// A bit for each stroke, which is set where a symbol starts, and the number of starts before each
+// pair of words.
+type Marks { bits: List<u64>, counts: List<u32> }
+
+// Indexes `count` symbols, or returns none if their lengths don't add up to `size`.
+pub inline fn Starts.of(count: Size, size: Int, length_of: fn(Int) -> Int) -> Starts? {
+  require size >= 0
+
+  if size / longest_marked_mean >= count or count > u32.max_value() {
+    var starts = List.filled(count, 0)
+    if not visit_starts(count, size, length_of, (index, start) => { starts[index] = start }) {
+      return none
+    }
+
+    return :listed(starts)
+  }
+
+  var bits = List.filled(size.ceil_div(64), u64(0))
+  if not visit_starts(count, size, length_of, (_, start) => {
+    bits[start >> 6] |= u64(1) << (start & 63)
+  }) {
+    return none
+  }
+
+  :marked(Marks { counts: running_counts(bits), bits })
+}
+
+// Calls `visit` with each symbol's index and position. Returns whether the last ends at `size`.
+inline fn visit_starts(
+  count: Size,
+  size: Int,
+  length_of: fn(Int) -> Int,
+  visit: fn(Int, Int),
+) -> Bool {
+  var start = 0
+  for index in 0..count {
+    length = length_of(index)
+    if not 0 < length <= size - start { return false }
+    visit(index, start)
+    start += length
+  }
+
+  start == size
+}
+
+simd fn running_counts(bits: [u64]) -> List<u32> {
+  var counts = List.filled(bits.size.ceil_div(2), u32(0))
+  for pair in 1..counts.size {
+    ones = bits[2 * pair - 2].count_ones() + bits[2 * pair - 1].count_ones()
+    counts[pair] = counts[pair - 1] + u32(ones)
+  }
+
+  counts
+}
+
+// Returns the index of the symbol that has a stroke, and the stroke's offset within it.
+pub inline fn Starts.locate(self, position: Int) -> (Size, Int) {
+  match self {
+    :marked(marks) => marks.locate(position)
+    :listed(starts) => search(starts, position)
+  }
+}
+
+fn search(starts: [Int], position: Int) -> (Size, Int) {
+  index = starts.partition_point(start => start <= position) - 1
+  (index, position - starts[index])
+}
+
+inline fn Marks.locate(self, position: Int) -> (Size, Int) {
+  (word, bit) = (position >> 6, position & 63)
+  so_far = @bits[word] <<% (63 - bit)
+  before = @bits[max(word - 1, 0)]
+  index = Int(@counts[word >> 1]) + (word & 1) * before.count_ones() + so_far.count_ones() - 1
+
+  // The marks of the 64 strokes that end at the position. In the first word `before` is wrong, but
+  // there the first stroke's mark is nearer.
+  recent = so_far | (before >> 1 >> bit)
+  (index, if recent != 0 { recent.leading_zeros() } else { position - @start_of_long(index) })
+}
+
+// A symbol of over 64 strokes is the last to start in its word.
+fn Marks.start_of_long(self, index: Int) -> Int {
+  pair = @counts.partition_point(count => count <= index) - 1
+  word = 2 * pair + Int(Int(@counts[pair]) + @bits[2 * pair].count_ones() <= index)
+  64 * word + 63 - @bits[word].leading_zeros()
+}
