@@ -1,4 +1,5 @@
 import random
+import ./plain_pairing
 import ./ringing
 
 // A plain version, which recounts the whole sequence for each rule. It leaves ties to the builder.
@@ -27,7 +28,16 @@ fn highest_count(symbols: [Symbol]) -> Int {
   counts.values().max() else 0
 }
 
+// The first builder fixes how ties are broken, and is quick enough for a whole peal.
+fn expect_first_builders_result(strokes: [u8]) {
+  (table, top) = find_rules(strokes)
+  (plain_table, plain_top) = plain_pairing.find_rules(strokes)
+  expect table.entries == plain_table.entries
+  expect top == plain_top
+}
+
 fn expect_plain_result(strokes: [u8]) {
+  expect_first_builders_result(strokes)
   (table, top) = find_rules(strokes)
   var symbols = strokes.map(bell => Symbol(bell))
   for symbol in first_rule..table.entries.size {
@@ -92,4 +102,9 @@ test "a long passage that's rung twice gives shallow rules" {
 
 test "ringing gets the plain version's result" {
   expect_plain_result(ringing.Method.invent(each(6, 7, 12), 1).ring(120, 1))
+}
+
+test "a full peal gets the first builder's result" {
+  bells = each(8, 12, 16)
+  expect_first_builders_result(ringing.Method.invent(bells, 2).ring(5040, 2))
 }
