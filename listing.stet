@@ -57,7 +57,7 @@ fn Lister.new(
   take rules: Rules,
   is_queued: Bool,
 ) -> Lister {
-  Census { pairs: counted, ids, queue } = take census
+  Census { pairs: counted, ids, queue, .. } = take census
   var pairs = counted, end = 0
   pair_count = pairs.size
   for edit pair in pairs[1..] {

@@ -4,8 +4,9 @@
 // All of a pair's occurrences appear in the round that makes its newer symbol, and after that its
 // count only falls. So a pair that doesn't repeat at first never will, and isn't tracked at all.
 
-part listing
+part listing, scanning
 
+import masks
 import ./queue { PairId, Queue }
 import ./rules { Rules, Symbol, first_rule }
 
@@ -30,8 +31,10 @@ type Pair {
 // The pairs of a sequence of bytes.
 type Census {
   pairs: List<Pair>,
-  ids: List<PairId>,  // By `key`.
+  halves: List<(u8, u8)>,  // By id.
+  ids: List<PairId>,       // By `key`.
   queue: Queue,
+  can_scan: Bool,  // It can't if a bell comes twice in a row, or would look like a blank cell.
 }
 
 inline fn key(left: u8, right: u8) -> Int { 256 * Int(left) + right }
@@ -41,9 +44,28 @@ pub fn find_rules(strokes: [u8]) -> (Rules, List<Symbol>) {
   require strokes.size <= max_strokes
 
   if strokes.is_empty() { return (Rules.new(), []) }
-  census = Census.of(strokes)
-  symbols = List.filled_by(256, bell => Symbol(bell))
-  var lister = Lister.new(strokes, symbols, census, Rules.new(), is_queued: false)
+  var census = Census.of(strokes)
+  if not census.can_scan {
+    return finish(
+      Lister.new(
+        strokes,
+        List.filled_by(256, bell => Symbol(bell)),
+        census,
+        Rules.new(),
+        is_queued: false,
+      )
+    )
+  }
+
+  for id in 1..census.pairs.size { census.queue.push(PairId(id), census.pairs[id].count) }
+  var scanner = Scanner.new(strokes, census)
+  scanner.replace_common()
+  Scanner { cells, size, symbols, rules, census: rest, .. } = take scanner
+  codes = compacted(cells, size)
+  finish(Lister.new(codes, symbols, rest, rules, is_queued: true))
+}
+
+fn finish(take lister: Lister) -> (Rules, List<Symbol>) {
   lister.replace_all()
   top = lister.sequence()
   (take lister.rules, top)
@@ -51,20 +73,34 @@ pub fn find_rules(strokes: [u8]) -> (Rules, List<Symbol>) {
 
 // Numbers the pairs in order of first appearance, and counts them with any overlaps.
 fn Census.of(strokes: [u8]) -> Census {
-  var table = List.filled(256 * (Int(strokes.max() else 0) + 1), u32(0)), keys = List<Int>()
+  highest = strokes.max() else 0
+  var table = List.filled(256 * (Int(highest) + 1), u32(0)), seen = List<(u8, u8)>()
   for at in 1..strokes.size {
     pair = key(strokes[at - 1], strokes[at])
-    if table[pair] == 0 { keys.push(pair) }
+    if table[pair] == 0 { seen.push((strokes[at - 1], strokes[at])) }
     table[pair] += 1
   }
 
-  var pairs: List<Pair> = [Pair {}]
-  for pair in keys {
-    count = replace(edit table[pair], untracked)
-    if count < 2 { continue }
-    table[pair] = PairId(pairs.size)
-    pairs.push(Pair { count: i32(count) })
+  var census = Census {
+    pairs: [Pair {}],
+    halves: [(0, 0)],
+    ids: table,
+    queue: Queue.new(max(strokes.size / common_spacing, 8)),
+    can_scan: highest < blank and seen.all(((left, right)) => left != right),
   }
 
-  Census { pairs, ids: table, queue: Queue.new(max(strokes.size / common_spacing, 8)) }
+  for (left, right) in seen {
+    count = replace(edit census.ids[key(left, right)], untracked)
+    if count >= 2 { _ = census.add(left, right, count) }
+  }
+
+  census
+}
+
+fn Census.add(edit self, left: u8, right: u8, count: u32) -> PairId {
+  id = PairId(@pairs.size)
+  @pairs.push(Pair { count: i32(count) })
+  @halves.push((left, right))
+  @ids[key(left, right)] = id
+  id
 }

@@ -108,3 +108,26 @@ test "a full peal gets the first builder's result" {
   bells = each(8, 12, 16)
   expect_first_builders_result(ringing.Method.invent(bells, 2).ring(5040, 2))
 }
+
+// No bell comes twice in a row, so these are scanned until two occurrences touch, no pair is common
+// or the codes run out.
+test "so do bells that never repeat at once" (seed: u32) {
+  var rng = random.new(seed), bell = 0
+  bells = 2 + rng.below(9)
+  lowest = [0, 1, 240, 255 - bells, 256 - bells][rng.below(5)]
+  strokes = List.filled_by(rng.below(1500), _ => {
+    bell = (bell + 1 + rng.below(bells - 1)) % bells
+    u8(lowest + bell)
+  })
+
+  expect_first_builders_result(strokes)
+}
+
+test "and a passage that's repeated, ending anywhere in a block" {
+  passage = ringing.Method.invent(6, 3).ring(each(1, 2, 9), 3)
+  for size in 500..=500 + block_size {
+    expect_first_builders_result(passage.repeat(100).first_items(size))
+  }
+}
+
+test "bell 255 isn't taken for a blank" { expect find_rules([255, 0]).1 == [255, 0] }
