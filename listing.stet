@@ -13,51 +13,49 @@ import hint
 
 type Gap = u32
 
-// A gap inside a symbol has this bit. The first and last such gaps also say which symbol it is.
+// A gap inside a symbol has this bit. The first such gap also says which symbol it is.
 const inside: u32 = 1 << 31
 
-// Which of `Pair.beside` is meant.
-const before = 0
-const after = 1
+// A symbol that's next to a new one, as twice its code, plus 1 if it comes after.
+type Neighbor = u32
 
-// One side of a pair, as twice its id, plus `before` or `after`.
-type Side = u32
+// Within a round, a neighbor's tally is this plus how often it's been seen. Then it's replaced by
+// the id of the pair that the neighbor makes. That's less than this, so it needn't be cleared.
+const unseen: u32 = 1 << 31
 
-// A gap that's beside a new symbol, and which side of its old pair that is.
-type Change { gap: Gap = 0, side: Side = 0 }
+// A gap that's next to a new symbol.
+type Change { gap: Gap = 0, neighbor: Neighbor = 0 }
 
 type Shape {
   span: u32 = 1,
   doubled: PairId = untracked,  // The pair of this symbol with itself.
 }
 
+// Pairs are looked up in batches of about this many gaps, so that their cache misses overlap.
+const batch_gaps = 2048
+const max_batch_pairs = 256
+
 type Lister {
-  codes: [u8],        // The starting sequence.
-  symbols: [Symbol],  // What each code stands for.
-  rules: Rules,
-  shapes: List<Shape>,  // By symbol.
+  halves: List<Halves>,
+  shapes: List<Shape>,  // By code.
   queue: Queue,
-  pair_at: List<u32>,    // By gap, where gap n is just before code n.
-  other_end: List<Gap>,  // For the first and last gaps inside a run of equal symbols, the other.
+  pair_at: List<u32>,  // By gap, where gap n is just before the nth starting symbol.
+  // For the first and last gaps inside a run of equal symbols, the other.
+  other_end: List<Gap> = [],
   // These two have room to spare. The first spare pair says where the spare gaps start.
   pairs: List<Pair>,
   pair_count: Size,
   listed: List<Gap>,
-  // Scratch space for a round: the gaps that it removes, those that it gives a new pair, and their
-  // different sides in order of first appearance.
-  joined: List<Gap>,
-  changes: List<Change>,
-  sides: List<Side>,
+  tallies: List<u32>,  // By neighbor.
+  // Scratch space: the gaps that a batch will remove, those that a round gives a new pair, and
+  // their different neighbors in order of first appearance.
+  joined: List<Gap> = [],
+  changes: List<Change> = [],
+  neighbors: List<Neighbor> = [],
 }
 
-fn Lister.new(
-  codes: [u8],
-  symbols: [Symbol],
-  take census: Census,
-  take rules: Rules,
-  is_queued: Bool,
-) -> Lister {
-  Census { pairs: counted, ids, queue, .. } = take census
+fn Lister.new(codes: [u8], take census: Census) -> Lister {
+  Census { pairs: counted, ids, queue, halves, .. } = take census
   var pairs = counted, end = 0
   pair_count = pairs.size
   for edit pair in pairs[1..] {
@@ -72,33 +70,19 @@ fn Lister.new(
   listed.grow_to(codes.size, 0)
   list_gaps(codes, ids, edit pairs, edit pair_at, edit listed)
 
-  var lister = Lister {
-    codes,
-    symbols,
-    shapes: List.filled(rules.entries.size, Shape {}),
-    rules,
+  Lister {
+    halves,
+    shapes: List.filled(first_listed_code, Shape {}),
     queue,
     pair_at,
-    other_end: [],
     pairs,
     pair_count,
     listed,
-    joined: [],
-    changes: [],
-    sides: [],
+    tallies: List.filled(2 * first_listed_code, 0),
   }
-
-  if not is_queued {
-    lister.find_runs(ids)
-    for id in 1..pair_count { lister.queue.push(PairId(id), lister.pairs[id].count) }
-  }
-
-  lister
 }
 
-// Each list is filled from its end, which leaves `listed_from` at its start. Untracked gaps go in
-// the spare room, which saves a branch.
-fn list_gaps(
+simd fn list_gaps(
   codes: [u8],
   ids: [PairId],
   edit pairs: [Pair],
@@ -112,6 +96,8 @@ fn list_gaps(
   }
 }
 
+// Each list is filled from its end, which leaves `listed_from` at its start. Untracked gaps go in
+// the spare room, which saves a branch.
 inline fn place(gap: Gap, id: PairId, edit pairs: [Pair], edit pair_at: [u32], edit listed: [Gap]) {
   pair_at[gap] = id
   at = Int(pairs[id].listed_from) - 1
@@ -119,18 +105,283 @@ inline fn place(gap: Gap, id: PairId, edit pairs: [Pair], edit pair_at: [u32], e
   pairs[id].listed_from = u32(at)
 }
 
-fn Lister.find_runs(edit self, ids: [PairId]) {
-  for bell in 0..ids.size / 256 {
-    id = ids[key(u8(bell), u8(bell))]
-    if id != untracked { @track_runs(Symbol(bell), id) }
+// Queues the pairs of a sequence that wasn't scanned, and so may have runs.
+fn Lister.queue_all(edit self) {
+  for id in 1..PairId(@pair_count) {
+    if @pairs[id].left == @pairs[id].right { @track_runs(id) }
+    @queue.push(id, @pairs[id].count)
   }
 }
 
-// Links the ends of each run of a symbol, and takes the overlaps out of its doubled pair's count.
-fn Lister.track_runs(edit self, symbol: Symbol, id: PairId) {
-  @shapes[symbol].doubled = id
+fn Lister.replace_all(edit self) {
+  while @queue.next_common(id => @pairs[id].count) is some(id) {
+    @joined.grow_to(Int(@pairs[id].count) + 1, 0)
+    @find_gaps(id, 0)
+    @replace_pair(id, 0)
+  }
+
+  // A new pair can't be commoner than the rule that it's made of, so one pass down is enough.
+  for count in reverse 2..@queue.by_count.size {
+    var done = 0
+    while done < @queue.by_count[count].size { done += @replace_batch(count, done) }
+    @queue.by_count[count] = []
+  }
+}
+
+// Deals with some of the pairs that wait at a count, from `first` on, and returns how many.
+simd fn Lister.replace_batch(edit self, count: Int, first: Int) -> Int {
+  waiting =
+    @queue.by_count[count][first..].first_items(min(batch_gaps / count + 1, max_batch_pairs))
+  waiting_count = waiting.size
+  var alive = [untracked; max_batch_pairs], alive_count = 0
+  var ready = [untracked; max_batch_pairs + 1], ready_count = 0
+  for id in waiting {
+    alive[alive_count] = id
+    alive_count += Int(@pairs[id].count >= 2)
+    ready[ready_count] = id
+    ready_count += Int(@pairs[id].count == count)
+  }
+
+  ready[ready_count] = untracked
+  @joined.grow_to(ready_count * count + 1, 0)
+  is_large = @pair_at.size > 100_000
+  if is_large {
+    for id in ready[..ready_count] {
+      @listed.prefetch(@pairs[id].listed_from)
+      @listed.prefetch(Int(@pairs[id + 1].listed_from) - 1)
+      @shapes.prefetch(@pairs[id].left)
+      @shapes.prefetch(@pairs[id].right)
+    }
+  }
+
+  for at, id in ready[..ready_count] { @find_gaps(id, at * count) }
+
+  if is_large {
+    for at, id in ready[..ready_count] {
+      (left_span, right_span) = (@shapes[@pairs[id].left].span, @shapes[@pairs[id].right].span)
+      if @pairs[id].left == @pairs[id].right { continue }
+      for gap in @joined.chunk(at, count) {
+        @pairs.prefetch(@pair_at[Int(gap) - left_span])
+        @pairs.prefetch(@pair_at[Int(gap) + right_span])
+      }
+    }
+  }
+
+  // A pair that has kept its count has kept all the gaps that were just found.
+  var at = 0
+  for id in alive[..alive_count] {
+    if @pairs[id].count == count {
+      @replace_pair(id, at * count)
+    } else {
+      @queue.push(id, @pairs[id].count)
+    }
+
+    at += Int(ready[at] == id)
+  }
+
+  waiting_count
+}
+
+// Copies the gaps that a pair still has to `joined`, from `first` on. That needs room for one more.
+inline fn Lister.find_gaps(edit self, id: PairId, first: Int) {
+  if @pairs[id].left == @pairs[id].right { return }
+  var at = first
+  for gap in @listed[@pairs[id].listed_from..@pairs[id + 1].listed_from] {
+    @joined[at] = gap
+    at += Int(@pair_at[gap] == id)
+  }
+}
+
+// Makes a rule for a pair, and replaces its occurrences, whose gaps are in `joined` from `first`
+// on.
+inline fn Lister.replace_pair(edit self, id: PairId, first: Int) {
+  Pair { left, right, count, .. } = @pairs[id]
+  (left_shape, right_shape) = (@shapes[left], @shapes[right])
+  code = Code(@shapes.size)
+  @halves.push(Halves { left, right })
+  @shapes.push(Shape { span: left_shape.span + right_shape.span })
+  if (left_shape.doubled | right_shape.doubled) != untracked { @prepare_runs(id, first) }
+
+  @make_room(count)
+  (change_count, neighbor_count) = join(
+    @joined[first..first + count],
+    code,
+    left_shape.span,
+    right_shape.span,
+    edit @pair_at,
+    edit @pairs,
+    edit @tallies,
+    edit @changes,
+    edit @neighbors,
+  )
+
+  @pairs[id].count = 0
+  first_new = @pair_count
+  @pairs[untracked].listed_from = @pairs[first_new].listed_from + u32(change_count)
+  @pair_count = add_pairs(@neighbors[..neighbor_count], code, first_new, edit @pairs, edit @tallies)
+  if @pair_count == first_new { return }
+
+  place_changes(@changes[..change_count], @tallies, edit @pairs, edit @pair_at, edit @listed)
+  doubled = @tallies[2 * Int(code)]
+  if doubled != untracked { @track_runs(doubled) }
+  for new in first_new..@pair_count { @queue.push(PairId(new), @pairs[new].count) }
+}
+
+// Each occurrence can change two gaps. Lists grow a little at a time, so that the memory that's
+// cleared for them is still in the cache when it's used.
+inline fn Lister.make_room(edit self, count: Int) {
+  if @neighbors.size <= 2 * count {
+    @changes.grow_to(2 * count + 1, Change {})
+    @neighbors.grow_to(2 * count + 1, 0)
+  }
+
+  if @tallies.size < 2 * @shapes.size { @tallies.grow_by(256, 0) }
+  if @pairs.size <= @pair_count + count { @pairs.grow_to(@pair_count + count + 128, Pair {}) }
+  listed_size = Int(@pairs[@pair_count].listed_from) + 2 * count
+  if @listed.size < listed_size { @listed.grow_to(listed_size + 512, 0) }
+}
+
+// Joins the two symbols at each gap, and takes the gaps on either side from their pairs. Returns
+// how many of those were tracked, and how many different neighbors they had.
+inline fn join(
+  joined: [Gap],
+  code: Code,
+  left_span: Int,
+  right_span: Int,
+  edit pair_at: [u32],
+  edit pairs: [Pair],
+  edit tallies: [u32],
+  edit changes: [Change],
+  edit neighbors: [Neighbor],
+) -> (Int, Int) {
+  var at = 0, change_count = 0, neighbor_count = 0
+  tallies[2 * nobody] = unseen + 1
+  tallies[2 * nobody + 1] = unseen + 1
+  while at < joined.size {
+    gap = Int(joined[at])
+    start = gap - left_span
+    var end = gap + right_span
+    pair_at[gap] = inside
+    pair_at[start + 1] = inside | code
+    at += 1
+
+    // Occurrences that touch become a run of the new symbol.
+    while at < joined.size and joined[at] == end + left_span {
+      hint.cold_path()
+      pairs[replace(edit pair_at[end], untracked)].count -= 1
+      note(
+        end,
+        2 * code,
+        true,
+        edit tallies,
+        edit changes,
+        edit change_count,
+        edit neighbors,
+        edit neighbor_count,
+      )
+      pair_at[end + left_span] = inside
+      pair_at[end + 1] = inside | code
+      end += left_span + right_span
+      at += 1
+    }
+
+    before = replace(edit pair_at[start], untracked)
+    pairs[before].count -= 1
+    note(
+      start,
+      2 * u32(pairs[before].left),
+      before != untracked,
+      edit tallies,
+      edit changes,
+      edit change_count,
+      edit neighbors,
+      edit neighbor_count,
+    )
+    after = replace(edit pair_at[end], untracked)
+    pairs[after].count -= 1
+    note(
+      end,
+      2 * u32(pairs[after].right) + 1,
+      after != untracked,
+      edit tallies,
+      edit changes,
+      edit change_count,
+      edit neighbors,
+      edit neighbor_count,
+    )
+  }
+
+  (change_count, neighbor_count)
+}
+
+inline fn note(
+  gap: Int,
+  neighbor: Neighbor,
+  is_tracked: Bool,
+  edit tallies: [u32],
+  edit changes: [Change],
+  edit change_count: Int,
+  edit neighbors: [Neighbor],
+  edit neighbor_count: Int,
+) {
+  tally = tallies[neighbor]
+  tallies[neighbor] = max(tally, unseen) + 1
+  changes[change_count] = Change { gap: Gap(gap), neighbor }
+  change_count += Int(is_tracked)
+  neighbors[neighbor_count] = neighbor
+  neighbor_count += Int(tally < unseen)
+}
+
+// Pairs each neighbor with the new symbol, and keeps the pairs that repeat. Returns the new number
+// of pairs.
+inline fn add_pairs(
+  neighbors: [Neighbor],
+  code: Code,
+  pair_count: Int,
+  edit pairs: [Pair],
+  edit tallies: [u32],
+) -> Int {
+  var next = pair_count, end = pairs[pair_count].listed_from
+  for neighbor in neighbors {
+    count = tallies[neighbor] - unseen
+    repeats = u32(count >= 2)
+    tallies[neighbor] = PairId(next) * repeats
+    end += count * repeats
+    other = neighbor / 2
+    left = if neighbor % 2 == 0 { other } else { code }
+    pairs[next] = Pair {
+      count: i32(count),
+      listed_from: end,
+      left,
+      right: if neighbor % 2 == 0 { code } else { other },
+    }
+
+    next += repeats
+  }
+
+  pairs[next].listed_from = end
+  next
+}
+
+inline fn place_changes(
+  changes: [Change],
+  tallies: [u32],
+  edit pairs: [Pair],
+  edit pair_at: [u32],
+  edit listed: [Gap],
+) {
+  for change in reverse changes {
+    place(change.gap, tallies[change.neighbor], edit pairs, edit pair_at, edit listed)
+  }
+}
+
+// Links the ends of each run of a doubled pair, and takes the overlaps out of its count.
+fn Lister.track_runs(edit self, id: PairId) {
+  hint.no_inline()
+  code = @pairs[id].left
+  @shapes[code].doubled = id
   @other_end.grow_to(@pair_at.size, 0)
-  span = @shapes[symbol].span
+  span = @shapes[code].span
   gaps = @listed[@pairs[id].listed_from..@pairs[id + 1].listed_from]
   var first = 0, count = 0
   for last, gap in gaps {
@@ -144,135 +395,27 @@ fn Lister.track_runs(edit self, symbol: Symbol, id: PairId) {
   @pairs[id].count = i32(count)
 }
 
-fn Lister.replace_all(edit self) {
-  while @queue.next_common(id => @pairs[id].count) is some(id) { @replace_pair(id) }
-
-  // A new pair can't be commoner than the rule that it's made of, so one pass down is enough.
-  var batch = [untracked; 32]
-  for count in reverse 2..@queue.by_count.size {
-    var done = 0
-    while done < @queue.by_count[count].size {
-      var size = 0
-      for id in @queue.by_count[count][done..].first_items(batch.size) {
-        batch[size] = id
-        size += Int(@pairs[id].count >= 2)
-        done += 1
-      }
-
-      for id in batch[..size] { @listed.prefetch(@pairs[id].listed_from) }
-      for id in batch[..size] {
-        from = Int(@pairs[id].listed_from)
-        if @pairs[id].count == count {
-          for gap in @listed[from..from + min(count, 8)] { @pair_at.prefetch(gap) }
-        }
-      }
-
-      for id in batch[..size] {
-        if @pairs[id].count == count {
-          @replace_pair(id)
-        } else {
-          @queue.push(id, @pairs[id].count)
-        }
-      }
+// Does what's needed before replacing a pair if either half has runs.
+fn Lister.prepare_runs(edit self, id: PairId, first: Int) {
+  hint.no_inline()
+  Pair { left, right, count, .. } = @pairs[id]
+  if left != right {
+    for at in first..first + count {
+      @shorten_run(@joined[at], -Int(@shapes[left].span), @shapes[left].doubled)
+      @shorten_run(@joined[at], @shapes[right].span, @shapes[right].doubled)
     }
 
-    @queue.by_count[count] = []
-  }
-}
-
-// The symbol that has a code, given the gap that would be inside it if it had more.
-inline fn Lister.symbol_at(self, code: Int, inner: Int) -> Symbol {
-  (marked, unjoined) = (@pair_at[inner], @symbols[@codes[code]])
-  if marked >= inside { marked - inside } else { unjoined }
-}
-
-// Makes a rule for a pair, and replaces its occurrences from left to right.
-simd fn Lister.replace_pair(edit self, id: PairId) {
-  gaps = @listed[@pairs[id].listed_from..@pairs[id + 1].listed_from]
-  if @joined.size < gaps.size { @joined.grow_to(gaps.size, 0) }
-  var count = keep_gaps(gaps, id, @pair_at, edit @joined)
-
-  first = Int(@joined[0])
-  (left, right) = (@symbol_at(first - 1, first - 1), @symbol_at(first, first + 1))
-  (left_span, right_span) = (@shapes[left].span, @shapes[right].span)
-  span = left_span + right_span
-  symbol = @rules.add(left, right)
-  @shapes.push(Shape { span })
-  if left == right {
-    count = drop_overlaps(edit @joined[..count], span)
-  } else if (@shapes[left].doubled | @shapes[right].doubled) != untracked {
-    @shorten_runs(count, left, right)
+    return
   }
 
-  @make_room(count)
-  (change_count, side_count) = join(
-    @joined[..count],
-    id,
-    inside | symbol,
-    left_span,
-    right_span,
-    edit @pair_at,
-    edit @pairs,
-    edit @changes,
-    edit @sides,
-  )
-  first_new = @pair_count
-  @pairs[untracked].listed_from = @pairs[@pair_count].listed_from + u32(change_count)
-  @pair_count = add_pairs(@sides[..side_count], first_new, edit @pairs)
-
-  place_changes(@changes[..change_count], edit @pairs, edit @pair_at, edit @listed)
-  doubled = @pairs[id].beside[before]
-  if doubled != untracked { @track_runs(symbol, doubled) }
-  for side in @sides[..side_count] { @pairs[side / 2].beside[side % 2] = 0 }
-  @pairs[id].count = 0
-  for new in first_new..@pair_count { @queue.push(PairId(new), @pairs[new].count) }
-}
-
-// Each occurrence can change two gaps. Lists grow a little at a time, so that the memory that's
-// cleared for them is still in the cache when it's used.
-inline fn Lister.make_room(edit self, count: Int) {
-  if @sides.size <= 2 * count {
-    @changes.grow_to(2 * count + 1, Change {})
-    @sides.grow_to(2 * count + 1, 0)
-  }
-
-  if @pairs.size <= @pair_count + count { @pairs.grow_to(@pair_count + count + 128, Pair {}) }
-  listed_size = Int(@pairs[@pair_count].listed_from) + 2 * count
-  if @listed.size < listed_size { @listed.grow_to(listed_size + 512, 0) }
-}
-
-// Copies the gaps that a pair still has to `kept`, and returns how many there are.
-inline fn keep_gaps(gaps: [Gap], id: PairId, pair_at: [u32], edit kept: [Gap]) -> Int {
-  require gaps.size <= kept.size
-
-  var count = 0
-  for gap in gaps {
-    kept[count] = gap
-    count += Int(pair_at[gap] == id)
-  }
-
-  count
-}
-
-// Of two occurrences that overlap, keeps the first. Returns how many are left.
-fn drop_overlaps(edit gaps: [Gap], span: Int) -> Int {
-  var count = 0, next_free = 0
-  for at in 0..gaps.size {
-    if gaps[at] < next_free { continue }
-    next_free = Int(gaps[at]) + span
-    gaps[count] = gaps[at]
-    count += 1
-  }
-
-  count
-}
-
-// Takes the halves of a new rule off the ends of any runs that they're in.
-fn Lister.shorten_runs(edit self, count: Int, left: Symbol, right: Symbol) {
-  hint.no_inline()
-  for at in 0..count {
-    @shorten_run(@joined[at], -Int(@shapes[left].span), @shapes[left].doubled)
-    @shorten_run(@joined[at], @shapes[right].span, @shapes[right].doubled)
+  // A run can lose a gap and keep its count, so its gaps are only found now. Of two occurrences
+  // that overlap, the first is taken.
+  var at = first, next_free = 0
+  for gap in @listed[@pairs[id].listed_from..@pairs[id + 1].listed_from] {
+    if @pair_at[gap] != id or gap < next_free { continue }
+    next_free = Int(gap) + 2 * @shapes[left].span
+    @joined[at] = gap
+    at += 1
   }
 }
 
@@ -293,126 +436,14 @@ inline fn Lister.shorten_run(edit self, joined: Int, step: Int, doubled: PairId)
   }
 }
 
-inline fn join(
-  joined: [Gap],
-  id: PairId,
-  mark: u32,
-  left_span: Int,
-  right_span: Int,
-  edit pair_at: [u32],
-  edit pairs: [Pair],
-  edit changes: [Change],
-  edit sides: [Side],
-) -> (Int, Int) {
-  var at = 0, change_count = 0, side_count = 0
-  while at < joined.size {
-    gap = Int(joined[at])
-    start = gap - left_span
-    var end = gap + right_span
-    (pair_at[start + 1], pair_at[gap], pair_at[end - 1]) = (mark, mark, mark)
-    at += 1
-
-    // Occurrences that touch become a run of the new symbol. Its doubled pair is counted as the
-    // replaced one's `before`, which is never used otherwise.
-    while at < joined.size and joined[at] == end + left_span {
-      hint.cold_path()
-      pairs[pair_at[end]].count -= 1
-      note(
-        end,
-        id,
-        before,
-        edit pairs,
-        edit changes,
-        edit change_count,
-        edit sides,
-        edit side_count,
-      )
-      (pair_at[end + 1], pair_at[end + left_span]) = (mark, mark)
-      end += left_span + right_span
-      pair_at[end - 1] = mark
-      at += 1
-    }
-
-    note(
-      start,
-      pair_at[start],
-      before,
-      edit pairs,
-      edit changes,
-      edit change_count,
-      edit sides,
-      edit side_count,
-    )
-    note(
-      end,
-      pair_at[end],
-      after,
-      edit pairs,
-      edit changes,
-      edit change_count,
-      edit sides,
-      edit side_count,
-    )
-  }
-
-  pairs[untracked].beside = [0, 0]
-  (change_count, side_count)
-}
-
-inline fn note(
-  gap: Int,
-  id: PairId,
-  which: Int,
-  edit pairs: [Pair],
-  edit changes: [Change],
-  edit change_count: Int,
-  edit sides: [Side],
-  edit side_count: Int,
-) {
-  seen = pairs[id].beside[which]
-  side = Side(2 * Int(id) + which)
-  pairs[id].beside[which] = seen + 1
-  changes[change_count] = Change { gap: Gap(gap), side }
-  change_count += 1
-  sides[side_count] = side
-  side_count += Int(seen == 0)
-}
-
-// Moves each side's count from its old pair to a new one, which is only kept if it repeats. Returns
-// the new number of pairs.
-inline fn add_pairs(sides: [Side], pair_count: Int, edit pairs: [Pair]) -> Int {
-  var next = pair_count, end = pairs[pair_count].listed_from
-  for side in sides {
-    count = pairs[side / 2].beside[side % 2]
-    repeats = u32(count >= 2)
-    pairs[side / 2].count -= i32(count)
-    pairs[side / 2].beside[side % 2] = PairId(next) * repeats
-    end += count * repeats
-    pairs[next] = Pair { count: i32(count), listed_from: end }
-    next += repeats
-  }
-
-  pairs[next] = Pair { listed_from: end }
-  next
-}
-
-inline fn place_changes(
-  changes: [Change],
-  edit pairs: [Pair],
-  edit pair_at: [u32],
-  edit listed: [Gap],
-) {
-  for change in reverse changes {
-    id = pairs[change.side / 2].beside[change.side % 2]
-    place(change.gap, id, edit pairs, edit pair_at, edit listed)
-  }
-}
-
-fn Lister.sequence(self) -> List<Symbol> {
-  var top = List.filled(@pair_at.count(held => held < inside), Symbol(0)), size = 0
-  for gap in 0..@codes.size {
-    top[size] = @symbol_at(gap, gap + 1)
-    size += Int(@pair_at[gap] < inside)
+// Returns the codes of the symbols that are left, given those that it started with.
+simd fn Lister.sequence(self, codes: [u8]) -> List<u32> {
+  pair_at = @pair_at[..codes.size + 1]
+  var top = List.filled(pair_at.count(held => held < inside), u32(0)), size = 0
+  for gap, code in codes {
+    next = pair_at[gap + 1]
+    top[size] = if next >= inside { next - inside } else { code }
+    size += Int(pair_at[gap] < inside)
   }
 
   top.truncate(size)

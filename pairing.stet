@@ -18,23 +18,31 @@ pub const max_strokes = 1 << 30
 const untracked: PairId = 0
 
 // A pair is common if there's one in this many strokes.
-const common_spacing = 400
+const common_spacing = 600
+
+// Scanning needs symbols that fit in a byte, so the builder numbers them its own way. Bells come
+// first, and then the rules that scanning finds. Other rules start at `first_listed_code`.
+type Code = u32 where it < 1 << 31
+
+// Is on both sides of an untracked pair.
+const nobody = 256
+const first_listed_code = 257
+
+data Halves { left: Code, right: Code }
 
 type Pair {
+  left: Code = nobody,
+  right: Code = nobody,
   count: i32 = 0,  // How many could be replaced, so a run of three equal symbols counts as one.
   listed_from: u32 = 0,  // Where its gaps start in `listed`. They end where the next pair's start.
-  // These are 0 between rounds. In one, they first count how often this pair is just before and
-  // just after the pair that's being replaced, and then hold the ids of the pairs that it becomes.
-  beside: [u32; 2] = [0, 0],
 }
 
-// The pairs of a sequence of bytes.
+// The pairs of a sequence of bytes, and the rules that led to it.
 type Census {
-  pairs: List<Pair>,
-  halves: List<(u8, u8)>,  // By id.
-  ids: List<PairId>,       // By `key`.
+  halves: List<Halves> = [],
+  pairs: List<Pair> = [Pair {}],
+  ids: List<PairId>,  // By `key`.
   queue: Queue,
-  can_scan: Bool,  // It can't if a bell comes twice in a row, or would look like a blank cell.
 }
 
 inline fn key(left: u8, right: u8) -> Int { 256 * Int(left) + right }
@@ -43,64 +51,70 @@ inline fn key(left: u8, right: u8) -> Int { 256 * Int(left) + right }
 pub fn find_rules(strokes: [u8]) -> (Rules, List<Symbol>) {
   require strokes.size <= max_strokes
 
-  if strokes.is_empty() { return (Rules.new(), []) }
-  var census = Census.of(strokes)
-  if not census.can_scan {
-    return finish(
-      Lister.new(
-        strokes,
-        List.filled_by(256, bell => Symbol(bell)),
-        census,
-        Rules.new(),
-        is_queued: false,
-      )
+  bell_count = Int(strokes.max() else return (Rules.new(), [])) + 1
+  (census, has_runs) = Census.of(strokes, bell_count)
+  if has_runs or bell_count > blank {
+    var lister = Lister.new(strokes, census)
+    lister.queue_all()
+    return finish(lister, strokes, bell_count)
+  }
+
+  (codes, rest) = replace_by_scanning(strokes, bell_count, census)
+  finish(Lister.new(codes, rest), codes, bell_count)
+}
+
+fn finish(take lister: Lister, codes: [u8], bell_count: Int) -> (Rules, List<Symbol>) {
+  scanned = lister.halves.size
+  lister.replace_all()
+  var rules = Rules.new(), top = lister.sequence(codes)
+  rules.reserve(lister.halves.size)
+  for halves in lister.halves {
+    _ = rules.add(
+      symbol(halves.left, u32(bell_count), u32(scanned)),
+      symbol(halves.right, u32(bell_count), u32(scanned)),
     )
   }
 
-  for id in 1..census.pairs.size { census.queue.push(PairId(id), census.pairs[id].count) }
-  var scanner = Scanner.new(strokes, census)
-  scanner.replace_common()
-  Scanner { cells, size, symbols, rules, census: rest, .. } = take scanner
-  codes = compacted(cells, size)
-  finish(Lister.new(codes, symbols, rest, rules, is_queued: true))
+  renumber(edit top, u32(bell_count), u32(scanned))
+  (rules, top)
 }
 
-fn finish(take lister: Lister) -> (Rules, List<Symbol>) {
-  lister.replace_all()
-  top = lister.sequence()
-  (take lister.rules, top)
+simd fn renumber(edit codes: [u32], bell_count: u32, scanned: u32) {
+  for edit code in codes { code = symbol(code, bell_count, scanned) }
 }
 
-// Numbers the pairs in order of first appearance, and counts them with any overlaps.
-fn Census.of(strokes: [u8]) -> Census {
-  highest = strokes.max() else 0
-  var table = List.filled(256 * (Int(highest) + 1), u32(0)), seen = List<(u8, u8)>()
+inline fn symbol(code: u32, bell_count: u32, scanned: u32) -> Symbol {
+  if code < bell_count {
+    code
+  } else if code < first_listed_code {
+    code - bell_count + first_rule
+  } else {
+    code - (first_listed_code - first_rule) + scanned
+  }
+}
+
+// Numbers the pairs in order of first appearance, and counts them with any overlaps. Also returns
+// whether any bell comes twice in a row.
+fn Census.of(strokes: [u8], bell_count: Int) -> (Census, Bool) {
+  var table = List.filled(256 * bell_count, u32(0)), seen = List<(u8, u8)>()
   for at in 1..strokes.size {
     pair = key(strokes[at - 1], strokes[at])
     if table[pair] == 0 { seen.push((strokes[at - 1], strokes[at])) }
     table[pair] += 1
   }
 
-  var census = Census {
-    pairs: [Pair {}],
-    halves: [(0, 0)],
-    ids: table,
-    queue: Queue.new(max(strokes.size / common_spacing, 8)),
-    can_scan: highest < blank and seen.all(((left, right)) => left != right),
-  }
-
+  var census = Census { ids: table, queue: Queue.new(max(strokes.size / common_spacing, 8)) }
   for (left, right) in seen {
     count = replace(edit census.ids[key(left, right)], untracked)
     if count >= 2 { _ = census.add(left, right, count) }
   }
 
-  census
+  (census, seen.any(((left, right)) => left == right))
 }
 
 fn Census.add(edit self, left: u8, right: u8, count: u32) -> PairId {
   id = PairId(@pairs.size)
-  @pairs.push(Pair { count: i32(count) })
-  @halves.push((left, right))
+  @pairs.push(Pair { left, right, count: i32(count) })
   @ids[key(left, right)] = id
   id
 }

@@ -25,6 +25,9 @@ pub fn Rules.new() -> Rules {
   Rules { entries: List.filled(first_rule, Rule { left: 0, right: 0, length: 1 }) }
 }
 
+// Makes room for more rules.
+pub fn Rules.reserve(edit self, more: Int) { @entries.reserve_exact(more) }
+
 pub fn Rules.length(self, symbol: Symbol) -> Int { @entries[symbol].length }
 
 // Adds a rule, and returns its symbol.

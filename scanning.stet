@@ -14,54 +14,58 @@ const blank: u8 = 255
 const block_size = 64
 
 type Scanner {
-  cells: List<u8>,        // Stroke n is in cell n + 1, and the last block is padded.
-  size: Size,             // The number of symbols.
-  symbols: List<Symbol>,  // By code. The rules' codes follow the highest bell's.
-  rules: Rules,
+  cells: List<u8>,     // Stroke n is in cell n + 1, and the last block is padded.
+  size: Size,          // The number of symbols.
+  lengths: List<Int>,  // By code.
   census: Census,
   // Scratch space for a round. Only the blocks that have an occurrence are kept.
   blocks: List<Block>,
-  found: List<u32>,  // The last cell of each occurrence's left half.
+  found: List<u32> = [],  // The last cell of each occurrence's left half.
 }
 
 type Block { start: Int = 0, matches: u64 = 0 }
 
-fn Scanner.new(strokes: [u8], take census: Census) -> Scanner {
+// Replaces common pairs for as long as it can. Returns the codes that are left, and their census,
+// in which every pair that repeats is queued.
+fn replace_by_scanning(strokes: [u8], bell_count: Int, take census: Census) -> (List<u8>, Census) {
   block_count = strokes.size / block_size + 1
   var cells: List<u8> = [blank]
   cells.reserve_exact(block_count * block_size + 16)
   cells.extend(strokes)
   cells.grow_to(block_count * block_size + 17, blank)
-  Scanner {
+  var scanner = Scanner {
     cells,
     size: strokes.size,
-    symbols: List.filled_by(census.ids.size / 256, bell => Symbol(bell)),
-    rules: Rules.new(),
+    lengths: List.filled(bell_count, 1),
     census,
     blocks: List.filled(block_count + 1, Block {}),
-    found: [],
   }
+
+  scanner.replace_common()
+  (compacted(scanner.cells, scanner.size), take scanner.census)
 }
 
 fn Scanner.replace_common(edit self) {
-  while @symbols.size < blank
-      and @census.queue.next_common(id => @census.pairs[id].count) is some(id) {
+  for id in 1..PairId(@census.pairs.size) { @census.queue.push(id, @census.pairs[id].count) }
+  while @lengths.size < blank {
+    id = @census.queue.next_common(id => @census.pairs[id].count) else return
     if not @replace_pair(id) { return }
   }
 }
 
 // Returns false, with nothing changed, if two occurrences touch.
 simd fn Scanner.replace_pair(edit self, id: PairId) -> Bool {
-  (left, right) = @census.halves[id]
-  (left_length, right_length) = (@rules.length(@symbols[left]), @rules.length(@symbols[right]))
+  (left, right) = (u8(@census.pairs[id].left), u8(@census.pairs[id].right))
+  (left_length, right_length) = (@lengths[left], @lengths[right])
   count = Int(@census.pairs[id].count)
   @found.grow_to(count, 0)
   edit found = @found[..count]
   scan(@cells, left, right, edit @blocks)
   if not list_matches(@blocks, left_length + right_length, edit found) { return false }
 
-  code = u8(@symbols.size)
-  @symbols.push(@rules.add(@symbols[left], @symbols[right]))
+  code = u8(@lengths.size)
+  @lengths.push(left_length + right_length)
+  @census.halves.push(Halves { left, right })
   @census.ids.grow_by(256, untracked)
   @census.pairs[id].count = 0
   @size -= count
