@@ -18,7 +18,7 @@ pub const max_strokes = 1 << 30
 const untracked: PairId = 0
 
 // A pair is common if there's one in this many strokes.
-const common_spacing = 600
+const common_spacing = 500
 
 // Scanning needs symbols that fit in a byte, so the builder numbers them its own way. Bells come
 // first, and then the rules that scanning finds. Other rules start at `first_listed_code`.
