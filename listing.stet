@@ -23,7 +23,8 @@ type Neighbor = u32
 // the id of the pair that the neighbor makes. That's less than this, so it needn't be cleared.
 const unseen: u32 = 1 << 31
 
-// A gap that's next to a new symbol.
+// A gap that's next to a new symbol. Until it's tallied, `neighbor` has the gap's old pair in place
+// of a code.
 type Change { gap: Gap = 0, neighbor: Neighbor = 0 }
 
 type Shape {
@@ -72,13 +73,13 @@ fn Lister.new(codes: [u8], take census: Census) -> Lister {
 
   Lister {
     halves,
-    shapes: List.filled(first_listed_code, Shape {}),
+    shapes: List.filled(first_rule, Shape {}),
     queue,
     pair_at,
     pairs,
     pair_count,
     listed,
-    tallies: List.filled(2 * first_listed_code, 0),
+    tallies: List.filled(2 * first_rule, 0),
   }
 }
 
@@ -203,18 +204,21 @@ inline fn Lister.replace_pair(edit self, id: PairId, first: Int) {
   if (left_shape.doubled | right_shape.doubled) != untracked { @prepare_runs(id, first) }
 
   @make_room(count)
-  (change_count, neighbor_count) = join(
+
+  // Where occurrences touch, the new symbol is its own neighbor. The replaced pair is never before
+  // itself, so its left half is free to say so.
+  @pairs[id].left = code
+  change_count = join(
     @joined[first..first + count],
+    id,
     code,
     left_shape.span,
     right_shape.span,
     edit @pair_at,
     edit @pairs,
-    edit @tallies,
     edit @changes,
-    edit @neighbors,
   )
-
+  neighbor_count = tally(edit @changes[..change_count], edit @pairs, edit @tallies, edit @neighbors)
   @pairs[id].count = 0
   first_new = @pair_count
   @pairs[untracked].listed_from = @pairs[first_new].listed_from + u32(change_count)
@@ -242,21 +246,18 @@ inline fn Lister.make_room(edit self, count: Int) {
 }
 
 // Joins the two symbols at each gap, and takes the gaps on either side from their pairs. Returns
-// how many of those were tracked, and how many different neighbors they had.
+// how many of those were tracked.
 inline fn join(
   joined: [Gap],
+  id: PairId,
   code: Code,
-  left_span: Int,
-  right_span: Int,
+  left_span: u32,
+  right_span: u32,
   edit pair_at: [u32],
   edit pairs: [Pair],
-  edit tallies: [u32],
   edit changes: [Change],
-  edit neighbors: [Neighbor],
-) -> (Int, Int) {
-  var at = 0, change_count = 0, neighbor_count = 0
-  tallies[2 * nobody] = unseen + 1
-  tallies[2 * nobody + 1] = unseen + 1
+) -> Int {
+  var at = 0, change_count = 0
   while at < joined.size {
     gap = Int(joined[at])
     start = gap - left_span
@@ -269,16 +270,8 @@ inline fn join(
     while at < joined.size and joined[at] == end + left_span {
       hint.cold_path()
       pairs[replace(edit pair_at[end], untracked)].count -= 1
-      note(
-        end,
-        2 * code,
-        true,
-        edit tallies,
-        edit changes,
-        edit change_count,
-        edit neighbors,
-        edit neighbor_count,
-      )
+      changes[change_count] = Change { gap: Gap(end), neighbor: 2 * id }
+      change_count += 1
       pair_at[end + left_span] = inside
       pair_at[end + 1] = inside | code
       end += left_span + right_span
@@ -286,50 +279,38 @@ inline fn join(
     }
 
     before = replace(edit pair_at[start], untracked)
-    pairs[before].count -= 1
-    note(
-      start,
-      2 * u32(pairs[before].left),
-      before != untracked,
-      edit tallies,
-      edit changes,
-      edit change_count,
-      edit neighbors,
-      edit neighbor_count,
-    )
+    changes[change_count] = Change { gap: Gap(start), neighbor: 2 * before }
+    change_count += Int(before != untracked)
     after = replace(edit pair_at[end], untracked)
-    pairs[after].count -= 1
-    note(
-      end,
-      2 * u32(pairs[after].right) + 1,
-      after != untracked,
-      edit tallies,
-      edit changes,
-      edit change_count,
-      edit neighbors,
-      edit neighbor_count,
-    )
+    changes[change_count] = Change { gap: Gap(end), neighbor: 2 * after + 1 }
+    change_count += Int(after != untracked)
   }
 
-  (change_count, neighbor_count)
+  change_count
 }
 
-inline fn note(
-  gap: Int,
-  neighbor: Neighbor,
-  is_tracked: Bool,
-  edit tallies: [u32],
+// Takes each changed gap off its old pair's count, and adds it to its neighbor's tally. Returns how
+// many different neighbors there are.
+inline fn tally(
   edit changes: [Change],
-  edit change_count: Int,
+  edit pairs: [Pair],
+  edit tallies: [u32],
   edit neighbors: [Neighbor],
-  edit neighbor_count: Int,
-) {
-  tally = tallies[neighbor]
-  tallies[neighbor] = max(tally, unseen) + 1
-  changes[change_count] = Change { gap: Gap(gap), neighbor }
-  change_count += Int(is_tracked)
-  neighbors[neighbor_count] = neighbor
-  neighbor_count += Int(tally < unseen)
+) -> Int {
+  var neighbor_count = 0
+  for edit change in changes {
+    edit pair = pairs[change.neighbor / 2]
+    pair.count -= 1
+    (left, right) = (2 * u32(pair.left), 2 * u32(pair.right) + 1)
+    neighbor = if change.neighbor % 2 == 0 { left } else { right }
+    change.neighbor = neighbor
+    seen = tallies[neighbor]
+    tallies[neighbor] = max(seen, unseen) + 1
+    neighbors[neighbor_count] = neighbor
+    neighbor_count += Int(seen < unseen)
+  }
+
+  neighbor_count
 }
 
 // Pairs each neighbor with the new symbol, and keeps the pairs that repeat. Returns the new number

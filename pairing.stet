@@ -21,18 +21,14 @@ const untracked: PairId = 0
 const common_spacing = 500
 
 // Scanning needs symbols that fit in a byte, so the builder numbers them its own way. Bells come
-// first, and then the rules that scanning finds. Other rules start at `first_listed_code`.
+// first, and then the rules that scanning finds. Other rules start at `first_rule`.
 type Code = u32 where it < 1 << 31
-
-// Is on both sides of an untracked pair.
-const nobody = 256
-const first_listed_code = 257
 
 data Halves { left: Code, right: Code }
 
 type Pair {
-  left: Code = nobody,
-  right: Code = nobody,
+  left: Code = 0,
+  right: Code = 0,
   count: i32 = 0,  // How many could be replaced, so a run of three equal symbols counts as one.
   listed_from: u32 = 0,  // Where its gaps start in `listed`. They end where the next pair's start.
 }
@@ -86,10 +82,10 @@ simd fn renumber(edit codes: [u32], bell_count: u32, scanned: u32) {
 inline fn symbol(code: u32, bell_count: u32, scanned: u32) -> Symbol {
   if code < bell_count {
     code
-  } else if code < first_listed_code {
+  } else if code < first_rule {
     code - bell_count + first_rule
   } else {
-    code - (first_listed_code - first_rule) + scanned
+    code + scanned
   }
 }
 
