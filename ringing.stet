@@ -17,6 +17,10 @@ const symbols = "1234567890ETABCD"
 type Row = [u8; max_bells]
 const rounds: Row = [1, 2, 3, 4, 5, 6, 7, 8, 9, 10, 11, 12, 13, 14, 15, 16]
 
+// For each place, the place that its bell comes from.
+type Order = [u8; max_bells]
+const unmoved: Order = [0, 1, 2, 3, 4, 5, 6, 7, 8, 9, 10, 11, 12, 13, 14, 15]
+
 // Bit n swaps the bells in places n and n + 1. No two neighboring bits are set.
 type Change = u16
 
@@ -91,16 +95,19 @@ fn Method.places_made(self, change: Change) -> Text {
 }
 
 // Returns the strokes of `rows` different rows, starting with rounds. The seed chooses the calls.
-pub fn Method.ring(self, rows: Size, seed: Int) -> List<u8> fails TooManyRows {
+pub simd fn Method.ring(self, rows: Size, seed: Int) -> List<u8> fails TooManyRows {
   tested claim if succeeds { result.size == rows * @bells }
 
-  var strokes = List<u8>()
-  for lead_head in @compose(rows.ceil_div(2 * @bells), seed) {
-    var row = lead_head
-    strokes.extend(row[..@bells])
-    for change in @changes {
-      row = changed(row, change)
-      strokes.extend(row[..@bells])
+  lead = @lead_orders()
+  heads = @compose(lead[lead.size - 1], rows.ceil_div(lead.size), seed)
+
+  // Each row is written with all 16 places, and the next overwrites those beyond the method's
+  // bells.
+  var strokes = List.filled(heads.size * lead.size * @bells + max_bells, u8(0)), at = 0
+  for head in heads {
+    for order in lead {
+      strokes[at..at + max_bells].copy_from(reordered(head, order))
+      at += @bells
     }
   }
 
@@ -108,19 +115,28 @@ pub fn Method.ring(self, rows: Size, seed: Int) -> List<u8> fails TooManyRows {
   strokes
 }
 
+// Every lead moves its bells in the same way, so each of its rows is a fixed order of its first.
+fn Method.lead_orders(self) -> List<Order> {
+  var orders: List<Order> = [unmoved]
+  for change in @changes { orders.push(changed(orders[orders.size - 1], change)) }
+  orders
+}
+
 // Returns the first row of each lead, found by a depth-first search that tries each lead once.
 //
 // A lead is symmetrical, so two leads have a row in common only if they start with the same row, or
 // one is the other backward. That's why only their first and last rows need remembering.
-fn Method.compose(self, leads: Int, seed: Int) -> List<Row> fails TooManyRows {
-  var rng = random.new(seed), tried = Set.of([rounds, @lead_end(rounds)])
+simd fn Method.compose(self, to_end: Order, leads: Int, seed: Int) -> List<Row> fails TooManyRows {
+  to_next = Call.all.map(call => changed(to_end, @call_change(call)))
+  var rng = random.new(seed), tried = Set.of([key(rounds), key(reordered(rounds, to_end))])
   var heads: List<Row> = [rounds], longest = 1
   while heads.size < leads {
     head = heads.last() else fail TooManyRows { found: longest * 2 * @bells }
-    end = @lead_end(head)
-    options = calls_to_try(edit rng).map(call => changed(end, @call_change(call)))
-    if options.first_where(option => not tried.has(option)) is some(next) {
-      tried.extend([next, @lead_end(next)])
+    calls = calls_to_try(edit rng)
+    if calls.first_where(call => not tried.has(key(reordered(head, to_next[Int(call)]))))
+        is some(call) {
+      next = reordered(head, to_next[Int(call)])
+      tried.extend([key(next), key(reordered(next, to_end))])
       heads.push(next)
       longest = max(longest, heads.size)
     } else {
@@ -129,6 +145,18 @@ fn Method.compose(self, leads: Int, seed: Int) -> List<Row> fails TooManyRows {
   }
 
   heads
+}
+
+// A row in four bits for each place, which are enough to tell the bells apart.
+inline fn key(row: Row) -> u64 {
+  low_bits: u64 = 0x0f0f_0f0f_0f0f_0f0f
+  (row.load_le64(0) & low_bits) | ((row.load_le64(8) & low_bits) << 4)
+}
+
+inline fn reordered(row: Row, order: Order) -> Row {
+  var next = row
+  for place in 0..max_bells { next[place] = row[order[place] % max_bells] }
+  next
 }
 
 // Most leads are plain, and singles are rare.

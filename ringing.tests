@@ -61,3 +61,48 @@ test "seeds give different methods and different calls" {
   expect method.notation() != Method.invent(8, 2).notation()
   expect method.ring(500, 1) == method.ring(500, 1) and method.ring(500, 1) != method.ring(500, 2)
 }
+
+// The plain version of `ring`, which makes each change in turn.
+fn Method.plain_ring(self, rows: Size, seed: Int) -> List<u8> fails TooManyRows {
+  var strokes = List<u8>()
+  for lead_head in @plain_compose(rows.ceil_div(2 * @bells), seed) {
+    var row = lead_head
+    strokes.extend(row[..@bells])
+    for change in @changes {
+      row = changed(row, change)
+      strokes.extend(row[..@bells])
+    }
+  }
+
+  strokes.truncate(rows * @bells)
+  strokes
+}
+
+fn Method.plain_compose(self, leads: Int, seed: Int) -> List<Row> fails TooManyRows {
+  var rng = random.new(seed), tried = Set.of([rounds, @lead_end(rounds)])
+  var heads: List<Row> = [rounds], longest = 1
+  while heads.size < leads {
+    head = heads.last() else fail TooManyRows { found: longest * 2 * @bells }
+    end = @lead_end(head)
+    options = calls_to_try(edit rng).map(call => changed(end, @call_change(call)))
+    if options.first_where(option => not tried.has(option)) is some(next) {
+      tried.extend([next, @lead_end(next)])
+      heads.push(next)
+      longest = max(longest, heads.size)
+    } else {
+      heads.pop()
+    }
+  }
+
+  heads
+}
+
+test "ringing is the same as the plain version's" (bells: BellCount, rows: u16, seed: Int) {
+  method = Method.invent(bells, seed)
+  plain = method.plain_ring(rows % 2000, seed) catch e {
+    expect (method.ring(rows % 2000, seed).size catch fast { -fast.found }) == -e.found
+    return
+  }
+
+  expect method.ring(rows % 2000, seed) == plain
+}
