@@ -41,3 +41,15 @@ pub inline fn Packed.visit_while(self, from: Int, to: Int, visit: fn(Symbol) -> 
 
   to
 }
+
+// Fills `out` with the symbols from an index on.
+pub simd fn Packed.copy_to(self, from: Size, edit out: [u64]) {
+  match self {
+    :narrow(symbols) => {
+      for index, symbol in symbols[from..from + out.size] { out[index] = symbol }
+    }
+    :wide(symbols) => {
+      for index, symbol in symbols[from..from + out.size] { out[index] = symbol }
+    }
+  }
+}

@@ -146,3 +146,61 @@ test "the last symbol of 16 bits and the first of 17 both play" {
   top = [last, last - 1, 256, last]
   expect_plays(load(written(halves, top).save()), expanded(halves, top))
 }
+
+// The plain version of `save`, given the file's numbers.
+fn plain_file(numbers: [u64]) -> List<u8> {
+  var bytes = header.list()
+  for number in numbers { leb128.put(edit bytes, number) }
+  bytes.put_le32(crc.crc32(0, bytes))
+  bytes
+}
+
+fn numbers_of(strokes: [u8]) -> List<u64> {
+  (table, top) = pairing.find_rules(strokes)
+  entries = table.entries[first_rule..]
+  var numbers: List<u64> = [u64(strokes.size), u64(entries.size), u64(top.size)]
+  for rule in entries {
+    numbers.extend([u64(rule.left), u64(rule.right), u64(rule.length)])
+  }
+
+  numbers + top.map(symbol => u64(symbol))
+}
+
+test "a full peal is saved as the plain version would, and takes the quick way back" {
+  original = ringing.Method.invent(each(8, 12), 1).ring(5040, 1)
+  saved = build(original).save()
+  expect saved == plain_file(numbers_of(original))
+  expect load_small(saved)?.strokes(0, original.size) == original
+  expect load_any(saved).save() == saved
+}
+
+// Each file has a true checksum, so it's the other checks that have to agree.
+test "the quick loader takes just the files that the plain one does" (seed: u32) {
+  var rng = random.new(seed)
+  strokes = List.filled_by(rng.below(80), _ => u8(rng.below(4)))
+  var bytes = plain_file(numbers_of(strokes))
+  bytes.truncate(bytes.size - 4)
+  for _ in 0..rng.below(3) {
+    at = header.size + rng.below(bytes.size - header.size)
+    match rng.below(4) {
+      0 => bytes[at] = u8(rng.below(5))
+      1 => bytes[at] ^= u8(1) << rng.below(8)
+      2 => bytes.insert(at, u8(rng.below(256)))
+      // This pads a number with a zero digit, which leaves it the same.
+      else => if bytes[at] < 0x80 { bytes.replace_range(at, at + 1, [bytes[at] | 0x80, 0]) }
+    }
+  }
+
+  bytes.put_le32(crc.crc32(0, bytes))
+  plain = load_any(bytes) catch _ {
+    expect load_small(bytes) is none
+    return
+  }
+
+  expect load_small(bytes)?.save() == plain.save()
+}
+
+test "lengths of every size are saved" {
+  grammar = written(doublings(62), [317, 7])
+  expect load(grammar.save()).strokes((1 << 62) - 3, 4) == [2, 1, 2, 7]
+}

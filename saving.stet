@@ -13,6 +13,7 @@ part of peal
 
 import crc
 import leb128
+import ./varints
 
 const header: [u8] = "PEAL\x01"
 
@@ -46,14 +47,23 @@ Damaged is Shown {
 
 pub fn Grammar.save(self) -> List<u8> {
   var bytes = header.list()
+  bytes.reserve(6 * @rule_count() + 3 * @top.size())
   for count in [@size, @rule_count(), @top.size()] { leb128.put(edit bytes, u64(count)) }
-  for rule in first_rule..@symbols.words.size {
-    leb128.put(edit bytes, @symbols.left(Symbol(rule)))
-    leb128.put(edit bytes, @symbols.right(Symbol(rule)))
-    leb128.put(edit bytes, u64(length(@symbols.words[rule])))
-  }
 
-  for index in 0..@top.size() { leb128.put(edit bytes, @top.get(index)) }
+  varints.put_all(edit bytes, 3 * @rule_count(), (first, edit numbers) => {
+    for index in 0..numbers.size / 3 {
+      rule = Symbol(first_rule + first / 3 + index)
+      numbers[3 * index] = @symbols.left(rule)
+      numbers[3 * index + 1] = @symbols.right(rule)
+      numbers[3 * index + 2] = u64(length(@symbols.words[rule]))
+    }
+  })
+
+  varints.put_all(
+    edit bytes,
+    @top.size(),
+    (first, edit numbers) => @top.copy_to(first, edit numbers),
+  )
   bytes.put_le32(crc.crc32(0, bytes))
   bytes
 }
@@ -64,6 +74,36 @@ pub fn load(bytes: [u8]) -> Grammar fails Damaged {
   claim never panics
   claim terminates
 
+  load_small(bytes) else load_any(bytes)
+}
+
+// Decodes all the numbers at once. Returns none if anything is wrong, or a number is too large for
+// that, which takes a peal of 2^28 strokes.
+fn load_small(bytes: [u8]) -> Grammar? {
+  end = bytes.size - 4
+  if end <= header.size or not bytes.starts_with(header) { return none }
+  if bytes.load_le32(end) != crc.crc32(0, bytes[..end]) { return none }
+  numbers = try varints.read_small(bytes, header.size, end)
+  [size, rule_count, top_size, ..] = numbers else return none
+  top_start = 3 + 3 * Int(rule_count)
+  if numbers.size != top_start + top_size { return none }
+
+  var rules = Rules.new()
+  rules.reserve(rule_count)
+  for at in 3..top_start by 3 {
+    (left, right) = (numbers[at], numbers[at + 1])
+    if max(left, right) >= rules.entries.size { return none }
+    if rules.length(left) + rules.length(right) != numbers[at + 2] { return none }
+    _ = rules.add(left, right)
+  }
+
+  top = numbers[top_start..]
+  if top.max() is some(highest) and highest >= rules.entries.size { return none }
+  Grammar.assemble(rules, top, size)
+}
+
+// Reads one number at a time, and says what's wrong with a file.
+fn load_any(bytes: [u8]) -> Grammar fails Damaged {
   if header.starts_with(bytes) { fail :truncated }
   if not bytes.starts_with(header) { fail :not_a_grammar }
 

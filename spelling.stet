@@ -5,6 +5,7 @@
 // stroke in each of the other seven. If the bells are all from 1 to 16, as a tower's are, they take
 // four bits each, and the high halves of those bytes hold another seven strokes.
 
+import hint
 import ./packed { Packed }
 import ./rules { Rules, Symbol, first_rule }
 
@@ -12,7 +13,7 @@ pub const max_spelled = 14
 
 const stroke_bytes: u64 = 0x00ff_ffff_ffff_ffff
 
-pub type Word = Int
+pub type Word = Int where -Int.max_value() <= it < (max_spelled + 1) << 56
 
 pub type Spellings {
   pub readonly words: List<Word>,
@@ -36,7 +37,7 @@ pub fn Spellings.of(rules: Rules, top: [Symbol]) -> Spellings {
 
   is_tower = has_only_tower_bells(halves) and has_only_tower_bells(top)
   (code, longest) = if is_tower { (tower_code, max_spelled) } else { (byte_code, 7) }
-  var words = List.filled(count, 0)
+  var words = List.filled(count, Word(0))
   for bell in 0..first_rule {
     words[bell] = (1 << 56) | Int((u64(bell) -% code.lowest) & code.mask & 0xff)
   }
@@ -65,7 +66,9 @@ simd fn has_only_tower_bells(symbols: [Symbol]) -> Bool {
 pub inline fn is_short(word: Word) -> Bool { word >= 0 }
 
 pub inline fn length(word: Word) -> Int {
-  if is_short(word) { word >> 56 } else { -word }
+  if is_short(word) { return word >> 56 }
+  hint.cold_path()
+  -word
 }
 
 pub inline fn Spellings.left(self, rule: Symbol) -> Symbol {

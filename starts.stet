@@ -22,13 +22,15 @@ pub inline fn Starts.of(count: Size, size: Int, length_of: fn(Int) -> Int) -> St
     return :listed(starts)
   }
 
-  var bits = List.filled(size.ceil_div(64), u64(0))
-  if not visit_starts(count, size, length_of, (_, start) => {
-    bits[start >> 6] |= u64(1) << (start & 63)
-  }) {
-    return none
-  }
+  // The word that's being marked is kept in a register, so that no store has to be read back.
+  var bits = List.filled(size.ceil_div(64), u64(0)), word: u64 = 0, word_at = 0
+  adds_up = visit_starts(count, size, length_of, (_, start) => {
+    word = (if start >> 6 == word_at { word } else { 0 }) | (u64(1) << (start & 63))
+    word_at = start >> 6
+    bits[word_at] = word
+  })
 
+  if not adds_up { return none }
   :marked(Marks { counts: running_counts(bits), bits })
 }
 
@@ -41,10 +43,9 @@ inline fn visit_starts(
 ) -> Bool {
   var start = 0
   for index in 0..count {
-    length = length_of(index)
-    if not 0 < length <= size - start { return false }
+    if start >= size { return false }
     visit(index, start)
-    start += length
+    start = start.checked_add(length_of(index)) else return false
   }
 
   start == size
