@@ -53,3 +53,10 @@ pub simd fn Packed.copy_to(self, from: Size, edit out: [u64]) {
     }
   }
 }
+
+pub inline fn Packed.prefetch(self, index: Int) {
+  match self {
+    :narrow(symbols) => symbols.prefetch(index)
+    :wide(symbols) => symbols.prefetch(index)
+  }
+}

@@ -6,7 +6,7 @@
 part of peal
 
 // About ten rows' worth. Larger batches gain little, and waste more after a jump.
-const batch_size = 24
+const batch_size = 32
 
 // Spelling the last symbol writes one byte more than it could have.
 const buffer_size = max_spelled * batch_size + 1
@@ -19,6 +19,7 @@ pub simd fn Grammar.stroke_at(self, position: Int) -> u8? {
   claim never allocates
 
   if not 0 <= position < @size { return none }
+  @top.prefetch(@starts.near(position) + 16)
   (index, top_offset) = @starts.locate(position)
   (word, offset) = @symbols.descend(@top.get(index), top_offset, _ => {})
   @symbols.code.stroke(word, offset)
@@ -80,6 +81,10 @@ type Cursor {
 
 inline fn Grammar.cursor_at(self, position: Int) -> Cursor {
   if position == @size { return Cursor { next_top: @top.size() } }
+
+  // Fetch the first batch's symbols while the marks are on their way.
+  near = @starts.near(position)
+  for ahead in [0, batch_size, 2 * batch_size] { @top.prefetch(near + ahead) }
   (next_top, skip) = @starts.locate(position)
   Cursor { next_top, skip }
 }

@@ -69,6 +69,12 @@ pub inline fn Starts.locate(self, position: Int) -> (Size, Int) {
   }
 }
 
+// Returns an index a little before the one that `locate` will, from a table that's likelier to be
+// in the cache. It's only a hint for prefetching.
+pub inline fn Starts.near(self, position: Int) -> Int {
+  if self is :marked(marks) { marks.counts[position >> 7] } else { 0 }
+}
+
 fn search(starts: [Int], position: Int) -> (Size, Int) {
   index = starts.partition_point(start => start <= position) - 1
   (index, position - starts[index])
