@@ -93,7 +93,7 @@ simd fn list_gaps(
   require pair_at.size == codes.size + 1, codes.size <= max_strokes
 
   for gap in reverse 1..codes.size {
-    place(Gap(gap), ids[key(codes[gap - 1], codes[gap])], edit pairs, edit pair_at, edit listed)
+    place(Gap(gap), ids[codes.load_be16(gap - 1)], edit pairs, edit pair_at, edit listed)
   }
 }
 
@@ -204,6 +204,10 @@ inline fn Lister.replace_pair(edit self, id: PairId, first: Int) {
   if (left_shape.doubled | right_shape.doubled) != untracked { @prepare_runs(id, first) }
 
   @make_room(count)
+  if count == 2 and @joined[first + 1] - @joined[first] != left_shape.span + right_shape.span {
+    @pairs[id].count = 0
+    return @join_two([@joined[first], @joined[first + 1]], code, left_shape.span, right_shape.span)
+  }
 
   // Where occurrences touch, the new symbol is its own neighbor. The replaced pair is never before
   // itself, so its left half is free to say so.
@@ -229,6 +233,42 @@ inline fn Lister.replace_pair(edit self, id: PairId, first: Int) {
   doubled = @tallies[2 * Int(code)]
   if doubled != untracked { @track_runs(doubled) }
   for new in first_new..@pair_count { @queue.push(PairId(new), @pairs[new].count) }
+}
+
+// Half of all rules replace just two occurrences. If those don't touch, they need no tallies.
+inline fn Lister.join_two(edit self, gaps: [Gap; 2], code: Code, left_span: u32, right_span: u32) {
+  for gap in gaps {
+    @pair_at[gap] = inside
+    @pair_at[Int(gap) - left_span + 1] = inside | code
+  }
+
+  if @take_two(gaps[0] - left_span, gaps[1] - left_span) is some(before) {
+    @add_twice(@pairs[before].left, code, gaps[0] - left_span, gaps[1] - left_span)
+  }
+
+  if @take_two(gaps[0] + right_span, gaps[1] + right_span) is some(after) {
+    @add_twice(code, @pairs[after].right, gaps[0] + right_span, gaps[1] + right_span)
+  }
+}
+
+// Takes two gaps from their pairs. If they had the same tracked pair, returns it.
+inline fn Lister.take_two(edit self, one: Gap, other: Gap) -> PairId? {
+  id = replace(edit @pair_at[one], untracked)
+  other_id = replace(edit @pair_at[other], untracked)
+  @pairs[id].count -= 1
+  @pairs[other_id].count -= 1
+  if (id == other_id) & (id != untracked) { id } else { none }
+}
+
+fn Lister.add_twice(edit self, left: Code, right: Code, first: Gap, second: Gap) {
+  id = PairId(@pair_count)
+  from = @pairs[id].listed_from
+  @pairs[id] = Pair { left, right, count: 2, listed_from: from }
+  @pairs[id + 1].listed_from = from + 2
+  @pair_count += 1
+  (@listed[from], @listed[from + 1]) = (first, second)
+  (@pair_at[first], @pair_at[second]) = (id, id)
+  @queue.push(id, 2)
 }
 
 // Each occurrence can change two gaps. Lists grow a little at a time, so that the memory that's

@@ -41,6 +41,7 @@ type Census {
   queue: Queue,
 }
 
+// This is also what `load_be16` reads from two neighboring bytes.
 inline fn key(left: u8, right: u8) -> Int { 256 * Int(left) + right }
 
 // Returns the rules, and the top-level sequence.
@@ -91,21 +92,33 @@ inline fn symbol(code: u32, bell_count: u32, scanned: u32) -> Symbol {
 
 // Numbers the pairs in order of first appearance, and counts them with any overlaps. Also returns
 // whether any bell comes twice in a row.
-fn Census.of(strokes: [u8], bell_count: Int) -> (Census, Bool) {
-  var table = List.filled(256 * bell_count, u32(0)), seen = List<(u8, u8)>()
-  for at in 1..strokes.size {
-    pair = key(strokes[at - 1], strokes[at])
-    if table[pair] == 0 { seen.push((strokes[at - 1], strokes[at])) }
-    table[pair] += 1
+simd fn Census.of(strokes: [u8], bell_count: Int) -> (Census, Bool) {
+  var counts = List.filled(256 * bell_count, u32(0)), distinct = 0
+  count_pairs(strokes, edit counts)
+  for count in counts { distinct += Int(count > 0) }
+
+  // In ringing every pair soon appears, so this pass is short.
+  var census = Census {
+    ids: List.filled(counts.size, untracked),
+    queue: Queue.new(max(strokes.size / common_spacing, 8)),
   }
 
-  var census = Census { ids: table, queue: Queue.new(max(strokes.size / common_spacing, 8)) }
-  for (left, right) in seen {
-    count = replace(edit census.ids[key(left, right)], untracked)
+  var has_runs = false, at = 0
+  while distinct > 0 {
+    (left, right) = (strokes[at], strokes[at + 1])
+    at += 1
+    count = replace(edit counts[key(left, right)], 0)
+    if count == 0 { continue }
+    distinct -= 1
+    has_runs |= left == right
     if count >= 2 { _ = census.add(left, right, count) }
   }
 
-  (census, seen.any(((left, right)) => left == right))
+  (census, has_runs)
+}
+
+fn count_pairs(strokes: [u8], edit counts: [u32]) {
+  for at in 0..strokes.size - 1 { counts[strokes.load_be16(at)] += 1 }
 }
 
 fn Census.add(edit self, left: u8, right: u8, count: u32) -> PairId {
