@@ -24,6 +24,13 @@ pub inline fn Packed.get(self, index: Int) -> Symbol {
   }
 }
 
+pub inline fn Packed.get_two(self, index: Int) -> (Symbol, Symbol) {
+  match self {
+    :narrow(symbols) => (symbols[index], symbols[index + 1])
+    :wide(symbols) => (symbols[index], symbols[index + 1])
+  }
+}
+
 // Calls `visit` with each symbol in a range until it returns false, and returns where it stopped.
 pub inline fn Packed.visit_while(self, from: Int, to: Int, visit: fn(Symbol) -> Bool) -> Int {
   match self {

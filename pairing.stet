@@ -92,29 +92,26 @@ inline fn symbol(code: u32, bell_count: u32, scanned: u32) -> Symbol {
 
 // Numbers the pairs in order of first appearance, and counts them with any overlaps. Also returns
 // whether any bell comes twice in a row.
-simd fn Census.of(strokes: [u8], bell_count: Int) -> (Census, Bool) {
-  var counts = List.filled(256 * bell_count, u32(0)), distinct = 0
+fn Census.of(strokes: [u8], bell_count: Int) -> (Census, Bool) {
+  var counts = List.filled(256 * bell_count, u32(0))
   count_pairs(strokes, edit counts)
-  for count in counts { distinct += Int(count > 0) }
 
-  // In ringing every pair soon appears, so this pass is short.
-  var census = Census {
-    ids: List.filled(counts.size, untracked),
-    queue: Queue.new(max(strokes.size / common_spacing, 8)),
+  // In ringing every pair soon appears, so this pass is short. It leaves the table empty.
+  var found = List<(u8, u8, u32)>(), unfound = strokes.size - 1, at = 0
+  while unfound > 0 {
+    (left, right) = (strokes[at], strokes[at + 1])
+    count = replace(edit counts[key(left, right)], 0)
+    if count > 0 { found.push((left, right, count)) }
+    unfound -= count
+    at += 1
   }
 
-  var has_runs = false, at = 0
-  while distinct > 0 {
-    (left, right) = (strokes[at], strokes[at + 1])
-    at += 1
-    count = replace(edit counts[key(left, right)], 0)
-    if count == 0 { continue }
-    distinct -= 1
-    has_runs |= left == right
+  var census = Census { ids: counts, queue: Queue.new(max(strokes.size / common_spacing, 8)) }
+  for (left, right, count) in found {
     if count >= 2 { _ = census.add(left, right, count) }
   }
 
-  (census, has_runs)
+  (census, found.any(((left, right, _)) => left == right))
 }
 
 fn count_pairs(strokes: [u8], edit counts: [u32]) {

@@ -98,7 +98,15 @@ simd fn Grammar.unpack(self, edit cursor: Cursor, edit buffer: Buffer, count: In
   words = @symbols.words[..]
   var end = 0, to_spell = count
   while to_spell > 0 {
-    if cursor.pending.is_empty() {
+    if cursor.pending.last() is some(symbol) {
+      word = words[symbol]
+      if is_short(word) {
+        cursor.pending.pop()
+        end = code.spell(word, edit buffer, end)
+        to_spell -= 1
+        continue
+      }
+    } else {
       last = min(cursor.next_top + to_spell, @top.size())
       stop = @top.visit_while(cursor.next_top, last, symbol => {
         word = words[symbol]

@@ -53,8 +53,9 @@ pub fn Grammar.save(self) -> List<u8> {
   varints.put_all(edit bytes, 3 * @rule_count(), (first, edit numbers) => {
     for index in 0..numbers.size / 3 {
       rule = Symbol(first_rule + first / 3 + index)
-      numbers[3 * index] = @symbols.left(rule)
-      numbers[3 * index + 1] = @symbols.right(rule)
+      (left, right) = @symbols.halves_of(rule)
+      numbers[3 * index] = left
+      numbers[3 * index + 1] = right
       numbers[3 * index + 2] = u64(length(@symbols.words[rule]))
     }
   })

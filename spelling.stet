@@ -5,7 +5,6 @@
 // stroke in each of the other seven. If the bells are all from 1 to 16, as a tower's are, they take
 // four bits each, and the high halves of those bytes hold another seven strokes.
 
-import hint
 import ./packed { Packed }
 import ./rules { Rules, Symbol, first_rule }
 
@@ -66,17 +65,11 @@ simd fn has_only_tower_bells(symbols: [Symbol]) -> Bool {
 pub inline fn is_short(word: Word) -> Bool { word >= 0 }
 
 pub inline fn length(word: Word) -> Int {
-  if is_short(word) { return word >> 56 }
-  hint.cold_path()
-  -word
+  if is_short(word) { word >> 56 } else { -word }
 }
 
-pub inline fn Spellings.left(self, rule: Symbol) -> Symbol {
-  @halves.get(2 * (Int(rule) - first_rule))
-}
-
-pub inline fn Spellings.right(self, rule: Symbol) -> Symbol {
-  @halves.get(2 * (Int(rule) - first_rule) + 1)
+pub inline fn Spellings.halves_of(self, rule: Symbol) -> (Symbol, Symbol) {
+  @halves.get_two(2 * (Int(rule) - first_rule))
 }
 
 // Returns the word of the short symbol that's at an offset in a symbol's expansion, and the offset
@@ -91,7 +84,7 @@ pub inline fn Spellings.descend(
   loop {
     word = @words[symbol]
     if is_short(word) { return (word, offset) }
-    (left, right) = (@left(symbol), @right(symbol))
+    (left, right) = @halves_of(symbol)
     left_length = length(@words[left])
     if offset < left_length {
       defer(right)
