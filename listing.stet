@@ -36,6 +36,9 @@ type Shape {
 const batch_gaps = 2048
 const max_batch_pairs = 256
 
+// With fewer gaps than this everything stays in the cache, and prefetching only costs time.
+const prefetched_size = 100_000
+
 type Lister {
   halves: List<Halves>,
   shapes: List<Shape>,  // By code.
@@ -134,6 +137,8 @@ simd fn Lister.replace_batch(edit self, count: Int, first: Int) -> Int {
   waiting =
     @queue.by_count[count][first..].first_items(min(batch_gaps / count + 1, max_batch_pairs))
   waiting_count = waiting.size
+
+  // Those that still repeat, and of them, those that still have this count.
   var alive = [untracked; max_batch_pairs], alive_count = 0
   var ready = [untracked; max_batch_pairs + 1], ready_count = 0
   for id in waiting {
@@ -145,7 +150,7 @@ simd fn Lister.replace_batch(edit self, count: Int, first: Int) -> Int {
 
   ready[ready_count] = untracked
   @joined.grow_to(ready_count * count + 1, 0)
-  is_large = @pair_at.size > 100_000
+  is_large = @pair_at.size > prefetched_size
   if is_large {
     for id in ready[..ready_count] {
       @listed.prefetch(@pairs[id].listed_from)

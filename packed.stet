@@ -5,10 +5,16 @@ import ./rules { Symbol }
 pub type Packed = narrow(List<u16>) | wide(List<Symbol>)
 
 pub fn Packed.of(symbols: [Symbol], symbol_count: Int) -> Packed {
+  proved require every symbol in symbols { symbol < symbol_count }
+
   if symbol_count <= 1 << 16 { :narrow(narrowed(symbols)) } else { :wide(symbols.list()) }
 }
 
-simd fn narrowed(symbols: [Symbol]) -> List<u16> { symbols.map(symbol => u16(symbol)) }
+simd fn narrowed(symbols: [Symbol]) -> List<u16> {
+  proved require every symbol in symbols { symbol < 1 << 16 }
+
+  symbols.map(symbol => u16(symbol))
+}
 
 pub inline fn Packed.size(self) -> Size {
   match self {

@@ -3,6 +3,9 @@
 //
 // All of a pair's occurrences appear in the round that makes its newer symbol, and after that its
 // count only falls. So a pair that doesn't repeat at first never will, and isn't tracked at all.
+//
+// The first few dozen rules are found by scanning, and the rest by listing. They share one queue,
+// so where one hands over to the other doesn't change the grammar.
 
 part listing, scanning
 
@@ -17,7 +20,7 @@ pub const max_strokes = 1 << 30
 // Stands for every pair that isn't tracked, and for the two ends of the sequence.
 const untracked: PairId = 0
 
-// A pair is common if there's one in this many strokes.
+// A pair is common, and worth a scan, if there's one in this many strokes.
 const common_spacing = 500
 
 // Scanning needs symbols that fit in a byte, so the builder numbers them its own way. Bells come

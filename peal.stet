@@ -20,8 +20,7 @@ pub type Grammar {
   starts: Starts,
   pub readonly size: Int,  // The number of strokes.
 }
-  tested claim every index in 0..@top.size() { @top.get(index) < @symbols.words.size }
-  tested claim @size == total_length(@symbols, @top)
+  claim every index in 0..@top.size() { @top.get(index) < @symbols.words.size }
 
 spec fn total_length(symbols: Spellings, top: Packed) -> Int {
   range_list(0, top.size()).sum(index => length(symbols.words[top.get(index)]))
@@ -48,7 +47,10 @@ pub fn build(strokes: [u8]) -> Grammar fails TooLong {
 
 // Returns none if the top level's lengths don't add up to `size`.
 simd fn Grammar.assemble(rules: Rules, top: [Symbol], size: Int) -> Grammar? {
-  require size >= 0
+  require size >= 0, every symbol in top { symbol < rules.entries.size }
+  tested claim if result is some(grammar) {
+    grammar.size == total_length(grammar.symbols, grammar.top)
+  }
 
   symbols = Spellings.of(rules, top)
   words = symbols.words[..]

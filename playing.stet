@@ -5,7 +5,7 @@
 
 part of peal
 
-// About ten rows' worth. Larger batches gain little, and waste more after a jump.
+// This many symbols are about ten rows. Larger batches gain little, and waste more after a jump.
 const batch_size = 32
 
 // Spelling the last symbol writes one byte more than it could have.

@@ -13,6 +13,7 @@ pub data Rule { left: Symbol, right: Symbol, length: Int }
 pub type Rules { pub readonly entries: List<Rule> }
   claim first_rule <= @entries.size <= max_symbols
   claim every bell in 0..first_rule { @entries[bell].length == 1 }
+  claim every entry in @entries { entry.length >= 1 }
   // No rule is part of itself, and every length adds up.
   claim every symbol in first_rule..@entries.size {
     rule = @entries[symbol]

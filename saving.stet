@@ -87,14 +87,15 @@ fn load_small(bytes: [u8]) -> Grammar? {
   numbers = try varints.read_small(bytes, header.size, end)
   [size, rule_count, top_size, ..] = numbers else return none
   top_start = 3 + 3 * Int(rule_count)
-  if numbers.size != top_start + top_size { return none }
+  if rule_count > max_symbols - first_rule or numbers.size != top_start + top_size { return none }
 
   var rules = Rules.new()
   rules.reserve(rule_count)
-  for at in 3..top_start by 3 {
+  for rule in 0..Int(rule_count) {
+    at = 3 + 3 * rule
     (left, right) = (numbers[at], numbers[at + 1])
     if max(left, right) >= rules.entries.size { return none }
-    if rules.length(left) + rules.length(right) != numbers[at + 2] { return none }
+    if rules.length(left).checked_add(rules.length(right)) != numbers[at + 2] { return none }
     _ = rules.add(left, right)
   }
 

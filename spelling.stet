@@ -27,6 +27,13 @@ const tower_code = Code { mask: 0x000f_0f0f_0f0f_0f0f, lowest: 0x0001_0101_0101_
 const byte_code = Code { mask: stroke_bytes, lowest: 0 }
 
 pub fn Spellings.of(rules: Rules, top: [Symbol]) -> Spellings {
+  claim result.words.size == rules.entries.size
+  tested claim every symbol in first_rule..rules.entries.size {
+    rule = rules.entries[symbol]
+    result.halves_of(Symbol(symbol)) == (rule.left, rule.right)
+      and length(result.words[symbol]) == rule.length
+  }
+
   count = rules.entries.size
   var halves = List.filled(2 * (count - first_rule), Symbol(0))
   for index, rule in rules.entries[first_rule..] {
@@ -46,7 +53,7 @@ pub fn Spellings.of(rules: Rules, top: [Symbol]) -> Spellings {
     words[symbol] = if rule.length > longest {
       -rule.length
     } else {
-      code.join(words[rule.left], words[rule.right])
+      (rule.length << 56) + code.join(words[rule.left], words[rule.right])
     }
   }
 
@@ -96,11 +103,10 @@ pub inline fn Spellings.descend(
   }
 }
 
-// Returns the word for two short symbols in a row, which together have to be short too.
-inline fn Code.join(self, left: Word, right: Word) -> Word {
+// Returns the strokes of two short symbols in a row, which together have to be short too.
+inline fn Code.join(self, left: Word, right: Word) -> Int {
   strokes = @widened(left) | (@widened(right) <<% (8 * ((left >> 56) & 15)))
-  packed = (u64.wrap(strokes) & stroke_bytes) | (u64.wrap(strokes >> 56) <<% 4)
-  (((left >> 56) + (right >> 56)) << 56) | Int.wrap(packed)
+  Int((u64.wrap(strokes) | (u64.wrap(strokes >> 56) <<% 4)) & stroke_bytes)
 }
 
 // Gives each of a short word's strokes a byte.

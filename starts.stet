@@ -3,6 +3,9 @@
 // Marks take 1.25 bits for each stroke, so with longer symbols than this a list is smaller.
 const longest_marked_mean = 51
 
+// The marks are counted in 32 bits.
+const max_marked = 1 << 31
+
 pub type Starts = marked(Marks) | listed(List<Int>)
 
 // A bit for each stroke, which is set where a symbol starts, and the number of starts before each
@@ -13,7 +16,7 @@ type Marks { bits: List<u64>, counts: List<u32> }
 pub inline fn Starts.of(count: Size, size: Int, length_of: fn(Int) -> Int) -> Starts? {
   require size >= 0
 
-  if size / longest_marked_mean >= count or count > u32.max_value() {
+  if size / longest_marked_mean >= count or size > max_marked {
     var starts = List.filled(count, 0)
     if not visit_starts(count, size, length_of, (index, start) => { starts[index] = start }) {
       return none
@@ -52,10 +55,12 @@ inline fn visit_starts(
 }
 
 simd fn running_counts(bits: [u64]) -> List<u32> {
-  var counts = List.filled(bits.size.ceil_div(2), u32(0))
+  require bits.size <= max_marked / 64
+
+  var counts = List.filled(bits.size.ceil_div(2), u32(0)), count = 0
   for pair in 1..counts.size {
-    ones = bits[2 * pair - 2].count_ones() + bits[2 * pair - 1].count_ones()
-    counts[pair] = counts[pair - 1] + u32(ones)
+    count += bits[2 * pair - 2].count_ones() + bits[2 * pair - 1].count_ones()
+    counts[pair] = u32(count)
   }
 
   counts

@@ -6,7 +6,7 @@ import leb128
 // Numbers below this take at most four bytes.
 const small_limit = 1 << 28
 
-// It's a multiple of 3, so that a group is a whole number of rules.
+// It's a multiple of 3, so that a group of a grammar's numbers is a whole number of rules.
 const group_size = 192
 
 // Appends `count` numbers. `fill` is asked for them in groups, and is told each group's first
@@ -68,7 +68,7 @@ pub simd fn read_small(bytes: [u8], from: Size, to: Size) -> List<u32>? {
   var count = 0
   var at: Int = from
   var too_long = [u32(0); 8]
-  while at + 8 <= to {
+  while at + 8 <= to and count + 8 <= numbers.size {
     var values = [u32(0); 8], picked = [u32(0); 8]
 
     // Decode a number from every byte, and keep those where one really starts.
