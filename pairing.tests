@@ -131,3 +131,16 @@ test "and a passage that's repeated, ending anywhere in a block" {
 }
 
 test "bell 255 isn't taken for a blank" { expect find_rules([255, 0]).1 == [255, 0] }
+
+test "a long length, whose pairs are prefetched, gets the first builder's result" {
+  set_time_limit(120s)
+  expect_first_builders_result(ringing.Method.invent(12, 4).ring(18_000, 4))
+}
+
+test "a scan is undone if two occurrences touch, even across chunks" {
+  before = each(3, chunk_size - 4, chunk_size - 3, chunk_size - 2, chunk_size - 1, chunk_size + 50)
+  var rng = random.new(before), strokes = List<u8>()
+  while strokes.size < before { strokes.extend([1, 2, u8(3 + rng.below(9))]) }
+  strokes.truncate(before - 1)
+  expect_first_builders_result(strokes + [20, 1, 2, 1, 2, 21, 1, 2])
+}
