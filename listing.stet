@@ -9,8 +9,6 @@
 
 part of pairing
 
-import hint
-
 type Gap = u32
 
 // A gap inside a symbol has this bit. The first such gap also says which symbol it is.
@@ -313,7 +311,6 @@ inline fn join(
 
     // Occurrences that touch become a run of the new symbol.
     while at < joined.size and joined[at] == end + left_span {
-      hint.cold_path()
       pairs[replace(edit pair_at[end], untracked)].count -= 1
       changes[change_count] = Change { gap: Gap(end), neighbor: 2 * id }
       change_count += 1
@@ -403,7 +400,6 @@ inline fn place_changes(
 
 // Links the ends of each run of a doubled pair, and takes the overlaps out of its count.
 fn Lister.track_runs(edit self, id: PairId) {
-  hint.no_inline()
   code = @pairs[id].left
   @shapes[code].doubled = id
   @other_end.grow_to(@pair_at.size, 0)
@@ -423,7 +419,6 @@ fn Lister.track_runs(edit self, id: PairId) {
 
 // Does what's needed before replacing a pair if either half has runs.
 fn Lister.prepare_runs(edit self, id: PairId, first: Int) {
-  hint.no_inline()
   Pair { left, right, count, .. } = @pairs[id]
   if left != right {
     for at in first..first + count {

@@ -7,7 +7,6 @@ pub module
 
 part playing, saving
 
-import hint
 import ./packed { Packed }
 import ./pairing
 import ./rules { Rules, Symbol, first_rule, max_symbols }

@@ -61,7 +61,6 @@ pub Player is Iterator {
   // Returns the next stroke, or none at the end.
   inline fn next(edit self) -> u8? {
     if @at >= @end {
-      hint.cold_path()
       (@at, @end) = @grammar.unpack(edit @cursor, edit @buffer, batch_size)
       if @at >= @end { return none }
     }
@@ -129,7 +128,6 @@ simd fn Grammar.unpack(self, edit cursor: Cursor, edit buffer: Buffer, count: In
 // Descends the next symbol, which may be long, and returns the word of its first short one. At the
 // start of a batch, it passes over whatever short symbols a jump has skipped.
 fn Grammar.enter_long(self, edit cursor: Cursor, is_first: Bool) -> Word {
-  hint.no_inline()
   symbol = cursor.pending.pop() else {
     cursor.next_top += 1
     @top.get(cursor.next_top - 1)

@@ -3,8 +3,6 @@
 // Taking the oldest first keeps rules shallow: a long repeated passage is joined in halves, where
 // newest first would add a stroke at a time.
 
-import hint
-
 pub type PairId = u32
 
 // Few pairs can be common, so those go in a heap, and there needn't be a list for every count.
@@ -27,7 +25,6 @@ pub inline fn Queue.push(edit self, id: PairId, count: Int) {
 }
 
 fn Queue.push_common(edit self, id: PairId, count: Int) {
-  hint.no_inline()
   @arrivals += 1
   @common.push(Waiting { count, arrival: @arrivals, id }, is_before)
 }
