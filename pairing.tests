@@ -144,3 +144,76 @@ test "a scan is undone if two occurrences touch, even across chunks" {
   strokes.truncate(before - 1)
   expect_first_builders_result(strokes + [20, 1, 2, 1, 2, 21, 1, 2])
 }
+
+// ## Ties
+
+type Neighbors = (Symbol, Symbol)
+
+fn count_of(symbols: [Symbol], pair: Neighbors) -> Int {
+  symbols.size - replaced(symbols, pair.0, pair.1, 0).size
+}
+
+// The pairs that a new symbol makes, from left to right, but with a run's own pair first.
+fn pairs_with(symbols: [Symbol], new: Symbol) -> List<Neighbors> {
+  var pairs = List<Neighbors>()
+  for at, symbol in symbols {
+    if symbol != new { continue }
+    if symbols.get(at + 1) == new { pairs.push_unique((new, new)) }
+    if symbols.get(at - 1) is some(before) { pairs.push_unique((before, new)) }
+    if symbols.get(at + 1) is some(after) { pairs.push_unique((new, after)) }
+  }
+
+  pairs
+}
+
+// The order of ties just as NOTES.md words it, with every count made afresh.
+fn pairs_in_noted_order(strokes: [u8]) -> List<Neighbors> {
+  var symbols = strokes.map(bell => Symbol(bell)), taken = List<Neighbors>()
+  var queues = List.filled(strokes.size + 1, List<Neighbors>())
+  for at in 1..symbols.size {
+    pair = (symbols[at - 1], symbols[at])
+    queues[count_of(symbols, pair)].push_unique(pair)
+  }
+
+  for count in reverse 2..queues.size {
+    while not queues[count].is_empty() {
+      pair = queues[count].remove(0)
+      if count_of(symbols, pair) < count {
+        queues[count_of(symbols, pair)].push(pair)
+        continue
+      }
+
+      new = Symbol(first_rule + taken.size)
+      taken.push(pair)
+      symbols = replaced(symbols, pair.0, pair.1, new)
+      for made in pairs_with(symbols, new) { queues[count_of(symbols, made)].push(made) }
+    }
+  }
+
+  taken
+}
+
+fn pairs_taken(strokes: [u8]) -> List<Neighbors> {
+  find_rules(strokes).0.entries[first_rule..].map(rule => (rule.left, rule.right))
+}
+
+// "0 0" falls from 3 to 2 in the first round, but only moves once the second has queued "257 257".
+test "a pair whose count has fallen waits behind a newer one" {
+  strokes = [u8(0)].repeat(6) + [u8(2), 0].repeat(8)
+  expect pairs_taken(strokes) == [(0, 2), (256, 256), (257, 257), (0, 0)]
+}
+
+test "ties are broken as the notes say" (seed: u32) {
+  var rng = random.new(seed), strokes = List<u8>()
+  figures = List.filled_by(4, _ => List.filled_by(1 + rng.below(3), _ => u8(rng.below(4))))
+  for _ in 0..rng.below(30) {
+    strokes.append(figures[rng.below(4)].repeat(1 + rng.below(5)))
+  }
+
+  expect pairs_taken(strokes) == pairs_in_noted_order(strokes)
+}
+
+test "and so they are in ringing, which is scanned" {
+  strokes = ringing.Method.invent(each(6, 8), 1).ring(100, 1)
+  expect pairs_taken(strokes) == pairs_in_noted_order(strokes)
+}

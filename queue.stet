@@ -1,4 +1,5 @@
-// The pairs that wait to be replaced. The highest count comes first, and then the longest wait.
+// The pairs that wait to be replaced. The highest count comes first, and then the pair that was
+// queued at that count first. One whose count falls is only queued again when it reaches the front.
 //
 // Taking the oldest first keeps rules shallow: a long repeated passage is joined in halves, where
 // newest first would add a stroke at a time.
