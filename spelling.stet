@@ -92,12 +92,16 @@ pub inline fn Spellings.descend(
     word = @words[symbol]
     if is_short(word) { return (word, offset) }
     (left, right) = @halves_of(symbol)
-    left_length = length(@words[left])
-    if offset < left_length {
+    left_word = @words[left]
+    if offset < length(left_word) {
       defer(right)
+
+      // Leaving here keeps the turn a branch. As a select, each level would wait for the last one's
+      // length, and a deep descent would take twice as long.
+      if is_short(left_word) { return (left_word, offset) }
       symbol = left
     } else {
-      offset -= left_length
+      offset -= length(left_word)
       symbol = right
     }
   }

@@ -1,6 +1,7 @@
 // Times building, loading, seeking and playing, on ringing and on some awkward sequences, and
 // checks every stroke that it reads. The argument is the number of strokes, a million by default.
 
+import leb128
 import peal
 import random
 import ../ringing
@@ -8,9 +9,12 @@ import ../ringing
 const seeks = 100_000
 const strokes_per_seek = 24
 
-// The spec gives the seeks about a second. Building takes a tenth of a second or less for each
-// million strokes, and would take many minutes if it were quadratic.
-const seek_limit = 2s
+// The seeks get a second on up to a million strokes, and a few tries in case the machine is busy.
+const seek_limit = 1s
+const seek_tries = 5
+
+// Building takes a tenth of a second or less for each million strokes, and would take many minutes
+// if it were quadratic.
 const build_limit_per_million = 5s
 
 fn main() {
@@ -31,6 +35,7 @@ fn main() {
   measure("random bytes", rng.bytes(size))
   measure("noise twice", rng.bytes(size / 2).repeat(2))
   measure("prefixes", prefixes(rng.bytes(size), size))
+  measure("nested", nested(size), least_depth: if size == 1_000_000 { 1950 } else { 0 })
 }
 
 data BadArguments {}
@@ -52,7 +57,74 @@ fn prefixes(passage: [u8], size: Int) -> List<u8> {
   strokes
 }
 
-fn measure(name: Str, strokes: [u8]) {
+// Passages that each add a stroke to both ends of the last. That makes two levels of rules for each
+// passage, so a million strokes go nearly 2,000 deep, which is the most that we've found.
+fn nested(size: Int) -> List<u8> {
+  // No pair comes twice in the longest, for as long as bytes allow.
+  middle = size.isqrt() + 1
+  longest = List.filled_by(2 * middle + 1, at => u8.wrap(at * (2 * (at / 256) + 1)))
+  var strokes = List<u8>()
+  for reach in 0..=middle { strokes.extend(longest[middle - reach..=middle + reach]) }
+  strokes.truncate(size)
+  strokes
+}
+
+// A symbol's length, and the stroke in it that's under the most rules.
+data Deepest { length: Int = 1, position: Int = 0, depth: Int = 0 }
+
+fn Deepest.then(self, right: Deepest) -> Deepest {
+  length = @length + right.length
+  if @depth >= right.depth { return Deepest { ..self, length } }
+  Deepest { length, position: @length + right.position, depth: right.depth }
+}
+
+fn find_deepest(saved: [u8]) -> Deepest {
+  var numbers = List<Int>(), at = 5
+  while leb128.read(saved[..saved.size - 4], edit at) is some(number) { numbers.push(Int(number)) }
+  top_start = 3 + 3 * numbers[1]
+  var symbols = List.filled(256, Deepest {}), whole = Deepest { length: 0 }
+  for rule in numbers[3..top_start].chunks(3) {
+    halves = symbols[rule[0]].then(symbols[rule[1]])
+    symbols.push(Deepest { ..halves, depth: halves.depth + 1 })
+  }
+
+  for symbol in numbers[top_start..] { whole = whole.then(symbols[symbol]) }
+  whole
+}
+
+type Reader = stroke_at | strokes | play_from
+
+fn reads_truly(grammar: peal.Grammar, reader: Reader, original: [u8], at: Int) -> Bool {
+  passage = original[at..].first_items(strokes_per_seek)
+  match reader {
+    :stroke_at => grammar.stroke_at(at) == passage[0]
+    :strokes => grammar.strokes(at, passage.size) is some(heard) and heard == passage
+    :play_from => {
+      var player = grammar.play_from(at) else return false
+      for bell in passage {
+        if player.next() != bell { return false }
+      }
+
+      true
+    }
+  }
+}
+
+fn time_seeks(grammar: peal.Grammar, reader: Reader, original: [u8], positions: [Int]) -> Duration {
+  for _ in 0..seek_tries {
+    start = Clock.monotonic()
+    for at in positions {
+      if not reads_truly(grammar, reader, original, at) { panic("a seek gave the wrong strokes") }
+    }
+
+    time = Clock.monotonic() - start
+    if time <= seek_limit or original.size > 1_000_000 { return time }
+  }
+
+  panic("slow seeks")
+}
+
+fn measure(name: Str, strokes: [u8], least_depth: Int = 0) {
   var rng = random.new(2), lap = Clock.monotonic()
   built = peal.build(strokes)
   building = next_lap(edit lap)
@@ -61,24 +133,25 @@ fn measure(name: Str, strokes: [u8]) {
   grammar = peal.load(saved)
   reloading = next_lap(edit lap)
 
-  for _ in 0..seeks {
-    at = rng.below(strokes.size - strokes_per_seek)
-    heard = grammar.strokes(at, strokes_per_seek) else panic("a seek found nothing")
-    if heard != strokes[at..at + strokes_per_seek] { panic("a seek gave the wrong strokes") }
-  }
-
-  seeking = next_lap(edit lap)
-  if seeking > seek_limit { panic("slow seeks") }
   all = grammar.strokes(0, strokes.size) else panic("the peal is too short")
   if all != strokes { panic("playback gave the wrong strokes") }
   playing = next_lap(edit lap)
 
+  deepest = find_deepest(saved)
+  if deepest.depth < least_depth { panic("these rules no longer test deep seeks") }
   Console.print(
-    "{name}: {grammar.rule_count()} rules, {grammar.top_size()} on top, {saved.size} bytes"
+    "{name}: {grammar.rule_count()} rules, {deepest.depth} deep, {grammar.top_size()} on top"
   )
   Console.print(
-    "  build {ms(building)}, reload {ms(reloading)}, seeks {ms(seeking)}, play {ms(playing)}"
+    "  build {ms(building)}, reload {ms(reloading)}, play {ms(playing)}, {saved.size} bytes"
   )
+
+  anywhere = List.filled_by(seeks, _ => rng.below(strokes.size))
+  for reader in Reader.all {
+    usual = time_seeks(grammar, reader, strokes, anywhere)
+    worst = time_seeks(grammar, reader, strokes, List.filled(seeks, deepest.position))
+    Console.print("  {reader}: {ms(usual)} anywhere, {ms(worst)} to the deepest stroke")
+  }
 }
 
 fn next_lap(edit lap: MonotonicTime) -> Duration {
