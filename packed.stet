@@ -4,8 +4,16 @@ import ./rules { Symbol }
 
 pub type Packed = narrow(List<u16>) | wide(List<Symbol>)
 
+pub spec fn Packed.items(self) -> [Symbol] {
+  match self {
+    :narrow(symbols) => symbols.map(symbol => Symbol(symbol))
+    :wide(symbols) => symbols
+  }
+}
+
 pub fn Packed.of(symbols: [Symbol], symbol_count: Int) -> Packed {
   proved require every symbol in symbols { symbol < symbol_count }
+  claim result.items() == symbols
 
   if symbol_count <= 1 << 16 { :narrow(narrowed(symbols)) } else { :wide(symbols.list()) }
 }
@@ -17,6 +25,8 @@ simd fn narrowed(symbols: [Symbol]) -> List<u16> {
 }
 
 pub inline fn Packed.size(self) -> Size {
+  claim result == @items().size
+
   match self {
     :narrow(symbols) => symbols.size
     :wide(symbols) => symbols.size
@@ -24,6 +34,8 @@ pub inline fn Packed.size(self) -> Size {
 }
 
 pub inline fn Packed.get(self, index: Int) -> Symbol {
+  claim 0 <= index < @items().size and result == @items()[index]
+
   match self {
     :narrow(symbols) => symbols[index]
     :wide(symbols) => symbols[index]
@@ -31,6 +43,8 @@ pub inline fn Packed.get(self, index: Int) -> Symbol {
 }
 
 pub inline fn Packed.get_two(self, index: Int) -> (Symbol, Symbol) {
+  claim 0 <= index < @items().size - 1 and result == (@items()[index], @items()[index + 1])
+
   match self {
     :narrow(symbols) => (symbols[index], symbols[index + 1])
     :wide(symbols) => (symbols[index], symbols[index + 1])

@@ -19,7 +19,7 @@ pub type Grammar {
   starts: Starts,
   pub readonly size: Int,  // The number of strokes.
 }
-  claim every index in 0..@top.size() { @top.get(index) < @symbols.words.size }
+  claim every symbol in @top.items() { symbol < @symbols.words.size }
 
 spec fn total_length(symbols: Spellings, top: Packed) -> Int {
   range_list(0, top.size()).sum(index => length(symbols.words[top.get(index)]))

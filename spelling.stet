@@ -6,7 +6,7 @@
 // four bits each, and the high halves of those bytes hold another seven strokes.
 
 import ./packed { Packed }
-import ./rules { Rules, Symbol, first_rule }
+import ./rules { Rule, Rules, Symbol, first_rule, max_symbols }
 
 pub const max_spelled = 14
 
@@ -16,8 +16,27 @@ pub type Word = Int where -Int.max_value() <= it < (max_spelled + 1) << 56
 
 pub type Spellings {
   pub readonly words: List<Word>,
-  halves: Packed,  // The left and then the right half of each rule.
+  pub readonly halves: Packed,  // The left and then the right half of each rule.
   pub readonly code: Code,
+}
+  claim first_rule <= @words.size <= max_symbols
+  claim @halves.items().size == 2 * (@words.size - first_rule)
+  claim every bell in 0..first_rule { length(@words[bell]) == 1 }
+  claim every word in @words { length(word) >= 1 }
+  // No rule is part of itself, and every length adds up.
+  claim every rule in first_rule..@words.size {
+    (left, right) = (left_of(@halves.items(), rule), right_of(@halves.items(), rule))
+    left < rule
+      and right < rule
+      and length(@words[rule]) == length(@words[left]) + length(@words[right])
+  }
+
+pub spec fn left_of(halves: [Symbol], rule: Int) -> Symbol {
+  halves.get(2 * (rule - first_rule)) else 0
+}
+
+pub spec fn right_of(halves: [Symbol], rule: Int) -> Symbol {
+  halves.get(2 * (rule - first_rule) + 1) else 0
 }
 
 // How to get seven strokes from a word: keep the bits of `mask`, and add `lowest` to each byte.
@@ -28,15 +47,23 @@ const byte_code = Code { mask: stroke_bytes, lowest: 0 }
 
 pub fn Spellings.of(rules: Rules, top: [Symbol]) -> Spellings {
   claim result.words.size == rules.entries.size
-  tested claim every symbol in first_rule..rules.entries.size {
-    rule = rules.entries[symbol]
-    result.halves_of(Symbol(symbol)) == (rule.left, rule.right)
-      and length(result.words[symbol]) == rule.length
+  claim every symbol in first_rule..rules.entries.size {
+    Rule { left, right, .. } = rules.entries[symbol]
+    left_of(result.halves.items(), symbol) == left
+      and right_of(result.halves.items(), symbol) == right
   }
+
+  claim every symbol, word in result.words { length(word) == rules.entries[symbol].length }
 
   count = rules.entries.size
   var halves = List.filled(2 * (count - first_rule), Symbol(0))
   for index, rule in rules.entries[first_rule..] {
+    invariant every symbol in halves { symbol < count }
+    invariant every symbol in first_rule..first_rule + index {
+      left_of(halves, symbol) == rules.entries[symbol].left
+        and right_of(halves, symbol) == rules.entries[symbol].right
+    }
+
     halves[2 * index] = rule.left
     halves[2 * index + 1] = rule.right
   }
@@ -45,10 +72,14 @@ pub fn Spellings.of(rules: Rules, top: [Symbol]) -> Spellings {
   (code, longest) = if is_tower { (tower_code, max_spelled) } else { (byte_code, 7) }
   var words = List.filled(count, Word(0))
   for bell in 0..first_rule {
+    invariant every done in 0..bell { length(words[done]) == 1 }
+
     words[bell] = (1 << 56) | Int((u64(bell) -% code.lowest) & code.mask & 0xff)
   }
 
   for symbol in first_rule..count {
+    invariant every done in 0..symbol { length(words[done]) == rules.entries[done].length }
+
     rule = rules.entries[symbol]
     words[symbol] = if rule.length > longest {
       -rule.length
@@ -76,6 +107,8 @@ pub inline fn length(word: Word) -> Int {
 }
 
 pub inline fn Spellings.halves_of(self, rule: Symbol) -> (Symbol, Symbol) {
+  claim result == (left_of(@halves.items(), rule), right_of(@halves.items(), rule))
+
   @halves.get_two(2 * (Int(rule) - first_rule))
 }
 
@@ -109,6 +142,8 @@ pub inline fn Spellings.descend(
 
 // Returns the strokes of two short symbols in a row, which together have to be short too.
 inline fn Code.join(self, left: Word, right: Word) -> Int {
+  claim 0 <= result < 1 << 56
+
   strokes = @widened(left) | (@widened(right) <<% (8 * ((left >> 56) & 15)))
   Int((u64.wrap(strokes) | (u64.wrap(strokes >> 56) <<% 4)) & stroke_bytes)
 }
