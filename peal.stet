@@ -10,7 +10,7 @@ part playing, saving
 import ./packed { Packed }
 import ./pairing
 import ./rules { Rules, Symbol, first_rule, max_symbols }
-import ./spelling { Spellings, Word, is_short, length, max_spelled }
+import ./spelling { Spellings, Word, is_short, length, lengths_of, max_spelled }
 import ./starts { Starts }
 
 pub type Grammar {
@@ -20,10 +20,8 @@ pub type Grammar {
   pub readonly size: Int,  // The number of strokes.
 }
   claim every symbol in @top.items() { symbol < @symbols.words.size }
-
-spec fn total_length(symbols: Spellings, top: Packed) -> Int {
-  range_list(0, top.size()).sum(index => length(symbols.words[top.get(index)]))
-}
+  // The top level's lengths add up to the number of strokes.
+  claim @size == lengths_of(@top.items(), @symbols.words).sum()
 
 // The most that `build` takes, since it keeps positions in 32 bits.
 pub const max_strokes = pairing.max_strokes
@@ -47,13 +45,12 @@ pub fn build(strokes: [u8]) -> Grammar fails TooLong {
 // Returns none if the top level's lengths don't add up to `size`.
 simd fn Grammar.assemble(rules: Rules, top: [Symbol], size: Int) -> Grammar? {
   require size >= 0, every symbol in top { symbol < rules.entries.size }
-  tested claim if result is some(grammar) {
-    grammar.size == total_length(grammar.symbols, grammar.top)
-  }
+  claim (result is not none) == (top.sum(symbol => rules.entries[symbol].length) == size)
+  claim if result is some(grammar) { grammar.size == size and grammar.top.items() == top }
 
   symbols = Spellings.of(rules, top)
-  words = symbols.words[..]
-  starts = try Starts.of(top.size, size, index => length(words[top[index]]))
+  prove lengths_of(top, symbols.words).sum() == top.sum(symbol => rules.entries[symbol].length)
+  starts = try Starts.of(top, symbols.words, size)
   Grammar { symbols, top: Packed.of(top, rules.entries.size), starts, size }
 }
 

@@ -31,6 +31,10 @@ pub type Spellings {
       and length(@words[rule]) == length(@words[left]) + length(@words[right])
   }
 
+pub spec fn lengths_of(symbols: [Symbol], words: [Word]) -> [Int] {
+  symbols.map(symbol => if symbol < words.size { length(words[symbol]) } else { 0 })
+}
+
 pub spec fn left_of(halves: [Symbol], rule: Int) -> Symbol {
   halves.get(2 * (rule - first_rule)) else 0
 }

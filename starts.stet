@@ -1,5 +1,8 @@
 // Finds the top-level symbol that has a given stroke.
 
+import ./rules { Symbol }
+import ./spelling { Word, length, lengths_of }
+
 // Marks take 1.25 bits for each stroke, so with longer symbols than this a list is smaller.
 const longest_marked_mean = 51
 
@@ -12,46 +15,58 @@ pub type Starts = marked(Marks) | listed(List<Int>)
 // pair of words.
 type Marks { bits: List<u64>, counts: List<u32> }
 
-// Indexes `count` symbols, or returns none if their lengths don't add up to `size`.
-pub inline fn Starts.of(count: Size, size: Int, length_of: fn(Int) -> Int) -> Starts? {
+// Indexes the top level, or returns none if its lengths don't add up to `size`.
+pub inline fn Starts.of(top: [Symbol], words: [Word], size: Int) -> Starts? {
   require size >= 0
+  proved require every symbol in top { symbol < words.size and length(words[symbol]) >= 1 }
+  claim (result is not none) == (lengths_of(top, words).sum() == size)
 
-  if size / longest_marked_mean >= count or size > max_marked {
-    var starts = List.filled(count, 0)
-    if not visit_starts(count, size, length_of, (index, start) => { starts[index] = start }) {
-      return none
-    }
-
-    return :listed(starts)
+  if size / longest_marked_mean >= top.size or size > max_marked {
+    return :listed(try list_starts(top, words, size))
   }
 
-  // The word that's being marked is kept in a register, so that no store has to be read back.
-  var bits = List.filled(size.ceil_div(64), u64(0)), word: u64 = 0, word_at = 0
-  adds_up = visit_starts(count, size, length_of, (_, start) => {
-    word = (if start >> 6 == word_at { word } else { 0 }) | (u64(1) << (start & 63))
-    word_at = start >> 6
-    bits[word_at] = word
-  })
-
-  if not adds_up { return none }
+  bits = try mark_starts(top, words, size)
   :marked(Marks { counts: running_counts(bits), bits })
 }
 
-// Calls `visit` with each symbol's index and position. Returns whether the last ends at `size`.
-inline fn visit_starts(
-  count: Size,
-  size: Int,
-  length_of: fn(Int) -> Int,
-  visit: fn(Int, Int),
-) -> Bool {
-  var start = 0
-  for index in 0..count {
-    if start >= size { return false }
-    visit(index, start)
-    start = start.checked_add(length_of(index)) else return false
+inline fn list_starts(top: [Symbol], words: [Word], size: Int) -> List<Int>? {
+  spec lengths = lengths_of(top, words)
+
+  proved require every symbol in top { symbol < words.size and length(words[symbol]) >= 1 }
+  claim (result is not none) == (lengths.sum() == size)
+
+  var starts = List.filled(top.size, 0), start = 0
+  for index, symbol in top {
+    invariant start == lengths[..index].sum()
+
+    starts[index] = start
+    start = start.checked_add(length(words[symbol])) else return none
   }
 
-  start == size
+  if start == size { starts } else { none }
+}
+
+inline fn mark_starts(top: [Symbol], words: [Word], size: Int) -> List<u64>? {
+  spec lengths = lengths_of(top, words)
+
+  require 0 <= size <= max_marked
+  proved require every symbol in top { symbol < words.size and length(words[symbol]) >= 1 }
+  claim (result is not none) == (lengths.sum() == size)
+  claim if result is some(bits) { bits.size == size.ceil_div(64) }
+
+  // The word that's being marked is kept in a register, so that no store has to be read back.
+  var bits = List.filled(size.ceil_div(64), u64(0)), word: u64 = 0, word_at = 0, start = 0
+  for index, symbol in top {
+    invariant start == lengths[..index].sum()
+
+    if start >= size { return none }
+    word = (if start >> 6 == word_at { word } else { 0 }) | (u64(1) << (start & 63))
+    word_at = start >> 6
+    bits[word_at] = word
+    start = start.checked_add(length(words[symbol])) else return none
+  }
+
+  if start == size { bits } else { none }
 }
 
 simd fn running_counts(bits: [u64]) -> List<u32> {
