@@ -5,6 +5,9 @@
 // stroke in each of the other seven. If the bells are all from 1 to 16, as a tower's are, they take
 // four bits each, and the high halves of those bytes hold another seven strokes.
 
+part proofs/spelling
+
+import ./meaning { expansion, left_of, right_of }
 import ./packed { Packed }
 import ./rules { Rule, Rules, Symbol, first_rule, max_symbols }
 
@@ -30,17 +33,42 @@ pub type Spellings {
       and right < rule
       and length(@words[rule]) == length(@words[left]) + length(@words[right])
   }
+  claim every symbol in 0..@words.size {
+    length(@words[symbol]) == expansion(@halves.items(), Symbol(symbol)).size
+  }
+  claim every bell in 0..first_rule { is_short(@words[bell]) }
+  claim every symbol in @halves.items() { @code.covers(symbol) }
+  // A short symbol's word spells its expansion.
+  claim every symbol in 0..@words.size {
+    if @code.covers(symbol) and is_short(@words[symbol]) {
+      @code.spells(@words[symbol], expansion(@halves.items(), Symbol(symbol)))
+    }
+  }
 
 pub spec fn lengths_of(symbols: [Symbol], words: [Word]) -> [Int] {
   symbols.map(symbol => if symbol < words.size { length(words[symbol]) } else { 0 })
 }
 
-pub spec fn left_of(halves: [Symbol], rule: Int) -> Symbol {
-  halves.get(2 * (rule - first_rule)) else 0
+// Whether the code can spell a symbol. A tower's code has no way to write the other bells.
+pub spec fn Code.covers(self, symbol: Int) -> Bool {
+  self == byte_code or 1 <= symbol <= 16 or symbol >= first_rule
 }
 
-pub spec fn right_of(halves: [Symbol], rule: Int) -> Symbol {
-  halves.get(2 * (rule - first_rule) + 1) else 0
+// The bits that a word has for one of its strokes.
+spec fn Code.digit(self, word: Word, at: Int) -> u8 {
+  if not 0 <= at < max_spelled { return 0 }
+  bits = u64.wrap(word)
+  if at < 7 { return u8.wrap((bits & @mask) >> (8 * at)) }
+  if self == tower_code { u8.wrap(bits >> (8 * (at - 7))) >> 4 } else { 0 }
+}
+
+// Whether a short word holds these strokes, and nothing after them.
+pub spec fn Code.spells(self, word: Word, strokes: [u8]) -> Bool {
+  (self == tower_code or self == byte_code and strokes.size <= 7)
+    and word >= 0
+    and word >> 56 == strokes.size
+    and (every at in 0..strokes.size { strokes[at] == @digit(word, at) + Int(self == tower_code) })
+    and @widened(word) >> (8 * strokes.size) == 0
 }
 
 // How to get seven strokes from a word: keep the bits of `mask`, and add `lowest` to each byte.
@@ -51,6 +79,7 @@ const byte_code = Code { mask: stroke_bytes, lowest: 0 }
 
 pub fn Spellings.of(rules: Rules, top: [Symbol]) -> Spellings {
   claim result.words.size == rules.entries.size
+  claim every symbol in top { result.code.covers(symbol) }
   claim every symbol in first_rule..rules.entries.size {
     Rule { left, right, .. } = rules.entries[symbol]
     left_of(result.halves.items(), symbol) == left
@@ -76,15 +105,44 @@ pub fn Spellings.of(rules: Rules, top: [Symbol]) -> Spellings {
   (code, longest) = if is_tower { (tower_code, max_spelled) } else { (byte_code, 7) }
   var words = List.filled(count, Word(0))
   for bell in 0..first_rule {
-    invariant every done in 0..bell { length(words[done]) == 1 }
+    invariant every done in 0..bell { words[done] >> 56 == 1 }
+    invariant every done in 0..bell {
+      if code.covers(done) { code.spells(words[done], [u8(done)]) }
+    }
 
     words[bell] = (1 << 56) | Int((u64(bell) -% code.lowest) & code.mask & 0xff)
   }
 
   for symbol in first_rule..count {
     invariant every done in 0..symbol { length(words[done]) == rules.entries[done].length }
+    invariant every done in 0..symbol {
+      is_short(words[done]) == (rules.entries[done].length <= longest)
+    }
+
+    invariant every done in 0..symbol {
+      expansion(halves, Symbol(done)).size == rules.entries[done].length
+    }
+
+    invariant every done in 0..symbol {
+      if code.covers(done) and is_short(words[done]) {
+        code.spells(words[done], expansion(halves, Symbol(done)))
+      }
+    }
 
     rule = rules.entries[symbol]
+    prove code.covers(rule.left) and code.covers(rule.right)
+    prove expansion(halves, Symbol(symbol))
+      == expansion(halves, rule.left) + expansion(halves, rule.right)
+    proof if rule.length <= longest {
+      join_spells(
+        code,
+        words[rule.left],
+        words[rule.right],
+        expansion(halves, rule.left),
+        expansion(halves, rule.right),
+      )
+    }
+
     words[symbol] = if rule.length > longest {
       -rule.length
     } else {
@@ -96,6 +154,8 @@ pub fn Spellings.of(rules: Rules, top: [Symbol]) -> Spellings {
 }
 
 simd fn has_only_tower_bells(symbols: [Symbol]) -> Bool {
+  claim result == every symbol in symbols { tower_code.covers(symbol) }
+
   var others: u32 = 0
   for symbol in symbols {
     others |= u32((symbol == 0) | ((symbol > 16) & (symbol < first_rule)))
@@ -160,6 +220,11 @@ inline fn Code.widened(self, word: Word) -> i128 {
 
 // Returns one of a short word's strokes.
 pub inline fn Code.stroke(self, word: Word, offset: Int) -> u8 {
+  claim if self == tower_code and 0 <= offset < max_spelled
+      or self == byte_code and 0 <= offset < 7 {
+    result == @digit(word, offset) + Int(self == tower_code)
+  }
+
   shift = 8 * offset - 52 * Int(offset >= 7)
   u8.wrap(((u64.wrap(word) >> shift) & @mask) +% @lowest)
 }

@@ -1,0 +1,23 @@
+// What a grammar stands for. The claims about playing and saving are all stated in these terms.
+//
+// `halves` has the left and then the right half of each rule.
+
+import ./rules { Symbol, first_rule }
+
+pub spec fn left_of(halves: [Symbol], rule: Int) -> Symbol {
+  halves.get(2 * (rule - first_rule)) else 0
+}
+
+pub spec fn right_of(halves: [Symbol], rule: Int) -> Symbol {
+  halves.get(2 * (rule - first_rule) + 1) else 0
+}
+
+// A bell is one stroke, and a rule is the strokes of its left half and then of its right.
+pub spec fn expansion(halves: [Symbol], symbol: Symbol) -> [u8] {
+  decreases symbol
+
+  if symbol < first_rule { return [u8(symbol)] }
+  (left, right) = (left_of(halves, symbol), right_of(halves, symbol))
+  if left >= symbol or right >= symbol { return [] }  // No grammar has such a rule.
+  expansion(halves, left) + expansion(halves, right)
+}
