@@ -22,6 +22,7 @@ pub type Grammar {
   claim every symbol in @top.items() { symbol < @symbols.words.size }
   // The top level's lengths add up to the number of strokes.
   claim @size == lengths_of(@top.items(), @symbols.words).sum()
+  claim @starts.lengths == lengths_of(@top.items(), @symbols.words)
 
 // The most that `build` takes, since it keeps positions in 32 bits.
 pub const max_strokes = pairing.max_strokes
