@@ -21,3 +21,8 @@ pub spec fn expansion(halves: [Symbol], symbol: Symbol) -> [u8] {
   if left >= symbol or right >= symbol { return [] }  // No grammar has such a rule.
   expansion(halves, left) + expansion(halves, right)
 }
+
+// The strokes of some symbols, one after another.
+pub spec fn strokes_of(halves: [Symbol], symbols: [Symbol]) -> [u8] {
+  symbols.flat_map(symbol => expansion(halves, symbol))
+}

@@ -5,13 +5,14 @@
 
 pub module
 
-part playing, saving
+part playing, saving, proofs/playing
 
+import ./meaning { expansion, strokes_of }
 import ./packed { Packed }
 import ./pairing
 import ./rules { Rules, Symbol, first_rule, max_symbols }
 import ./spelling { Spellings, Word, is_short, length, lengths_of, max_spelled }
-import ./starts { Starts }
+import ./starts { Starts, start_of }
 
 pub type Grammar {
   symbols: Spellings,
@@ -19,10 +20,17 @@ pub type Grammar {
   starts: Starts,
   pub readonly size: Int,  // The number of strokes.
 }
-  claim every symbol in @top.items() { symbol < @symbols.words.size }
+  claim every symbol in @top.items() { @symbols.can_play(symbol) }
   // The top level's lengths add up to the number of strokes.
   claim @size == lengths_of(@top.items(), @symbols.words).sum()
   claim @starts.lengths == lengths_of(@top.items(), @symbols.words)
+
+// All the strokes that a grammar stands for.
+pub spec fn Grammar.sequence(self) -> [u8] {
+  claim result.size == @size by { starts_in_strokes(@symbols, @top.items(), @top.items().size) }
+
+  strokes_of(@symbols.halves.items(), @top.items())
+}
 
 // The most that `build` takes, since it keeps positions in 32 bits.
 pub const max_strokes = pairing.max_strokes

@@ -16,12 +16,16 @@ type Offset = Int where 0 <= it <= buffer_size
 
 // Returns the bell that rings at a position, or none if there's no such stroke.
 pub simd fn Grammar.stroke_at(self, position: Int) -> u8? {
+  claim result == @sequence().get(position)
+  claim never panics
+  claim terminates
   claim never allocates
 
   if not 0 <= position < @size { return none }
   @top.prefetch(@starts.near(position) + 16)
   (index, top_offset) = @starts.locate(position)
-  (word, offset) = @symbols.descend(@top.get(index), top_offset, _ => {})
+  proof sequence_from(self, index)
+  (word, offset) = @symbols.descend(@top.get(index), top_offset)
   @symbols.code.stroke(word, offset)
 }
 
@@ -134,7 +138,7 @@ fn Grammar.enter_long(self, edit cursor: Cursor, is_first: Bool) -> Word {
   }
 
   skip = if is_first { cursor.skip } else { 0 }
-  (word, offset) = @symbols.descend(symbol, skip, later => cursor.pending.push(later))
+  (word, offset) = @symbols.descend_to_play(symbol, skip, edit cursor.pending)
   if is_first { cursor.skip = offset }
   word
 }

@@ -45,6 +45,10 @@ pub type Spellings {
     }
   }
 
+pub spec fn Spellings.can_play(self, symbol: Symbol) -> Bool {
+  symbol < @words.size and @code.covers(symbol)
+}
+
 pub spec fn lengths_of(symbols: [Symbol], words: [Word]) -> [Int] {
   symbols.map(symbol => if symbol < words.size { length(words[symbol]) } else { 0 })
 }
@@ -62,13 +66,20 @@ spec fn Code.digit(self, word: Word, at: Int) -> u8 {
   if self == tower_code { u8.wrap(bits >> (8 * (at - 7))) >> 4 } else { 0 }
 }
 
-// Whether a short word holds these strokes, and nothing after them.
-pub spec fn Code.spells(self, word: Word, strokes: [u8]) -> Bool {
-  (self == tower_code or self == byte_code and strokes.size <= 7)
+// The strokes in a short word.
+pub spec fn Code.spelled(self, word: Word) -> [u8] {
+  range_list(0, word >> 56).map(at => u8.wrap(Int(@digit(word, at)) + Int(self == tower_code)))
+}
+
+// Whether a word is short, and has no bits set after its strokes.
+pub spec fn Code.holds(self, word: Word) -> Bool {
+  (self == tower_code or self == byte_code and word >> 56 <= 7)
     and word >= 0
-    and word >> 56 == strokes.size
-    and (every at in 0..strokes.size { strokes[at] == @digit(word, at) + Int(self == tower_code) })
-    and @widened(word) >> (8 * strokes.size) == 0
+    and @widened(word) >> (8 * (word >> 56)) == 0
+}
+
+pub spec fn Code.spells(self, word: Word, strokes: [u8]) -> Bool {
+  @holds(word) and @spelled(word) == strokes
 }
 
 // How to get seven strokes from a word: keep the bits of `mask`, and add `lowest` to each byte.
@@ -177,28 +188,54 @@ pub inline fn Spellings.halves_of(self, rule: Symbol) -> (Symbol, Symbol) {
 }
 
 // Returns the word of the short symbol that's at an offset in a symbol's expansion, and the offset
-// within that. On the way down, it calls `defer` with each symbol that plays later, last first.
-pub inline fn Spellings.descend(
-  self,
-  root: Symbol,
-  root_offset: Int,
-  defer: fn(Symbol),
-) -> (Word, Int) {
+// within that.
+pub inline fn Spellings.descend(self, root: Symbol, root_offset: Int) -> (Word, Int) {
+  spec halves = @halves.items()
+
+  proved require @can_play(root), 0 <= root_offset < length(@words[root])
+  claim @code.holds(result.0) and 0 <= result.1 < result.0 >> 56
+  claim @code.spelled(result.0)[result.1] == expansion(halves, root)[root_offset]
+
   var symbol = root, offset = root_offset
   loop {
+    invariant @can_play(symbol) and 0 <= offset < length(@words[symbol])
+    invariant expansion(halves, symbol)[offset] == expansion(halves, root)[root_offset]
+    decreases symbol
+
     word = @words[symbol]
     if is_short(word) { return (word, offset) }
     (left, right) = @halves_of(symbol)
     left_word = @words[left]
     if offset < length(left_word) {
-      defer(right)
-
       // Leaving here keeps the turn a branch. As a select, each level would wait for the last one's
       // length, and a deep descent would take twice as long.
       if is_short(left_word) { return (left_word, offset) }
       symbol = left
     } else {
       offset -= length(left_word)
+      symbol = right
+    }
+  }
+}
+
+// Does the same as `descend`, and pushes each symbol that plays later, last first.
+pub inline fn Spellings.descend_to_play(
+  self,
+  root: Symbol,
+  root_offset: Int,
+  edit pending: List<Symbol>,
+) -> (Word, Int) {
+  var symbol = root, offset = root_offset
+  loop {
+    word = @words[symbol]
+    if is_short(word) { return (word, offset) }
+    (left, right) = @halves_of(symbol)
+    left_length = length(@words[left])
+    if offset < left_length {
+      pending.push(right)
+      symbol = left
+    } else {
+      offset -= left_length
       symbol = right
     }
   }
@@ -220,10 +257,8 @@ inline fn Code.widened(self, word: Word) -> i128 {
 
 // Returns one of a short word's strokes.
 pub inline fn Code.stroke(self, word: Word, offset: Int) -> u8 {
-  claim if self == tower_code and 0 <= offset < max_spelled
-      or self == byte_code and 0 <= offset < 7 {
-    result == @digit(word, offset) + Int(self == tower_code)
-  }
+  proved require @holds(word), 0 <= offset < word >> 56
+  claim result == @spelled(word)[offset]
 
   shift = 8 * offset - 52 * Int(offset >= 7)
   u8.wrap(((u64.wrap(word) >> shift) & @mask) +% @lowest)
