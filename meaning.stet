@@ -26,3 +26,9 @@ pub spec fn expansion(halves: [Symbol], symbol: Symbol) -> [u8] {
 pub spec fn strokes_of(halves: [Symbol], symbols: [Symbol]) -> [u8] {
   symbols.flat_map(symbol => expansion(halves, symbol))
 }
+
+// The strokes of a stack of symbols, which plays from its end.
+pub spec fn stacked(halves: [Symbol], stack: [Symbol]) -> [u8] {
+  last = stack.last() else return []
+  expansion(halves, last) + stacked(halves, stack[..stack.size - 1])
+}

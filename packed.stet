@@ -51,17 +51,18 @@ pub inline fn Packed.get_two(self, index: Int) -> (Symbol, Symbol) {
   }
 }
 
-// Calls `visit` with each symbol in a range until it returns false, and returns where it stopped.
-pub inline fn Packed.visit_while(self, from: Int, to: Int, visit: fn(Symbol) -> Bool) -> Int {
+// Calls `visit` with each index and symbol in a range until it returns false, and returns where
+// it stopped.
+pub inline fn Packed.visit_while(self, from: Int, to: Int, visit: fn(Int, Symbol) -> Bool) -> Int {
   match self {
     :narrow(symbols) => {
       for index, symbol in symbols[from..to] {
-        if not visit(symbol) { return from + index }
+        if not visit(from + index, symbol) { return from + index }
       }
     }
     :wide(symbols) => {
       for index, symbol in symbols[from..to] {
-        if not visit(symbol) { return from + index }
+        if not visit(from + index, symbol) { return from + index }
       }
     }
   }

@@ -7,7 +7,7 @@
 
 part proofs/spelling
 
-import ./meaning { expansion, left_of, right_of }
+import ./meaning { expansion, left_of, right_of, stacked }
 import ./packed { Packed }
 import ./rules { Rule, Rules, Symbol, first_rule, max_symbols }
 
@@ -225,11 +225,26 @@ pub inline fn Spellings.descend_to_play(
   root_offset: Int,
   edit pending: List<Symbol>,
 ) -> (Word, Int) {
+  spec halves = @halves.items()
+  spec to_play = expansion(halves, root)[root_offset..] + stacked(halves, old pending)
+
+  proved require @can_play(root), 0 <= root_offset < length(@words[root])
+  proved require every symbol in pending { @can_play(symbol) }
+  claim @code.holds(result.0) and 0 <= result.1 < result.0 >> 56 and result.1 <= root_offset
+  claim every symbol in pending { @can_play(symbol) }
+  claim @code.spelled(result.0)[result.1..] + stacked(halves, pending) == to_play
+
   var symbol = root, offset = root_offset
   loop {
+    invariant @can_play(symbol) and 0 <= offset < length(@words[symbol]) and offset <= root_offset
+    invariant every later in pending { @can_play(later) }
+    invariant expansion(halves, symbol)[offset..] + stacked(halves, pending) == to_play
+    decreases symbol
+
     word = @words[symbol]
     if is_short(word) { return (word, offset) }
     (left, right) = @halves_of(symbol)
+    prove expansion(halves, symbol) == expansion(halves, left) + expansion(halves, right)
     left_length = length(@words[left])
     if offset < left_length {
       pending.push(right)
@@ -266,8 +281,18 @@ pub inline fn Code.stroke(self, word: Word, offset: Int) -> u8 {
 
 // Writes a short word's strokes at `at`, and returns where they end. It leaves junk after them.
 pub inline fn Code.spell(self, word: Word, edit out: [u8], at: Int) -> Int {
+  proved require @holds(word), 0 <= at <= out.size - max_spelled - 1
+  claim result == at + (word >> 56) and out[..result] == (old out)[..at] + @spelled(word)
+
   bits = u64.wrap(word)
+  proof stores_spell(self, word)
   out.store_le64(at, (bits & @mask) +% @lowest)
   out.store_le64(at + 7, ((bits >> 4) & @mask) +% @lowest)
+  prove every k in 0..7 { out[at + k] == byte_of((bits & @mask) +% @lowest, k) }
+  prove every k in 7..14 {
+    out[at + k] == byte_of(((bits >> 4) & @mask) +% @lowest, k - 7)
+  }
+
+  prove out[at..at + (word >> 56)] == @spelled(word)
   at + (word >> 56)
 }

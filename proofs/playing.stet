@@ -1,4 +1,4 @@
-// Where each top-level symbol's strokes are in a grammar's sequence.
+// Where top-level symbols and cursors are in a grammar's sequence.
 
 part of peal
 
@@ -28,4 +28,56 @@ proof fn sequence_from(grammar: Grammar, index: Int) {
   starts_in_strokes(grammar.symbols, top, index)
   prove top == top[..index] + top[index..]
   prove top[index..] == [top[index]] + top[index + 1..]
+}
+
+// ## Cursors
+
+spec fn Grammar.has_symbols_of(self, cursor: Cursor) -> Bool {
+  cursor.next_top <= @top.items().size
+    and every symbol in cursor.pending { @symbols.can_play(symbol) }
+}
+
+// Whether a cursor is at one of this grammar's strokes, or at its end.
+spec fn Grammar.has(self, cursor: Cursor) -> Bool {
+  @has_symbols_of(cursor)
+    and (cursor.skip == 0
+      or cursor.pending.is_empty()
+        and cursor.next_top < @top.items().size
+        and 0 < cursor.skip < @starts.lengths[cursor.next_top])
+}
+
+// The strokes of the symbols that a cursor has yet to spell.
+spec fn Grammar.ahead(self, cursor: Cursor) -> [u8] {
+  stacked(@symbols.halves.items(), cursor.pending) + @strokes_from(cursor.next_top)
+}
+
+spec fn Grammar.strokes_from(self, index: Int) -> [u8] {
+  strokes_of(@symbols.halves.items(), @top.items()[index.clamp(0, @top.items().size)..])
+}
+
+spec fn Grammar.to_play(self, cursor: Cursor) -> [u8] { after(@ahead(cursor), cursor.skip) }
+
+spec fn after(strokes: [u8], skip: Int) -> [u8] { strokes[skip.clamp(0, strokes.size)..] }
+
+// Partway through a batch, what's spelled and what's ahead make up all that there was to play.
+spec fn Grammar.is_unpacking(self, cursor: Cursor, spelled: [u8], to_play: [u8]) -> Bool {
+  (if spelled.is_empty() {
+    @has(cursor)
+  } else {
+    @has_symbols_of(cursor) and 0 <= cursor.skip < spelled.size
+  }) and after(spelled + @ahead(cursor), cursor.skip) == to_play
+}
+
+proof fn spelled_more(
+  grammar: Grammar,
+  was: Cursor,
+  spelled: [u8],
+  cursor: Cursor,
+  more: [u8],
+  to_play: [u8],
+) {
+  require grammar.is_unpacking(was, spelled, to_play), grammar.has_symbols_of(cursor)
+  require grammar.ahead(was) == more + grammar.ahead(cursor),
+    cursor.skip == was.skip < spelled.size + more.size
+  claim grammar.is_unpacking(cursor, spelled + more, to_play)
 }

@@ -51,3 +51,19 @@ proof fn join_spells(code: Code, left: Word, right: Word, first: [u8], second: [
   join_is_widened(code, left, right)
   shifted_bytes(code.widened(left), code.widened(right), first.size)
 }
+
+// The two words that `spell` stores have a stroke in each of their first seven bytes.
+proof fn stores_spell(code: Code, word: Word) {
+  spec bits = u64.wrap(word)
+
+  require code == tower_code or code == byte_code
+
+  claim every at in 0..7 {
+    byte_of((bits & code.mask) +% code.lowest, at) == code.digit(word, at) + Int(code == tower_code)
+  } by bits
+
+  claim every at in 7..14 {
+    code == byte_code
+      or byte_of(((bits >> 4) & code.mask) +% code.lowest, at - 7) == code.digit(word, at) + 1
+  } by bits
+}
