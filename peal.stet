@@ -43,12 +43,34 @@ TooLong is Shown {
 
 // Builds a grammar by replacing the commonest adjacent pair with a new rule until no pair repeats.
 pub fn build(strokes: [u8]) -> Grammar fails TooLong {
-  tested claim if succeeds { result.strokes(0, result.size) == strokes.list() }
+  claim fails == (strokes.size > max_strokes)
+  claim if succeeds { result.sequence() == strokes }
 
   if strokes.size > max_strokes { fail TooLong { strokes: strokes.size } }
   (rules, top) = pairing.find_rules(strokes)
-  Grammar.assemble(rules, top, strokes.size)
+  grammar = Grammar.assemble(rules, top, strokes.size)
     else panic("the lengths add up to the number of strokes")
+
+  // The search for rules isn't proved, so a slip there has to stop here, before it can be saved.
+  if not grammar.plays(strokes) { panic("the rules expand to the original strokes") }
+  grammar
+}
+
+// Compares a piece at a time, so that each stays in the cache.
+fn Grammar.plays(self, strokes: [u8]) -> Bool {
+  claim result == (@sequence() == strokes)
+
+  if @size != strokes.size { return false }
+  var at = 0
+  while at < @size {
+    invariant 0 <= at <= @size and @sequence()[..at] == strokes[..at]
+
+    piece = strokes[at..].first_items(1 << 14)
+    if not (@strokes(at, piece.size) is some(played) and played == piece) { return false }
+    at += piece.size
+  }
+
+  true
 }
 
 // Returns none if the top level's lengths don't add up to `size`.
