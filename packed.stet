@@ -72,6 +72,9 @@ pub inline fn Packed.visit_while(self, from: Int, to: Int, visit: fn(Int, Symbol
 
 // Fills `out` with the symbols from an index on.
 pub simd fn Packed.copy_to(self, from: Size, edit out: [u64]) {
+  proved require from + out.size <= @items().size
+  claim every index, symbol in out { symbol == @items()[from + index] }
+
   match self {
     :narrow(symbols) => {
       for index, symbol in symbols[from..from + out.size] { out[index] = symbol }

@@ -7,7 +7,7 @@ pub module
 
 part playing, saving, proofs/playing
 
-import ./meaning { expansion, stacked, strokes_of }
+import ./meaning { expansion, left_of, right_of, stacked, strokes_of }
 import ./packed { Packed }
 import ./pairing
 import ./rules { Rules, Symbol, first_rule, max_symbols }

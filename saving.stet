@@ -13,7 +13,7 @@ part of peal
 
 import crc
 import leb128
-import ./varints
+import ./varints { encodings, group_size }
 
 const header: [u8] = "PEAL\x01"
 
@@ -45,28 +45,83 @@ Damaged is Shown {
   }
 }
 
+// The numbers that a grammar is saved as.
+pub spec fn Grammar.numbers(self) -> [Int] {
+  [@size, @symbols.words.size - first_rule, @top.items().size]
+    + @rule_numbers()
+    + @top.items().map(symbol => Int(symbol))
+}
+
+spec fn Grammar.rule_numbers(self) -> [Int] {
+  range_list(0, 3 * (@symbols.words.size - first_rule))
+    .map(at => @rule_number(first_rule + at / 3, at % 3))
+}
+
+spec fn Grammar.rule_number(self, rule: Int, field: Int) -> Int {
+  match field {
+    0 => left_of(@symbols.halves.items(), rule)
+    1 => right_of(@symbols.halves.items(), rule)
+    else => if 0 <= rule < @symbols.words.size { length(@symbols.words[rule]) } else { 0 }
+  }
+}
+
 pub fn Grammar.save(self) -> List<u8> {
+  claim result.size >= 4 and result[..result.size - 4] == header + encodings(@numbers())
+  claim result.le32(result.size - 4) == crc.crc32_of(0, result[..result.size - 4])
+
   var bytes = header.list()
   bytes.reserve(6 * @rule_count() + 3 * @top.size())
-  for count in [@size, @rule_count(), @top.size()] { leb128.put(edit bytes, u64(count)) }
-
-  varints.put_all(edit bytes, 3 * @rule_count(), (first, edit numbers) => {
-    for index in 0..numbers.size / 3 {
-      rule = Symbol(first_rule + first / 3 + index)
-      (left, right) = @symbols.halves_of(rule)
-      numbers[3 * index] = left
-      numbers[3 * index + 1] = right
-      numbers[3 * index + 2] = u64(length(@symbols.words[rule]))
-    }
-  })
-
-  varints.put_all(
-    edit bytes,
-    @top.size(),
-    (first, edit numbers) => @top.copy_to(first, edit numbers),
-  )
+  varints.put_group(edit bytes, [u64(@size), u64(@rule_count()), u64(@top.size())])
+  prove bytes == header + encodings([@size, @symbols.words.size - first_rule, @top.items().size])
+  @put_rules(edit bytes)
+  @put_top(edit bytes)
+  prove bytes == header + encodings(@numbers())
   bytes.put_le32(crc.crc32(0, bytes))
   bytes
+}
+
+fn Grammar.put_rules(self, edit bytes: List<u8>) {
+  spec all = @rule_numbers()
+
+  claim bytes == old bytes + encodings(all)
+
+  var group = [u64(0); group_size], done = 0
+  while done < @rule_count() {
+    invariant 0 <= 3 * done <= all.size and bytes == old bytes + encodings(all[..3 * done])
+
+    count = min(group_size / 3, @rule_count() - done)
+    for index in 0..count {
+      invariant every at in 0..3 * index { group[at] == all[3 * done + at] }
+
+      rule = Symbol(first_rule + done + index)
+      (left, right) = @symbols.halves_of(rule)
+      group[3 * index] = left
+      group[3 * index + 1] = right
+      group[3 * index + 2] = u64(length(@symbols.words[rule]))
+    }
+
+    prove all[..3 * (done + count)]
+      == all[..3 * done] + group[..3 * count].map(number => Int(number))
+    varints.put_group(edit bytes, group[..3 * count])
+    done += count
+  }
+}
+
+fn Grammar.put_top(self, edit bytes: List<u8>) {
+  spec all = @top.items().map(symbol => Int(symbol))
+
+  claim bytes == old bytes + encodings(all)
+
+  var group = [u64(0); group_size], done: Size = 0
+  while done < @top.size() {
+    invariant done <= all.size and bytes == old bytes + encodings(all[..done])
+
+    count = min(group_size, @top.size() - done)
+    @top.copy_to(done, edit group[..count])
+    prove all[..done + count] == all[..done] + group[..count].map(number => Int(number))
+    varints.put_group(edit bytes, group[..count])
+    done += count
+  }
 }
 
 // Reads what `save` wrote. Nothing is expanded, and nothing is allocated on a count's word, so it

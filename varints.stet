@@ -1,50 +1,101 @@
 // Writes and reads many small LEB128 varints at once. One at a time, each would wait for a branch
 // on its size, which no processor can predict.
 
+part proofs/varints
+
 import leb128
 
 // Numbers below this take at most four bytes.
 const small_limit = 1 << 28
 
 // It's a multiple of 3, so that a group of a grammar's numbers is a whole number of rules.
-const group_size = 192
+pub const group_size = 192
 
-// Appends `count` numbers. `fill` is asked for them in groups, and is told each group's first
-// index.
-pub inline fn put_all(edit bytes: List<u8>, count: Int, fill: fn(Int, edit [u64])) {
-  var numbers = [u64(0); group_size]
-  for first in 0..count by group_size {
-    size = min(group_size, count - first)
-    fill(first, edit numbers[..size])
-    put_group(edit bytes, numbers[..size])
+// The number that starts at a position, or -1 if it's cut short or has over 64 bits.
+pub spec fn number_at(bytes: [u8], at: Int) -> Int {
+  if 0 <= at <= bytes.size and leb128.end(bytes[at..], 0) > 0 {
+    leb128.first(bytes[at..])
+  } else {
+    -1
   }
 }
 
-simd fn put_group(edit bytes: List<u8>, numbers: [u64]) {
+// Whether the byte before a position ends a number.
+pub spec fn is_start(bytes: [u8], at: Int) -> Bool { 0 < at <= bytes.size and bytes[at - 1] < 0x80 }
+
+// The numbers that start in a range.
+pub spec fn numbers_in(bytes: [u8], from: Int, to: Int) -> [Int] {
+  decreases to - from
+
+  if to <= from { return [] }
+  numbers_in(bytes, from, to - 1)
+    + if is_start(bytes, to - 1) { [number_at(bytes, to - 1)] } else { [] }
+}
+
+// What writing the numbers one at a time would give.
+pub spec fn encodings(numbers: [Int]) -> [u8] {
+  numbers.flat_map(number => leb128.encoding(max(number, 0)))
+}
+
+pub simd fn put_group(edit bytes: List<u8>, numbers: [u64]) {
+  spec all = numbers.map(number => Int(number))
+
   require numbers.size <= group_size
+  claim bytes == old bytes + encodings(all)
 
   var encoded = [u32(0); group_size], sizes = [u8(0); group_size], all_bits: u64 = 0
   for index, number in numbers {
+    invariant every done in 0..index {
+      if all_bits < small_limit { is_encoding(encoded[done], sizes[done], numbers[done]) }
+    }
+
+    prove if all_bits | number < small_limit {
+      all_bits < small_limit and number < small_limit
+    } by bits
+
     all_bits |= number
-    n = u32.wrap(number)
-    (two, three, four) = (u32(n >= 1 << 7), u32(n >= 1 << 14), u32(n >= 1 << 21))
-    digits = (n & 0x7f) | ((n & 0x3f80) << 1) | ((n & 0x1f_c000) << 2) | ((n & 0xfe0_0000) << 3)
-    encoded[index] = digits | (two << 7) | (three << 15) | (four << 23)
-    sizes[index] = u8(1 + two + three + four)
+    (encoded[index], sizes[index]) = encode_small(number)
   }
 
   if all_bits >= small_limit {
-    for number in numbers { leb128.put(edit bytes, number) }
+    for index, number in numbers {
+      invariant bytes == old bytes + encodings(all[..index])
+
+      leb128.put(edit bytes, number)
+    }
+
     return
   }
 
   var out = [u8(0); 4 * group_size], end = 0
   for index in 0..numbers.size {
+    invariant 0 <= end <= 4 * index and out[..end] == encodings(all[..index])
+
     out.store_le32(end, encoded[index])
+    prove out[end..end + sizes[index]] == leb128.encoding(all[index])
     end += sizes[index]
   }
 
   bytes.extend(out[..end])
+}
+
+// Returns a small number's bytes, lowest first, and how many there are.
+inline fn encode_small(number: u64) -> (u32, u8) {
+  claim if number < small_limit { is_encoding(result.0, result.1, number) }
+
+  n = u32.wrap(number)
+  (two, three, four) = (u32(n >= 1 << 7), u32(n >= 1 << 14), u32(n >= 1 << 21))
+  digits = (n & 0x7f) | ((n & 0x3f80) << 1) | ((n & 0x1f_c000) << 2) | ((n & 0xfe0_0000) << 3)
+  word = digits | (two << 7) | (three << 15) | (four << 23)
+  proof if number < small_limit {
+    prove byte_of(word, 0) == n % 128 + 128 * two by bits
+    prove byte_of(word, 1) == n / 128 % 128 + 128 * three by bits
+    prove byte_of(word, 2) == n / 128 / 128 % 128 + 128 * four by bits
+    prove byte_of(word, 3) == n / 128 / 128 / 128 by bits
+    unfold leb128.encoding(number) 4
+  }
+
+  (word, u8(1 + two + three + four))
 }
 
 // For each 8 bits, the positions of those that are set.

@@ -24,10 +24,7 @@ fn read_all(bytes: [u8]) -> List<u64>? {
 test "numbers are written as they would be one by one" (seed: u32) {
   numbers = any_numbers(seed, each(14, 28, 29, 62))
   var bytes = List<u8>()
-  put_all(edit bytes, numbers.size, (first, edit group) => {
-    group.copy_from(numbers[first..first + group.size])
-  })
-
+  for group in numbers.chunks(group_size) { put_group(edit bytes, group) }
   expect bytes == one_by_one(numbers)
 }
 
