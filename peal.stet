@@ -5,7 +5,7 @@
 
 pub module
 
-part playing, saving, proofs/playing
+part playing, saving, proofs/playing, proofs/saving
 
 import ./meaning { expansion, left_of, right_of, stacked, strokes_of }
 import ./packed { Packed }
@@ -77,12 +77,23 @@ fn Grammar.plays(self, strokes: [u8]) -> Bool {
 simd fn Grammar.assemble(rules: Rules, top: [Symbol], size: Int) -> Grammar? {
   require size >= 0, every symbol in top { symbol < rules.entries.size }
   claim (result is not none) == (top.sum(symbol => rules.entries[symbol].length) == size)
-  claim if result is some(grammar) { grammar.size == size and grammar.top.items() == top }
+  claim if result is some(grammar) { grammar.is_made_of(rules, top, size) }
 
   symbols = Spellings.of(rules, top)
   prove lengths_of(top, symbols.words).sum() == top.sum(symbol => rules.entries[symbol].length)
   starts = try Starts.of(top, symbols.words, size)
   Grammar { symbols, top: Packed.of(top, rules.entries.size), starts, size }
+}
+
+spec fn Grammar.is_made_of(self, rules: Rules, top: [Symbol], size: Int) -> Bool {
+  @size == size
+    and @top.items() == top
+    and @symbols.words.size == rules.entries.size
+    and every rule in first_rule..rules.entries.size {
+      left_of(@symbols.halves.items(), rule) == rules.entries[rule].left
+        and right_of(@symbols.halves.items(), rule) == rules.entries[rule].right
+        and length(@symbols.words[rule]) == rules.entries[rule].length
+    }
 }
 
 pub fn Grammar.rule_count(self) -> Int { @symbols.words.size - first_rule }

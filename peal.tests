@@ -155,7 +155,7 @@ fn plain_file(numbers: [u64]) -> List<u8> {
   bytes
 }
 
-fn numbers_of(strokes: [u8]) -> List<u64> {
+fn plain_numbers(strokes: [u8]) -> List<u64> {
   (table, top) = pairing.find_rules(strokes)
   entries = table.entries[first_rule..]
   var numbers: List<u64> = [u64(strokes.size), u64(entries.size), u64(top.size)]
@@ -169,7 +169,7 @@ fn numbers_of(strokes: [u8]) -> List<u64> {
 test "a full peal is saved as the plain version would, and takes the quick way back" {
   original = ringing.Method.invent(each(8, 12), 1).ring(5040, 1)
   saved = build(original).save()
-  expect saved == plain_file(numbers_of(original))
+  expect saved == plain_file(plain_numbers(original))
   expect load_small(saved)?.strokes(0, original.size) == original
   expect load_any(saved).save() == saved
 }
@@ -178,7 +178,7 @@ test "a full peal is saved as the plain version would, and takes the quick way b
 test "the quick loader takes just the files that the plain one does" (seed: u32) {
   var rng = random.new(seed)
   strokes = List.filled_by(rng.below(80), _ => u8(rng.below(4)))
-  var bytes = plain_file(numbers_of(strokes))
+  var bytes = plain_file(plain_numbers(strokes))
   bytes.truncate(bytes.size - 4)
   for _ in 0..rng.below(3) {
     at = header.size + rng.below(bytes.size - header.size)

@@ -13,9 +13,10 @@ part of peal
 
 import crc
 import leb128
-import ./varints { encodings, group_size }
-
-const header: [u8] = "PEAL\x01"
+import ./format {
+  header, is_sound, is_sound_rule, is_whole, nth, numbers_of, rule_at, stated_length,
+}
+import ./varints { encodings, group_size, is_start, numbers_in }
 
 // A case that holds a number has the offset of the rule or number that's at fault.
 pub type Damaged =
@@ -161,29 +162,48 @@ fn load_small(bytes: [u8]) -> Grammar? {
 
 // Reads one number at a time, and says what's wrong with a file.
 fn load_any(bytes: [u8]) -> Grammar fails Damaged {
+  spec all = all_numbers(bytes)
+  spec is_good = is_whole(bytes) and is_sound(numbers_of(bytes))
+
+  claim succeeds == is_good
+  claim if succeeds { result.numbers() == numbers_of(bytes) }
+
   if header.starts_with(bytes) { fail :truncated }
   if not bytes.starts_with(header) { fail :not_a_grammar }
 
+  proof if is_good {
+    numbers_come_first(bytes, bytes.size - 4)
+    sound_start(numbers_of(bytes), all)
+  }
+
+  prove if is_good {
+    0 <= nth(all, 0) <= Int.max_value() and 0 <= nth(all, 1) <= max_symbols - first_rule
+  }
+
+  prove numbers_of(bytes).size <= bytes.size
+  prove if is_good { 0 <= nth(all, 2) <= Int.max_value() }
   var at = header.size
   size = read_number(bytes, edit at)
   rule_count = read_number(bytes, edit at, limit: max_symbols - first_rule)
   top_size = read_number(bytes, edit at)
   symbol_count = first_rule + rule_count
+  rules = read_rules(bytes, edit at, symbol_count)
+  top = read_top(bytes, edit at, symbol_count, top_size)
 
-  var rules = Rules.new()
-  while rules.entries.size < symbol_count {
-    start = at
-    left = read_symbol(bytes, edit at, symbol_count)
-    right = read_symbol(bytes, edit at, symbol_count)
-    stated = read_number(bytes, edit at)
-    if max(left, right) >= rules.entries.size { fail :circular_rule(start) }
-    if rules.length(left).checked_add(rules.length(right)) != stated { fail :wrong_length(start) }
-    _ = rules.add(left, right)
+  spec numbers = numbers_in(bytes, header.size, at)
+  proof numbers_come_first(bytes, at)
+  prove states_rules(numbers, rules)
+  prove states(numbers, rules, top, size)
+  proof stated_total(numbers, rules, top, size)
+  prove if is_good { numbers == numbers_of(bytes) }
+  proof if is_good {
+    varints.more_numbers(bytes, header.size, at, bytes.size - 4)
+    varints.more_numbers(bytes, header.size, bytes.size - 4, at)
   }
 
-  var top = List<Symbol>()
-  for _ in 0..top_size { top.push(read_symbol(bytes, edit at, symbol_count)) }
+  prove if is_good { at == bytes.size - 4 }
   grammar = Grammar.assemble(rules, top, size) else fail :wrong_total
+  proof made_as_stated(grammar, numbers, rules, top)
 
   // Lengths can't show that one bell has become another. This comes last so that the faults above
   // are reported by name.
@@ -193,7 +213,72 @@ fn load_any(bytes: [u8]) -> Grammar fails Damaged {
   grammar
 }
 
+fn read_rules(bytes: [u8], edit at: Int, symbol_count: Int) -> Rules fails Damaged {
+  spec all = all_numbers(bytes)
+
+  proved require has_read(bytes, at, 3), first_rule <= symbol_count <= max_symbols
+  claim if every rule in first_rule..symbol_count { is_sound_rule(all, rule) } { succeeds }
+  claim if succeeds {
+    result.entries.size == symbol_count
+      and states_rules(all, result)
+      and has_read(bytes, at, rule_at(symbol_count))
+  }
+
+  var rules = Rules.new()
+  while rules.entries.size < symbol_count {
+    invariant rules.entries.size <= symbol_count and states_rules(all, rules)
+    invariant has_read(bytes, at, rule_at(rules.entries.size))
+
+    prove if every rule in first_rule..symbol_count { is_sound_rule(all, rule) } {
+      is_sound_rule(all, rules.entries.size)
+    }
+
+    start = at
+    left = read_symbol(bytes, edit at, symbol_count)
+    right = read_symbol(bytes, edit at, symbol_count)
+    stated = read_number(bytes, edit at)
+    if max(left, right) >= rules.entries.size { fail :circular_rule(start) }
+    if rules.length(left).checked_add(rules.length(right)) != stated { fail :wrong_length(start) }
+    _ = rules.add(left, right)
+  }
+
+  rules
+}
+
+fn read_top(bytes: [u8], edit at: Int, symbol_count: Int, top_size: Int) -> List<Symbol>
+    fails Damaged {
+  spec all = all_numbers(bytes)
+  spec first = rule_at(symbol_count)
+
+  proved require has_read(bytes, at, first), symbol_count <= max_symbols, top_size >= 0
+  claim if every index in first..first + top_size { 0 <= nth(all, index) < symbol_count } {
+    succeeds
+  }
+
+  claim if succeeds {
+    result.size == top_size and has_read(bytes, at, first + top_size)
+  }
+
+  claim if succeeds {
+    every index, symbol in result { symbol == nth(all, first + index) and symbol < symbol_count }
+  }
+
+  var top = List<Symbol>()
+  for count in 0..top_size {
+    invariant top.size == count and has_read(bytes, at, first + count)
+    invariant every index, symbol in top {
+      symbol == nth(all, first + index) and symbol < symbol_count
+    }
+
+    top.push(read_symbol(bytes, edit at, symbol_count))
+  }
+
+  top
+}
+
 fn read_symbol(bytes: [u8], edit at: Int, symbol_count: Int) -> Symbol fails Damaged {
+  proved require at >= header.size, is_start(bytes, at)
+
   start = at
   symbol = read_number(bytes, edit at)
   if symbol >= symbol_count { fail :unknown_symbol(start) }
@@ -201,11 +286,21 @@ fn read_symbol(bytes: [u8], edit at: Int, symbol_count: Int) -> Symbol fails Dam
 }
 
 fn read_number(bytes: [u8], edit at: Int, limit: Int = Int.max_value()) -> Int fails Damaged {
+  spec count = numbers_in(bytes, header.size, old at).size
+
+  proved require has_read(bytes, at, count)
+  claim succeeds == (0 <= nth(all_numbers(bytes), count) <= limit)
+  claim if succeeds {
+    result == nth(all_numbers(bytes), count) and has_read(bytes, at, count + 1)
+  }
+
+  proof next_number(bytes, at)
   start = at
   number = leb128.read(bytes, edit at) else {
     fail if bytes.size - start < leb128.max_size { :truncated } else { :number_too_large(start) }
   }
 
+  proof varints.one_more_number(bytes, header.size, start)
   if number > limit { fail :number_too_large(start) }
   Int(number)
 }

@@ -26,6 +26,7 @@ pub spec fn is_start(bytes: [u8], at: Int) -> Bool { 0 < at <= bytes.size and by
 // The numbers that start in a range.
 pub spec fn numbers_in(bytes: [u8], from: Int, to: Int) -> [Int] {
   decreases to - from
+  claim result.size <= max(to - from, 0)
 
   if to <= from { return [] }
   numbers_in(bytes, from, to - 1)

@@ -9,3 +9,60 @@ spec fn is_encoding(word: u32, size: u8, number: u64) -> Bool {
     and leb128.encoding(number).size == size
     and every at in 0..Int(size) { leb128.encoding(number)[at] == byte_of(word, at) }
 }
+
+// ## Reading one at a time
+
+pub proof fn numbers_split(bytes: [u8], from: Int, middle: Int, to: Int) {
+  require from <= middle <= to
+  decreases to - middle
+  claim numbers_in(bytes, from, to)
+    == numbers_in(bytes, from, middle) + numbers_in(bytes, middle, to)
+
+  if middle < to { numbers_split(bytes, from, middle, to - 1) }
+}
+
+// A range that goes past a start has the number there next.
+pub proof fn more_numbers(bytes: [u8], from: Int, at: Int, to: Int) {
+  spec count = numbers_in(bytes, from, at).size
+
+  require from <= at, is_start(bytes, at)
+
+  claim if at < to {
+    count < numbers_in(bytes, from, to).size
+      and numbers_in(bytes, from, to)[count] == number_at(bytes, at)
+  }
+
+  if at < to { numbers_split(bytes, from, at + 1, to) }
+}
+
+proof fn no_starts(bytes: [u8], from: Int, at: Int, to: Int) {
+  require from <= at <= to, every inside in at..to { not is_start(bytes, inside) }
+  decreases to - at
+  claim numbers_in(bytes, from, to) == numbers_in(bytes, from, at)
+
+  if at < to { no_starts(bytes, from, at, to - 1) }
+}
+
+proof fn ends_at_first_low_byte(bytes: [u8], from: Int) {
+  spec end = leb128.end(bytes, from)
+
+  require from >= 0, end > 0
+  decreases 10 - from
+
+  claim from < end and bytes[end - 1] < 0x80 and every at in from..end - 1 { bytes[at] >= 0x80 }
+
+  if bytes[from] >= 0x80 { ends_at_first_low_byte(bytes, from + 1) }
+}
+
+pub proof fn one_more_number(bytes: [u8], from: Int, at: Int) {
+  spec next = at + leb128.end(bytes[at..], 0)
+
+  require from <= at, is_start(bytes, at), number_at(bytes, at) >= 0
+
+  claim is_start(bytes, next) and every inside in at + 1..next { not is_start(bytes, inside) }
+  claim numbers_in(bytes, from, next) == numbers_in(bytes, from, at) + [number_at(bytes, at)]
+
+  ends_at_first_low_byte(bytes[at..], 0)
+  prove every inside in at + 1..next { bytes[at..][inside - at - 1] >= 0x80 }
+  no_starts(bytes, from, at + 1, next)
+}

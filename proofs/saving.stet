@@ -1,0 +1,95 @@
+// How a file's numbers, a table of rules and a grammar correspond.
+
+part of peal
+
+// ## Reading a file in order
+
+// Every number after the header. A reader doesn't know yet where the checksum starts.
+spec fn all_numbers(file: [u8]) -> [Int] { numbers_in(file, header.size, file.size) }
+
+// Whether exactly `count` numbers come before a position.
+spec fn has_read(file: [u8], at: Int, count: Int) -> Bool {
+  at >= header.size and is_start(file, at) and numbers_in(file, header.size, at).size == count
+}
+
+proof fn numbers_come_first(file: [u8], at: Int) {
+  spec numbers = numbers_in(file, header.size, at)
+
+  require header.size <= at <= file.size
+
+  claim numbers.size <= all_numbers(file).size and numbers == all_numbers(file)[..numbers.size]
+
+  varints.numbers_split(file, header.size, at, file.size)
+}
+
+proof fn next_number(file: [u8], at: Int) {
+  require at >= header.size, is_start(file, at)
+  claim nth(all_numbers(file), numbers_in(file, header.size, at).size)
+    == varints.number_at(file, at)
+
+  varints.more_numbers(file, header.size, at, file.size)
+}
+
+// What follows sound numbers makes no difference to them.
+proof fn sound_start(numbers: [Int], all: [Int]) {
+  spec symbol_count = first_rule + nth(numbers, 1)
+
+  require is_sound(numbers), numbers.size <= all.size, numbers == all[..numbers.size]
+
+  claim every index in 0..3 { nth(all, index) == nth(numbers, index) }
+  claim every rule in first_rule..symbol_count { is_sound_rule(all, rule) } by {
+    prove is_sound_rule(numbers, rule)
+  }
+
+  claim every index in rule_at(symbol_count)..numbers.size {
+    0 <= nth(all, index) < symbol_count
+  } by {
+    prove nth(all, index) == numbers[rule_at(symbol_count)..][index - rule_at(symbol_count)]
+  }
+}
+
+// ## What the numbers state
+
+spec fn states_rules(numbers: [Int], rules: Rules) -> Bool {
+  every rule in first_rule..rules.entries.size {
+    nth(numbers, rule_at(rule)) == rules.entries[rule].left
+      and nth(numbers, rule_at(rule) + 1) == rules.entries[rule].right
+      and nth(numbers, rule_at(rule) + 2) == rules.entries[rule].length
+  }
+}
+
+spec fn states(numbers: [Int], rules: Rules, top: [Symbol], size: Int) -> Bool {
+  numbers.size == rule_at(rules.entries.size) + top.size
+    and numbers[0] == size
+    and numbers[1] == rules.entries.size - first_rule
+    and numbers[2] == top.size
+    and states_rules(numbers, rules)
+    and every index, symbol in top {
+      numbers[rule_at(rules.entries.size) + index] == symbol and symbol < rules.entries.size
+    }
+}
+
+proof fn stated_total(numbers: [Int], rules: Rules, top: [Symbol], size: Int) {
+  require states(numbers, rules, top, size), 0 <= size <= Int.max_value()
+  claim is_sound(numbers) == (top.sum(symbol => rules.entries[symbol].length) == size)
+
+  prove every symbol, entry in rules.entries { stated_length(numbers, symbol) == entry.length }
+  prove every rule in first_rule..rules.entries.size { is_sound_rule(numbers, rule) }
+
+  stated = numbers[rule_at(rules.entries.size)..]
+  prove stated == top.map(symbol => Int(symbol))
+  prove stated.sum(symbol => stated_length(numbers, symbol))
+    == top.sum(symbol => rules.entries[symbol].length)
+}
+
+proof fn made_as_stated(grammar: Grammar, numbers: [Int], rules: Rules, top: [Symbol]) {
+  require states(numbers, rules, top, grammar.size), grammar.is_made_of(rules, top, grammar.size)
+  claim grammar.numbers() == numbers
+
+  prove every at, number in grammar.rule_numbers() { number == numbers[3 + at] } by {
+    prove rule_at(first_rule + at / 3) + at % 3 == 3 + at
+    prove rules.entries[first_rule + at / 3].left == nth(numbers, rule_at(first_rule + at / 3))
+  }
+
+  prove numbers[rule_at(rules.entries.size)..] == top.map(symbol => Int(symbol))
+}
