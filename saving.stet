@@ -128,6 +128,8 @@ fn Grammar.put_top(self, edit bytes: List<u8>) {
 // Reads what `save` wrote. Nothing is expanded, and nothing is allocated on a count's word, so it
 // takes time and memory in proportion to the bytes.
 pub fn load(bytes: [u8]) -> Grammar fails Damaged {
+  claim succeeds == (is_whole(bytes) and is_sound(numbers_of(bytes)))
+  claim if succeeds { result.numbers() == numbers_of(bytes) }
   claim never panics
   claim terminates
 
@@ -137,6 +139,10 @@ pub fn load(bytes: [u8]) -> Grammar fails Damaged {
 // Decodes all the numbers at once. Returns none if anything is wrong, or a number is too large for
 // that, which takes a peal of 2^28 strokes.
 fn load_small(bytes: [u8]) -> Grammar? {
+  claim if result is some(grammar) {
+    is_whole(bytes) and is_sound(numbers_of(bytes)) and grammar.numbers() == numbers_of(bytes)
+  }
+
   end = bytes.size - 4
   if end <= header.size or not bytes.starts_with(header) { return none }
   if bytes.load_le32(end) != crc.crc32(0, bytes[..end]) { return none }
@@ -148,6 +154,8 @@ fn load_small(bytes: [u8]) -> Grammar? {
   var rules = Rules.new()
   rules.reserve(rule_count)
   for rule in 0..Int(rule_count) {
+    invariant rules.entries.size == first_rule + rule and states_rules(numbers_of(bytes), rules)
+
     at = 3 + 3 * rule
     (left, right) = (numbers[at], numbers[at + 1])
     if max(left, right) >= rules.entries.size { return none }
@@ -157,7 +165,11 @@ fn load_small(bytes: [u8]) -> Grammar? {
 
   top = numbers[top_start..]
   if top.max() is some(highest) and highest >= rules.entries.size { return none }
-  Grammar.assemble(rules, top, size)
+  prove states(numbers_of(bytes), rules, top, size)
+  proof stated_total(numbers_of(bytes), rules, top, size)
+  grammar = try Grammar.assemble(rules, top, size)
+  proof made_as_stated(grammar, numbers_of(bytes), rules, top)
+  grammar
 }
 
 // Reads one number at a time, and says what's wrong with a file.

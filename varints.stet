@@ -33,6 +33,8 @@ pub spec fn numbers_in(bytes: [u8], from: Int, to: Int) -> [Int] {
     + if is_start(bytes, to - 1) { [number_at(bytes, to - 1)] } else { [] }
 }
 
+pub spec fn widened(numbers: [u32]) -> [Int] { numbers.map(number => Int(number)) }
+
 // What writing the numbers one at a time would give.
 pub spec fn encodings(numbers: [Int]) -> [u8] {
   numbers.flat_map(number => leb128.encoding(max(number, 0)))
@@ -114,6 +116,9 @@ const set_bits: List<[u32; 8]> = List.filled_by(256, bits => {
 // does if the last is cut short, or the byte before the first looks like part of it.
 pub simd fn read_small(bytes: [u8], from: Size, to: Size) -> List<u32>? {
   require 0 < from < to, to + 4 <= bytes.size
+  claim if result is some(numbers) {
+    is_start(bytes, to) and widened(numbers) == numbers_in(bytes, from, to)
+  }
 
   if bytes[to - 1] >= 0x80 or bytes[from - 1] >= 0x80 { return none }
   var numbers = List.filled(bytes[from..to].count(byte => byte < 0x80) + 8, u32(0))
@@ -121,15 +126,24 @@ pub simd fn read_small(bytes: [u8], from: Size, to: Size) -> List<u32>? {
   var at: Int = from
   var too_long = [u32(0); 8]
   while at + 8 <= to and count + 8 <= numbers.size {
+    invariant from <= at <= to and 0 <= count <= numbers.size
+    invariant if every value in too_long { value < small_limit } {
+      widened(numbers[..count]) == numbers_in(bytes, from, at)
+    }
+
     var values = [u32(0); 8], picked = [u32(0); 8]
+    spec was_too_long = too_long
+    spec before = numbers[..count]
 
     // Decode a number from every byte, and keep those where one really starts.
     for k in 0..8 {
-      (a, b, c, d) =
-        (u32(bytes[at + k]), u32(bytes[at + k + 1]), u32(bytes[at + k + 2]), u32(bytes[at + k + 3]))
-      from_c = if c < 0x80 { c } else { (c & 0x7f) | (d << 7) }
-      from_b = if b < 0x80 { b } else { (b & 0x7f) | (from_c << 7) }
-      values[k] = if a < 0x80 { a } else { (a & 0x7f) | (from_b << 7) }
+      invariant every j in 0..k {
+        values[j] == decode_small(bytes, at + j) and too_long[j] == was_too_long[j] | values[j]
+      }
+
+      invariant every j in k..8 { too_long[j] == was_too_long[j] }
+
+      values[k] = decode_small(bytes, at + k)
       too_long[k] |= values[k]
     }
 
@@ -137,20 +151,64 @@ pub simd fn read_small(bytes: [u8], from: Size, to: Size) -> List<u32>? {
     positions = set_bits[starts]
     for k in 0..8 { picked[k] = values[positions[k] & 7] }
     numbers[count..count + 8].copy_from(picked)
+    proof if every value in too_long { value < small_limit } {
+      prove every k in 0..8 { was_too_long[k] < small_limit and values[k] < small_limit } by {
+        both_small(was_too_long[k], values[k])
+      }
+
+      prove every k in 0..8 { values[k] == number_at(bytes, at + k) } by {
+        decodes_small(bytes, at + k)
+      }
+
+      loaded_word_has_bytes(bytes, at - 1)
+      picks_numbers(bytes, at, starts, picked, 8)
+      numbers_split(bytes, from, at, at + 8)
+      prove numbers[..count + starts.count_ones()] == before + picked[..starts.count_ones()]
+    }
+
     count += starts.count_ones()
     at += 8
   }
 
   if too_long.any(value => value >= small_limit) { return none }
+  numbers.truncate(count)
 
   // The rest may begin with the end of a number that's already been read.
-  while at < to and bytes[at - 1] >= 0x80 { at += 1 }
-  numbers.truncate(count)
-  while at < to { numbers.push(try u32.of(try leb128.read(bytes, edit at))) }
+  while at < to and bytes[at - 1] >= 0x80 {
+    invariant from <= at <= to and widened(numbers) == numbers_in(bytes, from, at)
+
+    at += 1
+  }
+
+  while at < to {
+    invariant from <= at <= to
+      and is_start(bytes, at)
+      and widened(numbers) == numbers_in(bytes, from, at)
+
+    spec start = at
+    number = try leb128.read(bytes, edit at)
+    proof one_more_number(bytes, from, start)
+    prove is_start(bytes, to)
+    numbers.push(try u32.of(number))
+  }
+
   numbers
+}
+
+// Decodes the number at a position. If it has over four bytes, the result is at least
+// `small_limit`.
+inline fn decode_small(bytes: [u8], at: Int) -> u32 {
+  require 0 <= at <= bytes.size - 4
+
+  (a, b, c, d) = (u32(bytes[at]), u32(bytes[at + 1]), u32(bytes[at + 2]), u32(bytes[at + 3]))
+  from_c = if c < 0x80 { c } else { (c & 0x7f) | (d << 7) }
+  from_b = if b < 0x80 { b } else { (b & 0x7f) | (from_c << 7) }
+  if a < 0x80 { a } else { (a & 0x7f) | (from_b << 7) }
 }
 
 // Returns a bit for each of eight bytes, which is set if the byte ends a number.
 inline fn last_bytes(bytes: u64) -> u8 {
+  claim every k in 0..8 { has_bit(result, k) == (byte_of(bytes, k) < 0x80) } by bits
+
   u8(((~bytes & 0x8080_8080_8080_8080) *% 0x0002_0408_1020_4081) >> 56)
 }

@@ -66,3 +66,48 @@ pub proof fn one_more_number(bytes: [u8], from: Int, at: Int) {
   prove every inside in at + 1..next { bytes[at..][inside - at - 1] >= 0x80 }
   no_starts(bytes, from, at + 1, next)
 }
+
+// ## Reading eight bytes at a time
+
+proof fn both_small(a: u32, b: u32) {
+  claim (a | b < small_limit) == (a < small_limit and b < small_limit) by bits
+}
+
+proof fn decodes_small(bytes: [u8], at: Int) {
+  require 0 <= at <= bytes.size - 4, bytes.size <= 1 << 48
+  claim if decode_small(bytes, at) < small_limit { decode_small(bytes, at) == number_at(bytes, at) }
+
+  unfold leb128.end(bytes[at..], 0) 5
+  cases bytes[at] < 0x80, bytes[at + 1] < 0x80, bytes[at + 2] < 0x80, bytes[at + 3] < 0x80
+  unfold leb128.value(bytes[at..], 4) 5
+}
+
+spec fn ones_below(bits: u8, bit: Int) -> Int {
+  require 0 <= bit <= 8
+
+  (u64(bits) & ((u64(1) <<% bit) -% 1)).count_ones()
+}
+
+proof fn set_bit_is_listed(bits: u8, bit: Int) {
+  require 0 <= bit < 8
+  claim ones_below(bits, bit + 1) == ones_below(bits, bit) + Int(has_bit(bits, bit)) by bits
+  claim ones_below(bits, bit) <= bit by bits
+  claim if has_bit(bits, bit) { set_bits[bits][ones_below(bits, bit)] == bit } by { cases bits }
+}
+
+proof fn picks_numbers(bytes: [u8], at: Int, starts: u8, picked: [u32], size: Int) {
+  require 0 <= size <= 8, picked.size == 8
+  require every k in 0..8 { has_bit(starts, k) == is_start(bytes, at + k) }
+  require every k in 0..8 {
+    picked[k] == number_at(bytes, at + (set_bits[starts][k] & 7))
+  }
+
+  decreases size
+  claim ones_below(starts, size) <= size
+    and widened(picked[..ones_below(starts, size)]) == numbers_in(bytes, at, at + size)
+
+  if size > 0 {
+    picks_numbers(bytes, at, starts, picked, size - 1)
+    set_bit_is_listed(starts, size - 1)
+  }
+}
