@@ -5,7 +5,7 @@
 
 pub module
 
-part playing, saving, proofs/playing, proofs/saving
+part playing, saving, laws, proofs/playing, proofs/saving
 
 import ./meaning { expansion, left_of, right_of, stacked, strokes_of }
 import ./packed { Packed }

@@ -67,8 +67,10 @@ spec fn Grammar.rule_number(self, rule: Int, field: Int) -> Int {
 }
 
 pub fn Grammar.save(self) -> List<u8> {
-  claim result.size >= 4 and result[..result.size - 4] == header + encodings(@numbers())
-  claim result.le32(result.size - 4) == crc.crc32_of(0, result[..result.size - 4])
+  claim is_whole(result) and numbers_of(result) == @numbers()
+  claim result[..result.size - 4] == header + encodings(@numbers())
+  claim never panics
+  claim terminates
 
   var bytes = header.list()
   bytes.reserve(6 * @rule_count() + 3 * @top.size())
@@ -78,6 +80,9 @@ pub fn Grammar.save(self) -> List<u8> {
   @put_top(edit bytes)
   prove bytes == header + encodings(@numbers())
   bytes.put_le32(crc.crc32(0, bytes))
+  proof numbers_fit(self)
+  prove bytes[header.size..bytes.size - 4] == encodings(@numbers())
+  proof varints.encodings_read_back(bytes, header.size, @numbers())
   bytes
 }
 

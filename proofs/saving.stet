@@ -93,3 +93,54 @@ proof fn made_as_stated(grammar: Grammar, numbers: [Int], rules: Rules, top: [Sy
 
   prove numbers[rule_at(rules.entries.size)..] == top.map(symbol => Int(symbol))
 }
+
+// ## A grammar's own numbers
+
+proof fn numbers_fit(grammar: Grammar) {
+  claim every number in grammar.numbers() { 0 <= number <= Int.max_value() }
+}
+
+proof fn numbers_state_grammar(grammar: Grammar) {
+  spec (numbers, halves, words) =
+    (grammar.numbers(), grammar.symbols.halves.items(), grammar.symbols.words)
+
+  claim numbers[0] == grammar.size
+    and numbers[1] == words.size - first_rule
+    and numbers[2] == grammar.top.items().size
+  claim rule_at(words.size) <= numbers.size
+    and numbers[rule_at(words.size)..] == grammar.top.items().map(symbol => Int(symbol))
+  claim every rule in first_rule..words.size {
+    nth(numbers, rule_at(rule)) == left_of(halves, rule)
+      and nth(numbers, rule_at(rule) + 1) == right_of(halves, rule)
+      and nth(numbers, rule_at(rule) + 2) == length(words[rule])
+  }
+}
+
+proof fn grammar_is_sound(grammar: Grammar) {
+  claim is_sound(grammar.numbers())
+
+  (numbers, words) = (grammar.numbers(), grammar.symbols.words)
+  numbers_state_grammar(grammar)
+  prove every symbol, word in words { stated_length(numbers, symbol) == length(word) }
+  prove every rule in first_rule..words.size { is_sound_rule(numbers, rule) }
+  top = numbers[rule_at(words.size)..]
+  prove top.map(symbol => stated_length(numbers, symbol)) == lengths_of(grammar.top.items(), words)
+  prove top.sum(symbol => stated_length(numbers, symbol)) == grammar.size
+}
+
+proof fn numbers_fix_sequence(one: Grammar, other: Grammar) {
+  require one.numbers() == other.numbers()
+  claim one.sequence() == other.sequence()
+
+  numbers_state_grammar(one)
+  numbers_state_grammar(other)
+  (halves, other_halves) = (one.symbols.halves.items(), other.symbols.halves.items())
+  prove every at in 0..halves.size { halves[at] == other_halves[at] } by {
+    rule = first_rule + at / 2
+    prove left_of(halves, rule) == left_of(other_halves, rule)
+    prove right_of(halves, rule) == right_of(other_halves, rule)
+  }
+
+  prove halves == other_halves
+  prove one.top.items() == other.top.items()
+}

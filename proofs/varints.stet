@@ -67,6 +67,56 @@ pub proof fn one_more_number(bytes: [u8], from: Int, at: Int) {
   no_starts(bytes, from, at + 1, next)
 }
 
+pub proof fn encodings_read_back(bytes: [u8], from: Int, numbers: [Int]) {
+  spec to = from + encodings(numbers).size
+
+  require every number in numbers { 0 <= number <= Int.max_value() }
+  require is_start(bytes, from), to <= bytes.size, bytes[from..to] == encodings(numbers)
+  decreases numbers.size
+
+  claim is_start(bytes, to) and numbers_in(bytes, from, to) == numbers
+
+  if numbers.last() is some(last) {
+    earlier = numbers[..numbers.size - 1]
+    at = from + encodings(earlier).size
+    prove numbers == earlier + [last]
+    prove encodings(numbers) == encodings(earlier) + leb128.encoding(last)
+    encodings_read_back(bytes, from, earlier)
+    leb128.reads_back(bytes[at..], u64(last))
+    one_more_number(bytes, from, at)
+  }
+}
+
+proof fn same_end(a: [u8], b: [u8], size: Int, from: Int) {
+  require 0 <= from < size <= min(a.size, b.size), a[..size] == b[..size], a[size - 1] < 0x80
+  decreases size - from
+  claim leb128.end(a, from) == leb128.end(b, from) <= size
+
+  if a[from] >= 0x80 { same_end(a, b, size, from + 1) }
+}
+
+proof fn same_value(a: [u8], b: [u8], size: Int) {
+  require 0 <= size <= min(a.size, b.size), a[..size] == b[..size]
+  decreases size
+  claim leb128.value(a, size) == leb128.value(b, size)
+
+  if size > 0 { same_value(a, b, size - 1) }
+}
+
+// Files that agree as far as the start of a number have the same numbers before it.
+pub proof fn later_bytes_are_ignored(a: [u8], b: [u8], from: Int, to: Int, size: Int) {
+  require 0 <= from <= to <= size <= min(a.size, b.size), a[..size] == b[..size], is_start(a, size)
+  decreases to - from
+  claim numbers_in(a, from, to) == numbers_in(b, from, to)
+
+  if from < to {
+    at = to - 1
+    later_bytes_are_ignored(a, b, from, at, size)
+    same_end(a[at..], b[at..], size - at, 0)
+    same_value(a[at..], b[at..], leb128.end(a[at..], 0))
+  }
+}
+
 // ## Reading eight bytes at a time
 
 proof fn both_small(a: u32, b: u32) {
