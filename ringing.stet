@@ -4,6 +4,8 @@
 
 pub module
 
+part proofs/ringing
+
 import random { Rng }
 
 // Fewer than four leaves no room for a call, and the largest rings in towers have 16.
@@ -31,6 +33,7 @@ type Call = plain | bob | single
 // `changes` has all of a lead but the call that ends it.
 pub type Method { pub readonly bells: BellCount, changes: List<Change> }
   where changes.size == 2 * bells - 1
+  claim is_lead(@changes, @bells)
 
 // `found` is the most rows that can be had with the same method and seed.
 pub data TooManyRows { found: Int }
@@ -45,6 +48,8 @@ pub fn Method.invent(bells: BellCount, seed: Int) -> Method {
   loop {
     outward = List.filled_by(bells - 1, place => random_change(bells, place, edit rng))
     half_lead = random_swaps(0, bells - 1, edit rng)
+    if half_lead == 0 { continue }  // The lead would come back through the same rows.
+    proof mirrored_is_lead(outward, half_lead, bells)
     method = Method { bells, changes: outward + [half_lead] + outward.reversed() }
     if method.can_reach_every_row() { return method }
   }
@@ -52,14 +57,25 @@ pub fn Method.invent(bells: BellCount, seed: Int) -> Method {
 
 // A change that moves the treble up from a place.
 fn random_change(bells: BellCount, treble: Int, edit rng: Rng) -> Change {
+  proved require 0 <= treble < bells - 1
+  claim is_change(result, bells) and source(result, treble) == treble + 1
+
   below = random_swaps(0, treble, edit rng)
-  below | (Change(1) << treble) | random_swaps(treble + 2, bells, edit rng)
+  above = random_swaps(treble + 2, bells, edit rng)
+  proof swaps_combine(below, above, treble, bells)
+  below | (Change(1) << treble) | above
 }
 
 // Swaps most of the bells in the places from..to.
 fn random_swaps(from: Int, to: Int, edit rng: Rng) -> Change {
+  proved require 0 <= from <= max_bells, 0 <= to <= max_bells
+  claim swaps_within(result, from, to)
+
   var change: Change = 0, place = from
   while place + 1 < to {
+    invariant from <= place <= max_bells and swaps_within(change, from, min(place, to))
+
+    proof one_more_swap(change, from, place)
     is_swapped = rng.chance(0.8)
     if is_swapped { change |= Change(1) << place }
     place += if is_swapped { 2 } else { 1 }
@@ -96,7 +112,24 @@ fn Method.places_made(self, change: Change) -> Text {
 
 // Returns the strokes of `rows` different rows, starting with rounds. The seed chooses the calls.
 pub simd fn Method.ring(self, rows: Size, seed: Int) -> List<u8> fails TooManyRows {
-  tested claim if succeeds { result.size == rows * @bells }
+  claim if succeeds { result.size == rows * @bells }
+
+  // No row repeats.
+  claim if succeeds {
+    every later in 0..rows {
+      every earlier in 0..later {
+        row_in(result, @bells, earlier) != row_in(result, @bells, later)
+      }
+    }
+  }
+
+  // It starts in rounds, and no bell moves more than one place from one row to the next.
+  claim if succeeds and rows > 0 { row_in(result, @bells, 0) == rounds[..@bells] }
+  claim if succeeds {
+    every row in 1..rows {
+      can_follow(row_in(result, @bells, row - 1), row_in(result, @bells, row))
+    }
+  }
 
   lead = @lead_orders()
   heads = @compose(lead[lead.size - 1], rows.ceil_div(lead.size), seed)
@@ -104,21 +137,65 @@ pub simd fn Method.ring(self, rows: Size, seed: Int) -> List<u8> fails TooManyRo
   // Each row is written with all 16 places, and the next overwrites those beyond the method's
   // bells.
   var strokes = List.filled(heads.size * lead.size * @bells + max_bells, u8(0)), at = 0
-  for head in heads {
-    for order in lead {
+  spec var written = 0
+  for lead_index, head in heads {
+    invariant written == lead_index * lead.size and at == written * @bells and at <= strokes.size
+    invariant has_rows(strokes[..at], self, heads, written)
+
+    for step, order in lead {
+      invariant written == lead_index * lead.size + step
+        and at == written * @bells
+        and at <= strokes.size
+      invariant has_rows(strokes[..at], self, heads, written)
+
+      spec before = strokes[..at]
       strokes[at..at + max_bells].copy_from(reordered(head, order))
+      proof row_number(self, heads, lead_index, step)
+      prove strokes[..at + @bells] == before + @rung(heads, written)
+      proof one_more_row(before, self, heads, written)
       at += @bells
+      spec written += 1
     }
   }
 
+  spec all = strokes[..at]
+  prove rows <= written and rows * @bells <= at
   strokes.truncate(rows * @bells)
+  proof rows_are_true(all, strokes, self, heads, rows)
   strokes
+}
+
+pub spec fn row_in(strokes: [u8], bells: Int, row: Int) -> [u8] {
+  if 0 <= row * bells <= row * bells + bells <= strokes.size {
+    strokes[row * bells..row * bells + bells]
+  } else {
+    []
+  }
+}
+
+// Whether a row is the one before it, with some pairs of neighbors swapped.
+pub spec fn can_follow(before: [u8], row: [u8]) -> Bool {
+  row.size == before.size and every place, bell in row {
+    bell == before[place]
+      or place > 0 and bell == before[place - 1] and row[place - 1] == before[place]
+      or place + 1 < row.size and bell == before[place + 1] and row[place + 1] == before[place]
+  }
 }
 
 // Every lead moves its bells in the same way, so each of its rows is a fixed order of its first.
 fn Method.lead_orders(self) -> List<Order> {
+  claim result.size == 2 * @bells
+  claim every step, order in result { is_order(order, @changes, step) }
+
   var orders: List<Order> = [unmoved]
-  for change in @changes { orders.push(changed(orders[orders.size - 1], change)) }
+  for done, change in @changes {
+    invariant orders.size == done + 1
+      and every step, order in orders { is_order(order, @changes, step) }
+
+    proof sources(change, @bells)
+    orders.push(changed(orders[orders.size - 1], change))
+  }
+
   orders
 }
 
@@ -127,15 +204,27 @@ fn Method.lead_orders(self) -> List<Order> {
 // A lead is symmetrical, so two leads have a row in common only if they start with the same row, or
 // one is the other backward. That's why only their first and last rows need remembering.
 simd fn Method.compose(self, to_end: Order, leads: Int, seed: Int) -> List<Row> fails TooManyRows {
+  proved require is_order(to_end, @changes, 2 * @bells - 1)
+  claim if succeeds { result.size >= leads and @is_composition(result) }
+
   to_next = Call.all.map(call => changed(to_end, @call_change(call)))
   var rng = random.new(seed), tried = Set.of([key(rounds), key(reordered(rounds, to_end))])
   var heads: List<Row> = [rounds], longest = 1
+  prove every call: Call { to_next[Int(call)] == changed(to_end, @call_change(call)) }
   while heads.size < leads {
+    invariant @is_composition(heads)
+    invariant every earlier in heads {
+      tried.has(key(earlier)) and tried.has(key(reordered(earlier, to_end)))
+    }
+
     head = heads.last() else fail TooManyRows { found: longest * 2 * @bells }
     calls = calls_to_try(edit rng)
     if calls.first_where(call => not tried.has(key(reordered(head, to_next[Int(call)]))))
         is some(call) {
       next = reordered(head, to_next[Int(call)])
+      prove not tried.has(key(next))
+      prove every earlier in heads { next != earlier and next != reordered(earlier, to_end) }
+      proof one_more_lead(self, heads, next, to_end, @call_change(call))
       tried.extend([key(next), key(reordered(next, to_end))])
       heads.push(next)
       longest = max(longest, heads.size)
@@ -154,6 +243,8 @@ inline fn key(row: Row) -> u64 {
 }
 
 inline fn reordered(row: Row, order: Order) -> Row {
+  claim every place in 0..max_bells { result[place] == row[order[place] % max_bells] }
+
   var next = row
   for place in 0..max_bells { next[place] = row[order[place] % max_bells] }
   next
@@ -169,6 +260,8 @@ fn calls_to_try(edit rng: Rng) -> [Call; 3] {
 }
 
 fn Method.call_change(self, call: Call) -> Change {
+  claim is_change(result, @bells) and source(result, 0) == 0 by { cases @bells }
+
   var change: Change = match call {
     :plain => 0b100
     :bob => 0b010
@@ -187,8 +280,22 @@ fn Method.lead_end(self, head: Row) -> Row {
 }
 
 fn changed(row: Row, change: Change) -> Row {
+  claim if is_change(change, max_bells) {
+    every place in 0..max_bells { result[place] == row[source(change, place)] }
+  }
+
   var next = row
   for place in 0..max_bells - 1 {
+    invariant if is_change(change, max_bells) {
+      every other in 0..max_bells {
+        next[other]
+          == row[
+            if min(other, source(change, other)) < place { source(change, other) } else { other }
+          ]
+      }
+    }
+
+    proof if is_change(change, max_bells) { sources(change, max_bells) }
     if (change >> place) & 1 == 1 { next.swap(place, place + 1) }
   }
 
