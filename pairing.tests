@@ -137,6 +137,12 @@ test "a long length, whose pairs are prefetched, gets the first builder's result
   expect_first_builders_result(ringing.Method.invent(12, 4).ring(18_000, 4))
 }
 
+test "so does a long length with runs in it" {
+  set_time_limit(120s)
+  var rng = random.new(1)
+  expect_first_builders_result(List.filled_by(prefetched_size + 1000, _ => u8(rng.below(3))))
+}
+
 test "a scan is undone if two occurrences touch, even across chunks" {
   before = each(3, chunk_size - 4, chunk_size - 3, chunk_size - 2, chunk_size - 1, chunk_size + 50)
   var rng = random.new(before), strokes = List<u8>()

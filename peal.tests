@@ -77,6 +77,14 @@ test "a built grammar plays the original from every position" (strokes: List<u8>
   expect_plays(build(original), original)
 }
 
+test "the check in build notices any other strokes, even in a later piece" {
+  grammar = written(doublings(15), [270, 3])
+  var strokes = [u8(1), 2].repeat(1 << 14) + [3]
+  expect grammar.plays(strokes) and not grammar.plays(strokes[..strokes.size - 1])
+  strokes[each(0, 1 << 14, 1 << 15)] = 9
+  expect not grammar.plays(strokes)
+}
+
 test "the shortest peals build" {
   original = [u8(255), 255, 0].first_items(each(0..=3))
   expect_plays(build(original), original)

@@ -1,5 +1,6 @@
 // Times building, loading, seeking and playing, on ringing and on some awkward sequences, and
-// checks every stroke that it reads. The argument is the number of strokes, a million by default.
+// checks the rules and every stroke that it reads. The argument is the number of strokes, a million
+// by default.
 
 import leb128
 import peal
@@ -78,9 +79,33 @@ fn Deepest.then(self, right: Deepest) -> Deepest {
   Deepest { length, position: @length + right.position, depth: right.depth }
 }
 
-fn find_deepest(saved: [u8]) -> Deepest {
+fn numbers_in(saved: [u8]) -> List<Int> {
   var numbers = List<Int>(), at = 5
   while leb128.read(saved[..saved.size - 4], edit at) is some(number) { numbers.push(Int(number)) }
+  numbers
+}
+
+// Recounting for each rule would take hours. But if each pair was the commonest, then no rule is
+// used more often than the one before it, and each is used twice or more.
+fn check_pairs(numbers: [Int]) {
+  top = numbers[3 + 3 * numbers[1]..]
+  var times = List.filled(256 + numbers[1], 0), least = 2
+  for symbol in top { times[symbol] += 1 }
+  for rule in reverse 0..numbers[1] {
+    used = times[256 + rule]
+    if used < least { panic("a pair was replaced ahead of a commoner one") }
+    least = used
+    for half in numbers[3 + 3 * rule..5 + 3 * rule] { times[half] += used }
+  }
+
+  var first_at = Map<(Int, Int), Int>()
+  for at in 1..top.size {
+    first = first_at.get_or_insert((top[at - 1], top[at]), at)
+    if at - first >= 2 { panic("a pair still repeats") }
+  }
+}
+
+fn find_deepest(numbers: [Int]) -> Deepest {
   top_start = 3 + 3 * numbers[1]
   var symbols = List.filled(256, Deepest {}), whole = Deepest { length: 0 }
   for rule in numbers[3..top_start].chunks(3) {
@@ -137,7 +162,9 @@ fn measure(name: Str, strokes: [u8], least_depth: Int = 0) {
   if all != strokes { panic("playback gave the wrong strokes") }
   playing = next_lap(edit lap)
 
-  deepest = find_deepest(saved)
+  numbers = numbers_in(saved)
+  check_pairs(numbers)
+  deepest = find_deepest(numbers)
   if deepest.depth < least_depth { panic("these rules no longer test deep seeks") }
   Console.print(
     "{name}: {grammar.rule_count()} rules, {deepest.depth} deep, {grammar.top_size()} on top"

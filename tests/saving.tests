@@ -80,6 +80,14 @@ test "a symbol has to be a bell or a rule" {
   expect peal.load(file([1, 0, 1, 1 << 32])) fails :unknown_symbol(8)
 }
 
+test "a file with a true checksum but too few or too many numbers is refused" {
+  numbers: List<u64> = [5, 1, 3, 1, 2, 2, 256, 3, 256, 1]
+  for count in 0..=numbers.size {
+    if count == 9 { continue }
+    expect peal.load(file(numbers[..count])) fails _
+  }
+}
+
 test "counts aren't trusted" {
   expect peal.load(file([0, 1 << 32, 0])) fails :number_too_large(6)
   expect peal.load(file([0, 1 << 31, 0]).first_items(12)) fails :truncated
