@@ -30,7 +30,5 @@ pub proof fn cut_file_is_refused(file: [u8], size: Size) {
     varints.later_bytes_are_ignored(cut, file, header.size, size - 4, size - 4)
     varints.numbers_split(file, header.size, size - 4, file.size - 4)
     varints.more_numbers(file, header.size, size - 4, file.size - 4)
-    prove numbers_of(cut).size < numbers_of(file).size
-    prove numbers_of(cut) == numbers_of(file)[..numbers_of(cut).size]
   }
 }

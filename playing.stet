@@ -40,8 +40,8 @@ pub simd fn Grammar.strokes(self, position: Int, count: Int) -> List<u8>? {
   var strokes = List<u8>(), buffer: Buffer = [0; buffer_size], cursor = @cursor_at(position)
   strokes.reserve_exact(count)
   while strokes.size < count {
+    // The passage is right so far, and the cursor is at its next stroke.
     invariant strokes.size <= count and strokes == @sequence()[position..position + strokes.size]
-    invariant @has(cursor)
     invariant strokes.size == count or @to_play(cursor) == @sequence()[position + strokes.size..]
     decreases count - strokes.size
 
@@ -219,7 +219,6 @@ fn Grammar.enter_long(self, edit cursor: Cursor, is_first: Bool) -> Word {
   }
 
   symbol = cursor.pending.pop() else {
-    proof sequence_from(self, cursor.next_top)
     cursor.next_top += 1
     @top.get(cursor.next_top - 1)
   }

@@ -62,7 +62,6 @@ fn random_change(bells: BellCount, treble: Int, edit rng: Rng) -> Change {
 
   below = random_swaps(0, treble, edit rng)
   above = random_swaps(treble + 2, bells, edit rng)
-  proof swaps_combine(below, above, treble, bells)
   below | (Change(1) << treble) | above
 }
 
@@ -75,7 +74,6 @@ fn random_swaps(from: Int, to: Int, edit rng: Rng) -> Change {
   while place + 1 < to {
     invariant from <= place <= max_bells and swaps_within(change, from, min(place, to))
 
-    proof one_more_swap(change, from, place)
     is_swapped = rng.chance(0.8)
     if is_swapped { change |= Change(1) << place }
     place += if is_swapped { 2 } else { 1 }
@@ -140,7 +138,6 @@ pub simd fn Method.ring(self, rows: Size, seed: Int) -> List<u8> fails TooManyRo
   spec var written = 0
   for lead_index, head in heads {
     invariant written == lead_index * lead.size and at == written * @bells and at <= strokes.size
-    invariant has_rows(strokes[..at], self, heads, written)
 
     for step, order in lead {
       invariant written == lead_index * lead.size + step
@@ -150,7 +147,6 @@ pub simd fn Method.ring(self, rows: Size, seed: Int) -> List<u8> fails TooManyRo
 
       spec before = strokes[..at]
       strokes[at..at + max_bells].copy_from(reordered(head, order))
-      proof row_number(self, heads, lead_index, step)
       prove strokes[..at + @bells] == before + @rung(heads, written)
       proof one_more_row(before, self, heads, written)
       at += @bells
@@ -159,7 +155,6 @@ pub simd fn Method.ring(self, rows: Size, seed: Int) -> List<u8> fails TooManyRo
   }
 
   spec all = strokes[..at]
-  prove rows <= written and rows * @bells <= at
   strokes.truncate(rows * @bells)
   proof rows_are_true(all, strokes, self, heads, rows)
   strokes
@@ -188,13 +183,7 @@ fn Method.lead_orders(self) -> List<Order> {
   claim every step, order in result { is_order(order, @changes, step) }
 
   var orders: List<Order> = [unmoved]
-  for done, change in @changes {
-    invariant orders.size == done + 1
-      and every step, order in orders { is_order(order, @changes, step) }
-
-    proof sources(change, @bells)
-    orders.push(changed(orders[orders.size - 1], change))
-  }
+  for change in @changes { orders.push(changed(orders[orders.size - 1], change)) }
 
   orders
 }
@@ -212,7 +201,7 @@ simd fn Method.compose(self, to_end: Order, leads: Int, seed: Int) -> List<Row> 
   var heads: List<Row> = [rounds], longest = 1
   prove every call: Call { to_next[Int(call)] == changed(to_end, @call_change(call)) }
   while heads.size < leads {
-    invariant @is_composition(heads)
+    invariant @is_composition(heads)  // No two leads so far share a row.
     invariant every earlier in heads {
       tried.has(key(earlier)) and tried.has(key(reordered(earlier, to_end)))
     }
@@ -223,7 +212,6 @@ simd fn Method.compose(self, to_end: Order, leads: Int, seed: Int) -> List<Row> 
         is some(call) {
       next = reordered(head, to_next[Int(call)])
       prove not tried.has(key(next))
-      prove every earlier in heads { next != earlier and next != reordered(earlier, to_end) }
       proof one_more_lead(self, heads, next, to_end, @call_change(call))
       tried.extend([key(next), key(reordered(next, to_end))])
       heads.push(next)
@@ -260,7 +248,7 @@ fn calls_to_try(edit rng: Rng) -> [Call; 3] {
 }
 
 fn Method.call_change(self, call: Call) -> Change {
-  claim is_change(result, @bells) and source(result, 0) == 0 by { cases @bells }
+  claim is_change(result, @bells) and source(result, 0) == 0
 
   var change: Change = match call {
     :plain => 0b100
@@ -295,7 +283,6 @@ fn changed(row: Row, change: Change) -> Row {
       }
     }
 
-    proof if is_change(change, max_bells) { sources(change, max_bells) }
     if (change >> place) & 1 == 1 { next.swap(place, place + 1) }
   }
 

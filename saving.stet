@@ -80,7 +80,6 @@ pub fn Grammar.save(self) -> List<u8> {
   @put_top(edit bytes)
   prove bytes == header + encodings(@numbers())
   bytes.put_le32(crc.crc32(0, bytes))
-  proof numbers_fit(self)
   prove bytes[header.size..bytes.size - 4] == encodings(@numbers())
   proof varints.encodings_read_back(bytes, header.size, @numbers())
   bytes
@@ -120,8 +119,6 @@ fn Grammar.put_top(self, edit bytes: List<u8>) {
 
   var group = [u64(0); group_size], done: Size = 0
   while done < @top.size() {
-    invariant done <= all.size and bytes == old bytes + encodings(all[..done])
-
     count = min(group_size, @top.size() - done)
     @top.copy_to(done, edit group[..count])
     prove all[..done + count] == all[..done] + group[..count].map(number => Int(number))
@@ -170,7 +167,6 @@ fn load_small(bytes: [u8]) -> Grammar? {
 
   top = numbers[top_start..]
   if top.max() is some(highest) and highest >= rules.entries.size { return none }
-  prove states(numbers_of(bytes), rules, top, size)
   proof stated_total(numbers_of(bytes), rules, top, size)
   grammar = try Grammar.assemble(rules, top, size)
   proof made_as_stated(grammar, numbers_of(bytes), rules, top)
@@ -193,12 +189,6 @@ fn load_any(bytes: [u8]) -> Grammar fails Damaged {
     sound_start(numbers_of(bytes), all)
   }
 
-  prove if is_good {
-    0 <= nth(all, 0) <= Int.max_value() and 0 <= nth(all, 1) <= max_symbols - first_rule
-  }
-
-  prove numbers_of(bytes).size <= bytes.size
-  prove if is_good { 0 <= nth(all, 2) <= Int.max_value() }
   var at = header.size
   size = read_number(bytes, edit at)
   rule_count = read_number(bytes, edit at, limit: max_symbols - first_rule)
@@ -209,14 +199,8 @@ fn load_any(bytes: [u8]) -> Grammar fails Damaged {
 
   spec numbers = numbers_in(bytes, header.size, at)
   proof numbers_come_first(bytes, at)
-  prove states_rules(numbers, rules)
-  prove states(numbers, rules, top, size)
   proof stated_total(numbers, rules, top, size)
-  prove if is_good { numbers == numbers_of(bytes) }
-  proof if is_good {
-    varints.more_numbers(bytes, header.size, at, bytes.size - 4)
-    varints.more_numbers(bytes, header.size, bytes.size - 4, at)
-  }
+  proof if is_good { varints.more_numbers(bytes, header.size, at, bytes.size - 4) }
 
   prove if is_good { at == bytes.size - 4 }
   grammar = Grammar.assemble(rules, top, size) else fail :wrong_total
@@ -245,10 +229,6 @@ fn read_rules(bytes: [u8], edit at: Int, symbol_count: Int) -> Rules fails Damag
   while rules.entries.size < symbol_count {
     invariant rules.entries.size <= symbol_count and states_rules(all, rules)
     invariant has_read(bytes, at, rule_at(rules.entries.size))
-
-    prove if every rule in first_rule..symbol_count { is_sound_rule(all, rule) } {
-      is_sound_rule(all, rules.entries.size)
-    }
 
     start = at
     left = read_symbol(bytes, edit at, symbol_count)
@@ -283,9 +263,6 @@ fn read_top(bytes: [u8], edit at: Int, symbol_count: Int, top_size: Int) -> List
   var top = List<Symbol>()
   for count in 0..top_size {
     invariant top.size == count and has_read(bytes, at, first + count)
-    invariant every index, symbol in top {
-      symbol == nth(all, first + index) and symbol < symbol_count
-    }
 
     top.push(read_symbol(bytes, edit at, symbol_count))
   }

@@ -237,14 +237,12 @@ pub inline fn Spellings.descend_to_play(
   var symbol = root, offset = root_offset
   loop {
     invariant @can_play(symbol) and 0 <= offset < length(@words[symbol]) and offset <= root_offset
-    invariant every later in pending { @can_play(later) }
     invariant expansion(halves, symbol)[offset..] + stacked(halves, pending) == to_play
     decreases symbol
 
     word = @words[symbol]
     if is_short(word) { return (word, offset) }
     (left, right) = @halves_of(symbol)
-    prove expansion(halves, symbol) == expansion(halves, left) + expansion(halves, right)
     left_length = length(@words[left])
     if offset < left_length {
       pending.push(right)
@@ -288,11 +286,6 @@ pub inline fn Code.spell(self, word: Word, edit out: [u8], at: Int) -> Int {
   proof stores_spell(self, word)
   out.store_le64(at, (bits & @mask) +% @lowest)
   out.store_le64(at + 7, ((bits >> 4) & @mask) +% @lowest)
-  prove every k in 0..7 { out[at + k] == byte_of((bits & @mask) +% @lowest, k) }
-  prove every k in 7..14 {
-    out[at + k] == byte_of(((bits >> 4) & @mask) +% @lowest, k - 7)
-  }
 
-  prove out[at..at + (word >> 56)] == @spelled(word)
   at + (word >> 56)
 }

@@ -56,7 +56,6 @@ inline fn list_starts(top: [Symbol], words: [Word], size: Int) -> List<Int>? {
 
   var starts = List.filled(top.size, 0), start = 0
   for index, symbol in top {
-    invariant every done in 0..index { starts[done] == start_of(lengths, done) }
     invariant start == lengths[..index].sum()
 
     starts[index] = start
@@ -83,7 +82,7 @@ inline fn mark_starts(top: [Symbol], words: [Word], size: Int) -> List<u64>? {
     invariant bits.size == size.ceil_div(64) and 0 <= word_at <= start >> 6
     invariant word_at >= bits.size or word == bits[word_at]
     invariant every later in word_at + 1..bits.size { bits[later] == 0 }
-    invariant marks_up_to(bits, lengths, index)
+    invariant marks_up_to(bits, lengths, index)  // Just the symbols so far are marked.
 
     if start >= size { return none }
     spec before = bits
@@ -109,10 +108,7 @@ simd fn running_counts(bits: [u64]) -> List<u32> {
       counts[done] == marks_before(bits, 128 * done)
     }
 
-    proof {
-      word_of_marks(bits, 2 * pair - 2)
-      word_of_marks(bits, 2 * pair - 1)
-    }
+    proof { word_of_marks(bits, 2 * pair - 2) }
 
     count += bits[2 * pair - 2].count_ones() + bits[2 * pair - 1].count_ones()
     counts[pair] = u32(count)
@@ -192,13 +188,7 @@ fn Marks.start_of_long(self, index: Int, position: ProofOnly<Int>) -> Int {
   pair = @counts.partition_point(count => count <= index) - 1
   word = 2 * pair + Int(Int(@counts[pair]) + @bits[2 * pair].count_ones() <= index)
   proof word_of_marks(@bits, 2 * pair)
-  prove marks_before(@bits, 64 * word) <= index
   proof marks_grow(@bits, position - 63, 64 * word)
-  prove 64 * word < position - 63
-  proof {
-    marks_grow(@bits, 64 * word + 64, position + 1)
-    marks_grow(@bits, position - 63, 64 * word + 64)
-  }
 
   prove marks_before(@bits, 64 * word + 64) == index + 1
   proof last_mark(@bits, word)

@@ -52,20 +52,12 @@ pub simd fn put_group(edit bytes: List<u8>, numbers: [u64]) {
       if all_bits < small_limit { is_encoding(encoded[done], sizes[done], numbers[done]) }
     }
 
-    prove if all_bits | number < small_limit {
-      all_bits < small_limit and number < small_limit
-    } by bits
-
     all_bits |= number
     (encoded[index], sizes[index]) = encode_small(number)
   }
 
   if all_bits >= small_limit {
-    for index, number in numbers {
-      invariant bytes == old bytes + encodings(all[..index])
-
-      leb128.put(edit bytes, number)
-    }
+    for number in numbers { leb128.put(edit bytes, number) }
 
     return
   }
@@ -75,7 +67,6 @@ pub simd fn put_group(edit bytes: List<u8>, numbers: [u64]) {
     invariant 0 <= end <= 4 * index and out[..end] == encodings(all[..index])
 
     out.store_le32(end, encoded[index])
-    prove out[end..end + sizes[index]] == leb128.encoding(all[index])
     end += sizes[index]
   }
 
@@ -94,8 +85,6 @@ inline fn encode_small(number: u64) -> (u32, u8) {
     prove byte_of(word, 0) == n % 128 + 128 * two by bits
     prove byte_of(word, 1) == n / 128 % 128 + 128 * three by bits
     prove byte_of(word, 2) == n / 128 / 128 % 128 + 128 * four by bits
-    prove byte_of(word, 3) == n / 128 / 128 / 128 by bits
-    unfold leb128.encoding(number) 4
   }
 
   (word, u8(1 + two + three + four))

@@ -8,10 +8,7 @@ proof fn starts_in_strokes(symbols: Spellings, top: [Symbol], index: Int) {
   claim strokes_of(symbols.halves.items(), top[..index]).size
     == start_of(lengths_of(top, symbols.words), index)
 
-  if index > 0 {
-    starts_in_strokes(symbols, top, index - 1)
-    prove top[..index] == top[..index - 1] + [top[index - 1]]
-  }
+  if index > 0 { starts_in_strokes(symbols, top, index - 1) }
 }
 
 proof fn sequence_from(grammar: Grammar, index: Int) {
@@ -26,8 +23,6 @@ proof fn sequence_from(grammar: Grammar, index: Int) {
     == expansion(halves, top[index]) + strokes_of(halves, top[index + 1..])
 
   starts_in_strokes(grammar.symbols, top, index)
-  prove top == top[..index] + top[index..]
-  prove top[index..] == [top[index]] + top[index + 1..]
 }
 
 // ## Cursors

@@ -30,25 +30,6 @@ proof fn sources(change: Change, bells: Int) {
   }
 }
 
-proof fn one_more_swap(change: Change, from: Int, place: Int) {
-  require 0 <= from <= place < max_bells - 1, swaps_within(change, from, place)
-  claim swaps_within(change | (Change(1) << place), from, place + 2) by bits
-}
-
-proof fn swaps_combine(below: Change, above: Change, treble: Int, bells: BellCount) {
-  spec change = below | (Change(1) << treble) | above
-
-  require 0 <= treble < bells - 1,
-    swaps_within(below, 0, treble),
-    swaps_within(above, treble + 2, bells)
-
-  claim is_change(change, bells) and has_bit(change, treble)
-
-  prove every place in 0..17 {
-    has_bit(change, place) == (has_bit(below, place) or place == treble or has_bit(above, place))
-  } by bits
-}
-
 // ## One lead
 
 // The treble hunts to the back, some other bells swap, and the same changes come in reverse.
@@ -107,10 +88,7 @@ proof fn origins(changes: [Change], bells: Int, steps: Int) {
   claim every place in bells..max_bells { origin(changes, steps, place) == place }
   claim if steps < bells { origin(changes, steps, steps) == 0 }
 
-  if steps > 0 {
-    origins(changes, bells, steps - 1)
-    sources(changes[steps - 1], bells)
-  }
+  if steps > 0 { origins(changes, bells, steps - 1) }
 }
 
 // Ringing a lead from its last row gives the same rows backward.
@@ -122,8 +100,6 @@ proof fn lead_is_symmetrical(changes: [Change], bells: Int, steps: Int, place: I
 
   if steps > 0 {
     change = changes[steps - 1]
-    prove change == changes[changes.size - steps]
-    sources(change, bells)
     lead_is_symmetrical(changes, bells, steps - 1, source(change, place))
   }
 }
@@ -183,18 +159,12 @@ proof fn ends(method: Method, head: [u8]) {
   origins(changes, bells, bells - 1)
   backward(method, head, 2 * bells - 1)
   prove method.end_of(end) == head
-  prove is_row(end, bells)
-  sources(changes[bells - 1], bells - 1)
   lead_is_symmetrical(changes, bells, bells - 1, bells - 1)
-  prove end[0] == 1
 
   // The half lead swaps two bells, and they're still swapped at the end.
   has_a_swap(changes[bells - 1])
   place = changes[bells - 1].trailing_zeros()
-  prove source(changes[bells - 1], place) == place + 1
   lead_is_symmetrical(changes, bells, bells - 1, place)
-  prove end[origin(changes, bells - 1, place)] == head[origin(changes, bells - 1, place + 1)]
-  prove origin(changes, bells - 1, place) != origin(changes, bells - 1, place + 1)
 }
 
 // In the first half of a lead, the treble's place gives the step, and undoing that gives the head.
@@ -211,14 +181,8 @@ proof fn row_fixes_head(method: Method, head: [u8], steps: Int, other: [u8], oth
   origins(method.changes, method.bells, steps)
   origins(method.changes, method.bells, other_steps)
   if row[..method.bells] == other_row[..method.bells] {
-    prove every place in 0..max_bells { row[place] == other_row[place] }
     prove other_row[steps] == 1
-    prove origin(method.changes, other_steps, steps) == 0
-    prove steps == other_steps
-    prove every place in 0..max_bells { head[place] == other[place] } by {
-      at = destination(method.changes, steps, place)
-      prove row[at] == other_row[at]
-    }
+    prove every place in 0..max_bells { head[place] == other[place] }
   }
 }
 
@@ -226,8 +190,6 @@ proof fn change_can_follow(before: [u8], row: [u8], change: Change, bells: BellC
   require before.size == max_bells, row.size == max_bells, is_change(change, bells)
   require every place in 0..max_bells { row[place] == before[source(change, place)] }
   claim can_follow(before[..bells], row[..bells])
-
-  sources(change, bells)
 }
 
 // ## A composition
@@ -270,12 +232,6 @@ spec fn Method.rung(self, heads: [Row], row: Int) -> [u8] {
   @row_after(heads.get(row / (2 * @bells)) else rounds, row % (2 * @bells))[..@bells]
 }
 
-proof fn row_number(method: Method, heads: [Row], lead: Int, steps: Int) {
-  require 0 <= lead < heads.size, 0 <= steps < 2 * method.bells
-  claim method.rung(heads, lead * (2 * method.bells) + steps)
-    == method.row_after(heads[lead], steps)[..method.bells]
-}
-
 proof fn rows_differ(method: Method, heads: [Row], earlier: Int, later: Int) {
   spec size = 2 * method.bells
 
@@ -283,12 +239,9 @@ proof fn rows_differ(method: Method, heads: [Row], earlier: Int, later: Int) {
 
   claim method.rung(heads, earlier) != method.rung(heads, later)
 
-  prove 0 <= earlier / size <= later / size < heads.size
   (head, other) = (heads[earlier / size], heads[later / size])
   (steps, other_steps) = (earlier % size, later % size)
-  prove earlier / size < later / size or steps < other_steps
   ends(method, head)
-  ends(method, other)
   backward(method, head, size - 1 - steps)
   backward(method, other, size - 1 - other_steps)
   row_fixes_head(
@@ -308,12 +261,9 @@ proof fn row_follows(method: Method, heads: [Row], row: Int) {
   claim can_follow(method.rung(heads, row - 1), method.rung(heads, row))
 
   (lead, steps) = (row / size, row % size)
-  prove 0 <= lead < heads.size
   if steps == 0 {
-    row_number(method, heads, lead - 1, size - 1)
     prove method.row_after(heads[lead], 0) == heads[lead]
   } else {
-    row_number(method, heads, lead, steps - 1)
     change_can_follow(
       method.row_after(heads[lead], steps - 1),
       method.row_after(heads[lead], steps),
@@ -331,18 +281,9 @@ spec fn has_rows(strokes: [u8], method: Method, heads: [Row], rows: Int) -> Bool
   }
 }
 
-proof fn same_rows(start: [u8], strokes: [u8], bells: BellCount, rows: Int) {
-  require start.size == rows * bells, start.is_prefix_of(strokes)
-  claim every row in 0..rows { row_in(start, bells, row) == row_in(strokes, bells, row) } by {
-    prove 0 <= row * bells and row * bells + bells <= start.size
-  }
-}
-
 proof fn one_more_row(strokes: [u8], method: Method, heads: [Row], rows: Int) {
   require rows >= 0, has_rows(strokes, method, heads, rows)
   claim has_rows(strokes + method.rung(heads, rows), method, heads, rows + 1)
-
-  same_rows(strokes, strokes + method.rung(heads, rows), method.bells, rows)
 }
 
 proof fn rows_are_true(all: [u8], strokes: [u8], method: Method, heads: [Row], rows: Int) {
@@ -363,7 +304,6 @@ proof fn rows_are_true(all: [u8], strokes: [u8], method: Method, heads: [Row], r
     can_follow(row_in(strokes, bells, row - 1), row_in(strokes, bells, row))
   }
 
-  same_rows(strokes, all, bells, rows)
   prove every row in 0..rows { row_in(strokes, bells, row) == method.rung(heads, row) }
   prove every later in 0..rows {
     every earlier in 0..later { method.rung(heads, earlier) != method.rung(heads, later) }

@@ -26,8 +26,6 @@ proof fn next_number(file: [u8], at: Int) {
   require at >= header.size, is_start(file, at)
   claim nth(all_numbers(file), numbers_in(file, header.size, at).size)
     == varints.number_at(file, at)
-
-  varints.more_numbers(file, header.size, at, file.size)
 }
 
 // What follows sound numbers makes no difference to them.
@@ -37,15 +35,9 @@ proof fn sound_start(numbers: [Int], all: [Int]) {
   require is_sound(numbers), numbers.size <= all.size, numbers == all[..numbers.size]
 
   claim every index in 0..3 { nth(all, index) == nth(numbers, index) }
-  claim every rule in first_rule..symbol_count { is_sound_rule(all, rule) } by {
-    prove is_sound_rule(numbers, rule)
-  }
+  claim every rule in first_rule..symbol_count { is_sound_rule(all, rule) }
 
-  claim every index in rule_at(symbol_count)..numbers.size {
-    0 <= nth(all, index) < symbol_count
-  } by {
-    prove nth(all, index) == numbers[rule_at(symbol_count)..][index - rule_at(symbol_count)]
-  }
+  claim every index in rule_at(symbol_count)..numbers.size { 0 <= nth(all, index) < symbol_count }
 }
 
 // ## What the numbers state
@@ -72,33 +64,14 @@ spec fn states(numbers: [Int], rules: Rules, top: [Symbol], size: Int) -> Bool {
 proof fn stated_total(numbers: [Int], rules: Rules, top: [Symbol], size: Int) {
   require states(numbers, rules, top, size), 0 <= size <= Int.max_value()
   claim is_sound(numbers) == (top.sum(symbol => rules.entries[symbol].length) == size)
-
-  prove every symbol, entry in rules.entries { stated_length(numbers, symbol) == entry.length }
-  prove every rule in first_rule..rules.entries.size { is_sound_rule(numbers, rule) }
-
-  stated = numbers[rule_at(rules.entries.size)..]
-  prove stated == top.map(symbol => Int(symbol))
-  prove stated.sum(symbol => stated_length(numbers, symbol))
-    == top.sum(symbol => rules.entries[symbol].length)
 }
 
 proof fn made_as_stated(grammar: Grammar, numbers: [Int], rules: Rules, top: [Symbol]) {
   require states(numbers, rules, top, grammar.size), grammar.is_made_of(rules, top, grammar.size)
   claim grammar.numbers() == numbers
-
-  prove every at, number in grammar.rule_numbers() { number == numbers[3 + at] } by {
-    prove rule_at(first_rule + at / 3) + at % 3 == 3 + at
-    prove rules.entries[first_rule + at / 3].left == nth(numbers, rule_at(first_rule + at / 3))
-  }
-
-  prove numbers[rule_at(rules.entries.size)..] == top.map(symbol => Int(symbol))
 }
 
 // ## A grammar's own numbers
-
-proof fn numbers_fit(grammar: Grammar) {
-  claim every number in grammar.numbers() { 0 <= number <= Int.max_value() }
-}
 
 proof fn numbers_state_grammar(grammar: Grammar) {
   spec (numbers, halves, words) =
@@ -121,11 +94,8 @@ proof fn grammar_is_sound(grammar: Grammar) {
 
   (numbers, words) = (grammar.numbers(), grammar.symbols.words)
   numbers_state_grammar(grammar)
-  prove every symbol, word in words { stated_length(numbers, symbol) == length(word) }
-  prove every rule in first_rule..words.size { is_sound_rule(numbers, rule) }
   top = numbers[rule_at(words.size)..]
   prove top.map(symbol => stated_length(numbers, symbol)) == lengths_of(grammar.top.items(), words)
-  prove top.sum(symbol => stated_length(numbers, symbol)) == grammar.size
 }
 
 proof fn numbers_fix_sequence(one: Grammar, other: Grammar) {
@@ -138,9 +108,5 @@ proof fn numbers_fix_sequence(one: Grammar, other: Grammar) {
   prove every at in 0..halves.size { halves[at] == other_halves[at] } by {
     rule = first_rule + at / 2
     prove left_of(halves, rule) == left_of(other_halves, rule)
-    prove right_of(halves, rule) == right_of(other_halves, rule)
   }
-
-  prove halves == other_halves
-  prove one.top.items() == other.top.items()
 }

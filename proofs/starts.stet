@@ -38,12 +38,6 @@ spec fn marks_starts(bits: [u64], lengths: [Int]) -> Bool {
 
 // ## Making the marks
 
-proof fn starts_grow(lengths: [Int], earlier: Int, later: Int) {
-  require every length in lengths { length >= 1 }
-  require 0 <= earlier <= later <= lengths.size
-  claim start_of(lengths, earlier) + later - earlier <= start_of(lengths, later)
-}
-
 proof fn one_more_mark(before: [u64], bits: [u64], lengths: [Int], index: Int) {
   spec start = start_of(lengths, index)
 
@@ -53,17 +47,6 @@ proof fn one_more_mark(before: [u64], bits: [u64], lengths: [Int], index: Int) {
   require bits == before.with_item_at(start / 64, before[start / 64] | (u64(1) << (start % 64)))
 
   claim marks_up_to(bits, lengths, index + 1)
-
-  set_bit_if(before[start / 64], start % 64, true)
-  prove every position in 0..64 * bits.size {
-    is_marked(bits, position) == (is_marked(before, position) or position == start)
-  }
-
-  prove every done in 0..=index { start_of(lengths, done) <= start } by {
-    starts_grow(lengths, done, index)
-  }
-
-  prove start < start_of(lengths, index + 1)
 }
 
 // ## Counting them
@@ -157,10 +140,8 @@ proof fn recent_marks(bits: [u64], position: Int, recent: u64) {
 
   if recent == 0 {
     zero_has_no_bits()
-    no_marks(bits, position - 63, position + 1)
   } else {
     highest_bit(recent)
-    prove start >= 0
     no_marks(bits, start + 1, position + 1)
   }
 }
@@ -171,7 +152,6 @@ proof fn last_mark(bits: [u64], word: Int) {
   claim marks_before(bits, 64 * word + 63 - bits[word].leading_zeros()) + 1
     == marks_before(bits, 64 * word + 64)
 
-  word_of_marks(bits, word)
   highest_bit(bits[word])
   no_marks(bits, 64 * word + 64 - bits[word].leading_zeros(), 64 * word + 64)
 }
@@ -186,7 +166,6 @@ proof fn marks_before_start(bits: [u64], lengths: [Int], index: Int) {
 
   if index > 0 {
     marks_before_start(bits, lengths, index - 1)
-    prove is_marked(bits, start_of(lengths, index - 1))
     no_marks(bits, start_of(lengths, index - 1) + 1, start_of(lengths, index))
   }
 }
@@ -205,16 +184,9 @@ proof fn nearest_mark_is_place(
   claim is_place(lengths, position, index, offset)
 
   marks_before_start(bits, lengths, lengths.size)
-  marks_grow(bits, position + 1, lengths.sum())
-  marks_before_start(bits, lengths, index)
-  marks_before_start(bits, lengths, index + 1)
   start = start_of(lengths, index)
-  prove is_marked(bits, start)
-  marks_grow(bits, start + 1, position - offset)
   marks_grow(bits, position - offset + 1, start)
-  prove start == position - offset
   if index + 1 < lengths.size {
-    prove is_marked(bits, start_of(lengths, index + 1))
     marks_grow(bits, start_of(lengths, index + 1) + 1, position + 1)
   }
 }

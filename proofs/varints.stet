@@ -31,8 +31,6 @@ pub proof fn more_numbers(bytes: [u8], from: Int, at: Int, to: Int) {
     count < numbers_in(bytes, from, to).size
       and numbers_in(bytes, from, to)[count] == number_at(bytes, at)
   }
-
-  if at < to { numbers_split(bytes, from, at + 1, to) }
 }
 
 proof fn no_starts(bytes: [u8], from: Int, at: Int, to: Int) {
@@ -63,7 +61,6 @@ pub proof fn one_more_number(bytes: [u8], from: Int, at: Int) {
   claim numbers_in(bytes, from, next) == numbers_in(bytes, from, at) + [number_at(bytes, at)]
 
   ends_at_first_low_byte(bytes[at..], 0)
-  prove every inside in at + 1..next { bytes[at..][inside - at - 1] >= 0x80 }
   no_starts(bytes, from, at + 1, next)
 }
 
@@ -79,10 +76,7 @@ pub proof fn encodings_read_back(bytes: [u8], from: Int, numbers: [Int]) {
   if numbers.last() is some(last) {
     earlier = numbers[..numbers.size - 1]
     at = from + encodings(earlier).size
-    prove numbers == earlier + [last]
-    prove encodings(numbers) == encodings(earlier) + leb128.encoding(last)
     encodings_read_back(bytes, from, earlier)
-    leb128.reads_back(bytes[at..], u64(last))
     one_more_number(bytes, from, at)
   }
 }
@@ -127,8 +121,6 @@ proof fn decodes_small(bytes: [u8], at: Int) {
   require 0 <= at <= bytes.size - 4, bytes.size <= 1 << 48
   claim if decode_small(bytes, at) < small_limit { decode_small(bytes, at) == number_at(bytes, at) }
 
-  unfold leb128.end(bytes[at..], 0) 5
-  cases bytes[at] < 0x80, bytes[at + 1] < 0x80, bytes[at + 2] < 0x80, bytes[at + 3] < 0x80
   unfold leb128.value(bytes[at..], 4) 5
 }
 
