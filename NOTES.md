@@ -17,5 +17,6 @@
 - Ties go by a queue for each count, and the highest count's queue is served first. A pair joins the back of one when it first appears. If its count falls, it keeps its place until it reaches the front, and only then joins the back of the queue for the count that it has now. So a newer pair can be replaced before one that has had the same count for longer.
 - Pairs that appear together are queued from left to right, except that a run of a new symbol queues its own pair before the one that leads into it. The same strokes always give the same grammar.
 - A saved rule may only use earlier rules. One that uses a later rule is refused as circular, even if it closes no circle.
+- A saved number that's padded with zero digits is accepted, up to ten bytes.
 - Bytes after the end of a saved grammar are refused.
 - The search for calls tries each lead once, so `ring` may fail before every possible row is used. On 6 to 9 bells it typically reaches two thirds of them or more.

@@ -51,20 +51,47 @@ These are from test/million.stet, which takes the number of strokes as its argum
 
 Building needs about 13 bytes for each stroke of ringing. A grammar then takes 12 bytes for each rule and 2 for each top-level symbol, or 16 and 4 if it has over 65,280 rules. Its index takes 1.25 bits for each stroke, or 8 bytes for each top-level symbol if that's less. Since rows never repeat, the rules are short: the million strokes above take 1.04 MB in memory, which is about a byte each.
 
-A rule of up to 14 strokes holds them as well as its length, or of up to 7 if any bell is outside 1 to 16. A seek takes a step for each level of longer rules that it descends.
+A rule of up to 14 strokes holds them as well as its length, or of up to 7 if any bell is outside 1 to 16. A seek takes a step for each level of longer rules that it descends, so its time depends on the grammar. These are for 100,000 jumps, by the slowest of the three ways of reading, in a typical run.
+
+| Grammar | Levels | To anywhere | All to the deepest stroke |
+|-|-:|-:|-:|
+| A million strokes of ringing | 6 | 0.02 s | 0.01 s |
+| A million of longer and longer prefixes | 1,371 | 0.14 s | 0.34 s |
+| A million of nested passages, the deepest that we could get `build` to make | 1,984 | 0.19 s | 0.52 s |
+| A loaded chain of 200,000 rules, by `stroke_at` | 200,000 | 30 s | |
+
+So the spec's second is for grammars that `build` made of up to a million strokes. `load` sets no limit on depth.
 
 ## What's proved
-- No bytes can make `load` panic or loop forever, short of running out of memory.
-- In the table of rules that's built or loaded, no rule is part of itself, and each rule's length is the sum of its halves' lengths. Copying that table into the form that's played is only tested.
-- Every top-level symbol is a bell or one of the grammar's rules.
-- `stroke_at` allocates nothing.
+A grammar's *sequence* is what its top level expands to, as meaning.stet defines it. The first three groups hold for every grammar, whether it was built or loaded.
+
+**Reading**
+- `stroke_at`, `strokes` and a player from `play_from` give exactly the sequence's strokes, from any position to the end. They return none just when the position or the passage is out of range.
+- None of them can panic or loop forever, and `stroke_at` allocates nothing.
+
+**Rules**
+- In the rules that are played and saved, none is part of itself, and each length is both the sum of its halves' and the number of strokes that it expands to.
+- Every top-level symbol is a bell or a rule, and their lengths add up to `size`.
+
+**Saving and loading**
+- A saved grammar always loads, and as the same sequence.
+- `load` takes a file exactly when it has the header, whole numbers, true counts and a true checksum, each rule uses only earlier symbols, and all the lengths add up. format.stet says that in full. The grammar then has the rules and the top level that the file states.
+- A file that loads is refused if it's cut short anywhere.
+- Neither `save` nor `load` can panic or loop forever.
+
+**Ringing**
+- When `ring` succeeds, it gives as many rows as were asked for, starting with rounds. No row repeats, and each is the one before it with some pairs of neighbors swapped, so no bell moves more than one place.
+
+The proofs assume the claims of Stet's standard library, and that memory doesn't run out. They say nothing about time. laws.stet has the rules that take several calls, and proofs/ has the lemmas.
+
+## What's checked at run time
+- **That a built grammar's sequence is the original.** The search for rules isn't proved. Every `build` plays its grammar through, and panics if that differs from the strokes that it was given. The comparison is proved, so a grammar that `build` returns is never wrong.
+- Indexes and sums in building and ringing, where the compiler can't prove them safe.
 
 ## What's only tested
-- Reading from any position gives the original's strokes.
-- The top level's lengths add up to `size`. That's also checked whenever a grammar is built or loaded.
-- Each rule replaces a commonest pair, and no pair repeats at the end. This is compared with a plain version that recounts for every rule, and with the simpler builder in plain_pairing.tests, which fixes how ties are broken.
-- A saved grammar loads as the same sequence. A file is refused if it's cut short, has a flipped bit, or states circular rules or wrong lengths. The quick loader takes no file that the plain one refuses.
-- Generated ringing repeats no row, moves no bell more than one place at a time, and is the same as a plain version's.
-- The times above.
-
-Indexes and sums in building, playing and ringing are checked at run time where the compiler can't prove them safe.
+- That `build`, `invent` and `ring` finish without a panic, and that `ring` finds enough rows.
+- Each rule replaces a commonest pair, ties go as NOTES.md says, and no pair repeats at the end. Short inputs are compared with plain versions that recount for every rule, and long ones with the simpler builder in plain_pairing.tests. On a million strokes, the script checks that no rule is used more than the one before it, and that no pair repeats.
+- Which `Damaged` a refused file gets, that a flipped bit is refused, and that an ordinary file takes the quick loader.
+- That `rule_count`, `top_size` and `notation` are right, and that ringing is the same as a plain version's.
+- That a jump unpacks nothing before it, on a peal of 2^62 strokes.
+- The times. test/million.stet fails if 100,000 jumps take over a second in each of five tries, on any of its inputs, or if a million strokes take over 5 s to build. That `build` can make nothing much deeper than the nested passages isn't proved.

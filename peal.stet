@@ -23,6 +23,7 @@ pub type Grammar {
   claim every symbol in @top.items() { @symbols.can_play(symbol) }
   // The top level's lengths add up to the number of strokes.
   claim @size == lengths_of(@top.items(), @symbols.words).sum()
+  // The index is of this top level.
   claim @starts.lengths == lengths_of(@top.items(), @symbols.words)
 
 // All the strokes that a grammar stands for.

@@ -11,6 +11,7 @@ const longest_marked_mean = 51
 // The marks are counted in 32 bits.
 const max_marked = 1 << 31
 
+// `lengths` has each top-level symbol's length. Only proofs read it, so it takes no memory.
 pub type Starts { index: Index, pub readonly lengths: ProofOnly<List<Int>> }
   claim every length in @lengths { length >= 1 }
   claim match @index {
@@ -165,14 +166,8 @@ inline fn Marks.locate(self, position: Int) -> (Size, Int) {
   recent = so_far | (before >> 1 >> bit)
   proof counted_marks(self, position)
   proof recent_marks(@bits, position, recent)
-  (
-    index,
-    if recent != 0 {
-      recent.leading_zeros()
-    } else {
-      position - @start_of_long(index, proof_only(position))
-    },
-  )
+  if recent != 0 { return (index, recent.leading_zeros()) }
+  (index, position - @start_of_long(index, proof_only(position)))
 }
 
 // A symbol of over 64 strokes is the last to start in its word.
