@@ -28,6 +28,43 @@ test "Plain Bob Minimus has its usual notation and first lead" {
   expect digits == "1234 2143 2413 4231 4321 3412 3142 1324".replace(" ", "")
 }
 
+// Makes a change as a ringer reads it: the places that are named stay, and the others swap in
+// pairs.
+fn after_places(row: [u8], places: Str) -> List<u8> {
+  var next = List<u8>()
+  while next.size < row.size {
+    at = next.size
+    if places.has("1234567890ETABCD"[at]) {
+      next.push(row[at])
+    } else {
+      next.extend([row[at + 1], row[at]])
+    }
+  }
+
+  next
+}
+
+test "what's rung is the notation, or a bob or a single at a lead's end" (seed: Int) {
+  bells = BellCount(each(min_bells..=max_bells))
+  method = Method.invent(bells, seed)
+  lead = method.notation().split('.').list()
+
+  // On an odd number of bells, the last has none to swap with.
+  last = if bells % 2 == 1 { "1234567890ETABCD"[bells - 1..bells] } else { "" }
+  expect lead.size == 2 * bells and lead.last() == "12{last}"
+
+  rows = method.ring(if bells == 4 { 24 } else { 12 * bells }, seed).chunks(bells).list()
+  for at in 1..rows.size {
+    allowed: List<Text> = if at % lead.size == 0 {
+      ["12{last}", "14{last}", "1234{last}"]
+    } else {
+      [lead[(at - 1) % lead.size]]
+    }
+
+    expect allowed.any(places => after_places(rows[at - 1], places) == rows[at])
+  }
+}
+
 test "no row repeats, and no bell jumps" (bells: BellCount, method_seed: Int, call_seed: Int) {
   method = Method.invent(bells, method_seed)
   rows = if bells == 4 { 24 } else if bells == 5 { 50 } else { 301 }
