@@ -90,6 +90,19 @@ test "asking for too many rows says how many can be had" (seed: Int) {
   panic("six bells have only 720 rows")
 }
 
+// `ring`'s claims would let every call fail, and a method that can't reach every row gets half of
+// them at most.
+test "the search reaches over half of all the rows" (method_seed: Int, call_seed: Int) {
+  (bells, all_rows) = each((5, 120), (6, 720), (7, 5040))
+  rows = all_rows / 2 + 1
+  expect Method.invent(BellCount(bells), method_seed).ring(rows, call_seed).size == rows * bells
+}
+
+test "nine bells are enough for a million strokes" {
+  seed = each(0..8)
+  expect Method.invent(9, seed).ring(111_112, seed).size >= 1_000_000
+}
+
 test "no rows are no strokes" { expect plain_bob_minimus.ring(0, 0) == [] }
 
 test "seeds give different methods and different calls" {
