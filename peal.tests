@@ -62,6 +62,7 @@ test "a seek works in a peal that no memory could hold unpacked" {
   expect grammar.size == (1 << 62) + 1
   expect grammar.strokes((1 << 62) - 3, 4) == [2, 1, 2, 7]
   expect grammar.stroke_at(1 << 61) == 1
+  expect grammar.play_from((1 << 62) - 3)?.list() == [2, 1, 2, 7]
 }
 
 test "rules can nest deeper than the call stack could" {

@@ -46,6 +46,12 @@ test "a file with any one bit flipped is refused" {
   }
 }
 
+test "a bell that has become another is caught by the checksum" {
+  var saved = file([5, 1, 3, 1, 2, 2, 256, 3, 256])
+  saved[8] = 4
+  expect peal.load(saved) fails :wrong_checksum
+}
+
 test "circular rules are refused, even if nothing uses them" {
   expect peal.load(file([2, 1, 1, 256, 1, 2, 256])) fails :circular_rule(8)
   expect peal.load(file([2, 1, 1, 1, 256, 2, 256])) fails :circular_rule(8)
