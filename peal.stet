@@ -44,7 +44,7 @@ TooLong is Shown {
 
 // Builds a grammar by replacing the commonest adjacent pair with a new rule until no pair repeats.
 pub fn build(strokes: [u8]) -> Grammar fails TooLong {
-  claim fails == (strokes.size > max_strokes)
+  claim fails == (strokes.size > 1 << 30)
   claim if succeeds { result.sequence() == strokes }
 
   if strokes.size > max_strokes { fail TooLong { strokes: strokes.size } }
