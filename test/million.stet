@@ -37,6 +37,7 @@ fn main() {
   measure("noise twice", rng.bytes(size / 2).repeat(2))
   measure("prefixes", prefixes(rng.bytes(size), size))
   measure("nested", nested(size), least_depth: if size == 1_000_000 { 1950 } else { 0 })
+  measure_meeting(size)
 }
 
 data BadArguments {}
@@ -59,15 +60,41 @@ fn prefixes(passage: [u8], size: Int) -> List<u8> {
 }
 
 // Passages that each add a stroke to both ends of the last. That makes two levels of rules for each
-// passage, so a million strokes go nearly 2,000 deep, which is the most that we've found.
+// passage, so a million strokes go nearly 2,000 deep.
 fn nested(size: Int) -> List<u8> {
-  // No pair comes twice in the longest, for as long as bytes allow.
   middle = size.isqrt() + 1
-  longest = List.filled_by(2 * middle + 1, at => u8.wrap(at * (2 * (at / 256) + 1)))
+  longest = varied(2 * middle + 1)
   var strokes = List<u8>()
   for reach in 0..=middle { strokes.extend(longest[middle - reach..=middle + reach]) }
   strokes.truncate(size)
   strokes
+}
+
+// No pair comes twice in this, for as long as bytes allow.
+fn varied(size: Int) -> List<u8> {
+  List.filled_by(size, at => u8.wrap(at * (2 * (at / 256) + 1)))
+}
+
+// Longer and longer ends of one passage, and shorter and shorter starts of another. Both are
+// deepest where they meet, so a jump to there makes two long descents.
+fn meeting(size: Int) -> (List<u8>, List<u8>) {
+  // Growing by 3, 7 or 15 strokes adds 2, 3 or 4 levels. These steps were the best of a search.
+  var lengths = List<Int>(), length = 2, total = 0
+  while total + length <= size / 2 {
+    lengths.push(length)
+    total += length
+    length += match lengths.size {
+      0..=299 => 1
+      300..=499 => 3
+      500..=599 => 7
+      else => 15
+    }
+  }
+
+  both = varied(2 * length)
+  ends = lengths.flat_map(count => both[length - count..length].list())
+  starts = lengths.reversed().flat_map(count => both[length..length + count].list())
+  (ends, starts)
 }
 
 // A symbol's length, and the stroke in it that's under the most rules.
@@ -178,6 +205,20 @@ fn measure(name: Str, strokes: [u8], least_depth: Int = 0) {
     usual = time_seeks(grammar, reader, strokes, anywhere)
     worst = time_seeks(grammar, reader, strokes, List.filled(seeks, deepest.position))
     Console.print("  {reader}: {ms(usual)} anywhere, {ms(worst)} to the deepest stroke")
+  }
+}
+
+fn measure_meeting(size: Int) {
+  (ends, starts) = meeting(size)
+  depth = [ends, starts].sum(half => find_deepest(numbers_in(peal.build(half).save())).depth)
+  if size == 1_000_000 and depth < 2650 { panic("these rules no longer test deep seeks") }
+  Console.print("meeting: {depth} deep in two descents")
+
+  strokes = ends + starts
+  grammar = peal.build(strokes)
+  for reader in Reader.all {
+    time = time_seeks(grammar, reader, strokes, List.filled(seeks, ends.size - 1))
+    Console.print("  {reader}: {ms(time)} to where they meet")
   }
 }
 
