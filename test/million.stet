@@ -1,7 +1,8 @@
 // Times building, loading, seeking and playing, on ringing and on some awkward sequences, and
-// checks the rules and every stroke that it reads. The argument is the number of strokes, a million
-// by default.
+// checks the rules and every stroke that it reads. It also times seeks in loaded grammars of any
+// depth. The argument is the number of strokes, a million by default.
 
+import crc
 import leb128
 import peal
 import random
@@ -38,6 +39,7 @@ fn main() {
   measure("prefixes", prefixes(rng.bytes(size), size))
   measure("nested", nested(size), least_depth: if size == 1_000_000 { 1950 } else { 0 })
   measure_meeting(size)
+  for _ in 0..12 { measure_loaded(deep_numbers(size, edit rng)) }
 }
 
 data BadArguments {}
@@ -95,6 +97,45 @@ fn meeting(size: Int) -> (List<u8>, List<u8>) {
   ends = lengths.flat_map(count => both[length - count..length].list())
   starts = lengths.reversed().flat_map(count => both[length..length + count].list())
   (ends, starts)
+}
+
+// The numbers of a file that `build` would never write. Each rule adds to the one before it, on
+// either side. It mostly adds a bell, and now and then an earlier rule.
+fn deep_numbers(size: Int, edit rng: random.Rng) -> List<Int> {
+  on_left = [0.0, 0.5, 1.0][rng.below(3)]
+  bells_per_rule = 1 << (4 + rng.below(14))
+  var lengths = List.filled(256, 1), rules = List<Int>()
+  while lengths.size < 256 + size / 5 {
+    last = lengths.size - 1
+    added = if rng.below(bells_per_rule) == 0 { last - rng.below(256) } else { rng.below(256) }
+    length = lengths[last] + lengths[added]
+    if length > size { break }
+    rules.extend(if rng.chance(on_left) { [added, last, length] } else { [last, added, length] })
+    lengths.push(length)
+  }
+
+  [lengths[lengths.size - 1], lengths.size - 256, 1] + rules + [lengths.size - 1]
+}
+
+fn file_of(numbers: [Int]) -> List<u8> {
+  var bytes: List<u8> = ['P', 'E', 'A', 'L', 1]
+  for number in numbers { leb128.put(edit bytes, u64(number)) }
+  bytes.put_le32(crc.crc32(0, bytes))
+  bytes
+}
+
+fn expanded(numbers: [Int]) -> List<u8> {
+  var strokes = List<u8>(), pending = numbers[3 + 3 * numbers[1]..].reversed()
+  while pending.pop() is some(symbol) {
+    at = 3 + 3 * (symbol - 256)
+    if symbol < 256 {
+      strokes.push(u8(symbol))
+    } else {
+      pending.extend([numbers[at + 1], numbers[at]])
+    }
+  }
+
+  strokes
 }
 
 // A symbol's length, and the stroke in it that's under the most rules.
@@ -177,7 +218,7 @@ fn time_seeks(grammar: peal.Grammar, reader: Reader, original: [u8], positions: 
 }
 
 fn measure(name: Str, strokes: [u8], least_depth: Int = 0) {
-  var rng = random.new(2), lap = Clock.monotonic()
+  var lap = Clock.monotonic()
   built = peal.build(strokes)
   building = next_lap(edit lap)
   if building > build_limit_per_million * strokes.size.ceil_div(1_000_000) { panic("slow build") }
@@ -200,12 +241,29 @@ fn measure(name: Str, strokes: [u8], least_depth: Int = 0) {
     "  build {ms(building)}, reload {ms(reloading)}, play {ms(playing)}, {saved.size} bytes"
   )
 
+  measure_seeks(grammar, strokes, deepest)
+}
+
+fn measure_seeks(grammar: peal.Grammar, strokes: [u8], deepest: Deepest) {
+  var rng = random.new(2)
   anywhere = List.filled_by(seeks, _ => rng.below(strokes.size))
   for reader in Reader.all {
     usual = time_seeks(grammar, reader, strokes, anywhere)
     worst = time_seeks(grammar, reader, strokes, List.filled(seeks, deepest.position))
     Console.print("  {reader}: {ms(usual)} anywhere, {ms(worst)} to the deepest stroke")
   }
+}
+
+fn measure_loaded(numbers: [Int]) {
+  file = file_of(numbers)
+  var lap = Clock.monotonic()
+  grammar = peal.load(file)
+  loading = next_lap(edit lap)
+  if grammar.save() != file { panic("the grammar was saved with other rules") }
+
+  deepest = find_deepest(numbers)
+  Console.print("loaded: {grammar.size} strokes, {deepest.depth} deep, in {ms(loading)}")
+  measure_seeks(grammar, expanded(numbers), deepest)
 }
 
 fn measure_meeting(size: Int) {
