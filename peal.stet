@@ -7,6 +7,7 @@ pub module
 
 part playing, saving, laws, proofs/playing, proofs/saving
 
+import ./balancing { unpacked }
 import ./meaning { expansion, left_of, right_of, stacked, strokes_of }
 import ./packed { Packed }
 import ./pairing
@@ -19,12 +20,18 @@ pub type Grammar {
   top: Packed,
   starts: Starts,
   pub readonly size: Int,  // The number of strokes.
+  // If the rules are deep, shallow ones that are played in their place. They're never saved.
+  twin: Box<Grammar>? = none,
 }
   claim every symbol in @top.items() { @symbols.can_play(symbol) }
   // The top level's lengths add up to the number of strokes.
   claim @size == lengths_of(@top.items(), @symbols.words).sum()
   // The index is of this top level.
   claim @starts.lengths == lengths_of(@top.items(), @symbols.words)
+  claim if @twin is some(twin) {
+    strokes_of(twin.symbols.halves.items(), twin.top.items())
+      == strokes_of(@symbols.halves.items(), @top.items())
+  }
 
 // All the strokes that a grammar stands for.
 pub spec fn Grammar.sequence(self) -> [u8] {
@@ -75,7 +82,21 @@ fn Grammar.plays(self, strokes: [u8]) -> Bool {
 }
 
 // Returns none if the top level's lengths don't add up to `size`.
-simd fn Grammar.assemble(rules: Rules, top: [Symbol], size: Int) -> Grammar? {
+fn Grammar.assemble(rules: Rules, top: [Symbol], size: Int) -> Grammar? {
+  require size >= 0, every symbol in top { symbol < rules.entries.size }
+  claim (result is not none) == (top.sum(symbol => rules.entries[symbol].length) == size)
+  claim if result is some(grammar) { grammar.is_made_of(rules, top, size) }
+
+  var grammar = try Grammar.lay_out(rules, top, size)
+  (twin_rules, twin_top) = balancing.balanced(rules, top) else return grammar
+  twin = Grammar.lay_out(twin_rules, twin_top, size) else panic("twins have the same lengths")
+  proof twins_play_alike(twin, twin_rules, twin_top, grammar, rules, top)
+  grammar.twin = Box.of(twin)
+  grammar
+}
+
+// Does the same as `assemble`, but leaves out any twin.
+simd fn Grammar.lay_out(rules: Rules, top: [Symbol], size: Int) -> Grammar? {
   require size >= 0, every symbol in top { symbol < rules.entries.size }
   claim (result is not none) == (top.sum(symbol => rules.entries[symbol].length) == size)
   claim if result is some(grammar) { grammar.is_made_of(rules, top, size) }
@@ -95,6 +116,13 @@ spec fn Grammar.is_made_of(self, rules: Rules, top: [Symbol], size: Int) -> Bool
         and right_of(@symbols.halves.items(), rule) == rules.entries[rule].right
         and length(@symbols.words[rule]) == rules.entries[rule].length
     }
+}
+
+// The grammar to read strokes from.
+inline fn Grammar.shallow(self) -> read Grammar {
+  claim result.sequence() == @sequence()
+
+  if @twin is some(twin) { twin.value } else { self }
 }
 
 pub fn Grammar.rule_count(self) -> Int { @symbols.words.size - first_rule }

@@ -73,6 +73,28 @@ test "rules can nest deeper than the call stack could" {
   expect grammar.strokes(0, depth + 1) == [u8(9)] + List.filled_by(depth, i => u8(i % 7))
 }
 
+test "a deep grammar plays from its twin, but counts and saves its own rules" {
+  lowest = each(0, 1)
+  chain = List.filled_by(300, i => {
+    (last, bell) = (Symbol(if i == 0 { 9 } else { 255 + i }), Symbol(lowest + i % 16))
+    if i % 5 < 2 { (bell, last) } else { (last, bell) }
+  })
+
+  top: List<Symbol> = [555, 3, 400, 257, 555]
+  grammar = load(written(chain, top).save())
+  expect grammar.twin is not none
+  expect grammar.rule_count() == 300 and grammar.top_size() == 5
+  expect_passages(grammar, expanded(chain, top), 40)
+}
+
+test "a deep grammar can have as many strokes as an Int counts" {
+  halves = doublings(62)
+    + List.filled_by(62, i => (Symbol(317 + i), if i == 61 { Symbol(7) } else { Symbol(316 - i) }))
+  grammar = load(written(halves, [379]).save())
+  expect grammar.twin is not none and grammar.size == Int.max_value()
+  expect grammar.strokes(Int.max_value() - 4, 4) == [2, 1, 2, 7]
+}
+
 test "a built grammar plays the original from every position" (strokes: List<u8>, copies: u8) {
   original = strokes.first_items(40).map(bell => bell % 4).repeat(copies % 5) + strokes
   expect_plays(build(original), original)

@@ -22,11 +22,12 @@ pub simd fn Grammar.stroke_at(self, position: Int) -> u8? {
   claim never allocates
 
   if not 0 <= position < @size { return none }
-  @top.prefetch(@starts.near(position) + 16)
-  (index, top_offset) = @starts.locate(position)
-  proof sequence_from(self, index)
-  (word, offset) = @symbols.descend(@top.get(index), top_offset)
-  @symbols.code.stroke(word, offset)
+  grammar = @shallow()
+  grammar.top.prefetch(grammar.starts.near(position) + 16)
+  (index, top_offset) = grammar.starts.locate(position)
+  proof sequence_from(grammar, index)
+  (word, offset) = grammar.symbols.descend(grammar.top.get(index), top_offset)
+  grammar.symbols.code.stroke(word, offset)
 }
 
 // Returns `count` strokes from a position on, or none if they aren't all there.
@@ -37,17 +38,19 @@ pub simd fn Grammar.strokes(self, position: Int, count: Int) -> List<u8>? {
   claim terminates
 
   if not 0 <= position <= @size or not 0 <= count <= @size - position { return none }
-  var strokes = List<u8>(), buffer: Buffer = [0; buffer_size], cursor = @cursor_at(position)
+  grammar = @shallow()
+  var strokes = List<u8>(), buffer: Buffer = [0; buffer_size], cursor = grammar.cursor_at(position)
   strokes.reserve_exact(count)
   while strokes.size < count {
     // The passage is right so far, and the cursor is at its next stroke.
     invariant strokes.size <= count and strokes == @sequence()[position..position + strokes.size]
-    invariant strokes.size == count or @to_play(cursor) == @sequence()[position + strokes.size..]
+    invariant strokes.size == count
+      or grammar.to_play(cursor) == @sequence()[position + strokes.size..]
     decreases count - strokes.size
 
     // A symbol of ringing is about four strokes, so a short passage seldom needs a second batch.
     wanted = count - strokes.size
-    (from, to) = @unpack(edit cursor, edit buffer, min(wanted / 4 + 3, batch_size))
+    (from, to) = grammar.unpack(edit cursor, edit buffer, min(wanted / 4 + 3, batch_size))
     strokes.extend(buffer[from..from + min(to - from, wanted)])
   }
 
@@ -63,7 +66,8 @@ pub inline fn Grammar.play_from(self, position: Int) -> Player? {
   claim terminates
 
   if not 0 <= position <= @size { return none }
-  Player { grammar: self, cursor: @cursor_at(position) }
+  grammar = @shallow()
+  Player { grammar, cursor: grammar.cursor_at(position) }
 }
 
 // Plays strokes in order. It borrows its grammar, and holds one batch of strokes, and one symbol

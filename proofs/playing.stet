@@ -76,3 +76,38 @@ proof fn spelled_more(
     cursor.skip == was.skip < spelled.size + more.size
   claim grammar.is_unpacking(cursor, spelled + more, to_play)
 }
+
+// ## Twins
+
+proof fn expands_as_unpacked(grammar: Grammar, rules: Rules, top: [Symbol], symbol: Symbol) {
+  require grammar.is_made_of(rules, top, grammar.size), symbol < rules.entries.size
+  decreases symbol
+  claim expansion(grammar.symbols.halves.items(), symbol) == unpacked(rules, symbol)
+
+  if symbol >= first_rule {
+    expands_as_unpacked(grammar, rules, top, rules.entries[symbol].left)
+    expands_as_unpacked(grammar, rules, top, rules.entries[symbol].right)
+  }
+}
+
+proof fn twins_play_alike(
+  twin: Grammar,
+  twin_rules: Rules,
+  twin_top: [Symbol],
+  grammar: Grammar,
+  rules: Rules,
+  top: [Symbol],
+) {
+  require twin.is_made_of(twin_rules, twin_top, twin.size),
+    grammar.is_made_of(rules, top, grammar.size)
+  require balancing.are_twins(twin_rules, twin_top, rules, top)
+  claim twin.sequence() == grammar.sequence()
+
+  prove every index in 0..top.size {
+    expansion(twin.symbols.halves.items(), twin_top[index])
+      == expansion(grammar.symbols.halves.items(), top[index])
+  } by {
+    expands_as_unpacked(twin, twin_rules, twin_top, twin_top[index])
+    expands_as_unpacked(grammar, rules, top, top[index])
+  }
+}
