@@ -19,9 +19,22 @@ fn main() {
   grammar = peal.load(peal.build(strokes).save())
   row = grammar.strokes(3200 * 8, 8) else panic("the row is in the peal")
   Console.print("{row.map(bell => Int(bell))}")
-  if grammar.play_from(Int.max_value() - 3) is not none { panic("that's outside the peal") }
+  read_outside(grammar)
 }
 END
 
+# Each call has its own function, since the compiler checks less closely after the first.
+count=0
+calls=
+for at in 'Int.min_value()' -1 '1 << 32' '1 << 62' 'Int.max_value() - 3' 'Int.max_value()'; do
+  for call in "stroke_at($at)" "strokes($at, 1)" "strokes(0, $at)" "play_from($at)"; do
+    count=$((count + 1))
+    echo "fn finds_$count(grammar: peal.Grammar) -> Bool { grammar.$call is not none }"
+    calls="$calls  if finds_$count(grammar) { Console.print(\"$call\") }\n"
+  done
+done >> src/main.stet
+
+printf "fn read_outside(grammar: peal.Grammar) {\n$calls}\n" >> src/main.stet
 stet build
-test "$(tmp/main)" = "[1, 6, 4, 3, 7, 2, 5, 8]"
+heard=$(tmp/main)
+test "$heard" = "[1, 6, 4, 3, 7, 2, 5, 8]"
