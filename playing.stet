@@ -114,7 +114,8 @@ type Cursor {
   skip: Int = 0,  // Just after a jump, how far it landed into the next top-level symbol.
 }
 
-inline fn Grammar.cursor_at(self, position: Int) -> Cursor {
+// If this were inline, a caller's vast constant would reach the marks, and not compile.
+simd fn Grammar.cursor_at(self, position: Int) -> Cursor {
   proved require 0 <= position <= @size
   claim @has(result) and @to_play(result) == @sequence()[position..]
 
