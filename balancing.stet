@@ -43,9 +43,6 @@ pub fn balanced(original: Rules, top: [Symbol]) -> (Rules, List<Symbol>)? {
     }
 
     spec before = rules
-    prove unpacked(rules, symbol) == unpacked(rules, rule.left) + unpacked(rules, rule.right)
-    prove is_done(rules, rule.left, twins[rule.left], leaps[rule.left])
-    prove is_done(rules, rule.right, twins[rule.right], leaps[rule.right])
     step = if original.length(rule.left) >= original.length(rule.right) {
       Leap { core: rule.left, after: twins[rule.right], steps: 1 }
     } else {
@@ -89,7 +86,6 @@ fn Leap.go_on(self, twins: [Symbol], leaps: [Leap], edit rules: Rules) -> (Symbo
   claim keeps(rules, old rules) and rules.entries.size <= old rules.entries.size + max_added
   claim is_done(rules, symbol, result.0, result.1)
 
-  spec start = rules
   var leap = self
   second = leaps[@core]
   prove is_done(rules, @core, twins[@core], second)
@@ -97,12 +93,9 @@ fn Leap.go_on(self, twins: [Symbol], leaps: [Leap], edit rules: Rules) -> (Symbo
   prove is_done(rules, second.core, twins[second.core], third)
   if second.steps == third.steps {
     leap = leap.then(second, edit rules)
-    proof stays_done(start, rules, second.core, twins[second.core], third)
     leap = leap.then(third, edit rules)
   }
 
-  prove leap.is_of(rules, symbol) and leap.core < symbol and keeps(rules, start)
-  proof stays_done(start, rules, leap.core, twins[leap.core], leaps[leap.core])
   (leap.around(twins[leap.core], edit rules), leap)
 }
 
@@ -153,13 +146,5 @@ fn pair(left: Symbol, right: Symbol, edit rules: Rules) -> Symbol {
   claim keeps(rules, old rules) and rules.entries.size == old rules.entries.size + 1
   claim result < rules.entries.size and unpacked(rules, result) == whole
 
-  spec before = rules
-  symbol = rules.add(left, right)
-  prove every earlier in 0..before.entries.size {
-    unpacked(rules, earlier) == unpacked(before, earlier)
-  } by {
-    later_rules_are_ignored(before, rules, earlier)
-  }
-
-  symbol
+  rules.add(left, right)
 }

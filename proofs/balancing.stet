@@ -25,18 +25,6 @@ spec fn keeps(rules: Rules, earlier: Rules) -> Bool {
   }
 }
 
-proof fn later_rules_are_ignored(earlier: Rules, rules: Rules, symbol: Int) {
-  require 0 <= symbol < earlier.entries.size <= rules.entries.size
-  require earlier.entries == rules.entries[..earlier.entries.size]
-  decreases symbol
-  claim unpacked(rules, symbol) == unpacked(earlier, symbol)
-
-  if symbol >= first_rule {
-    later_rules_are_ignored(earlier, rules, earlier.entries[symbol].left)
-    later_rules_are_ignored(earlier, rules, earlier.entries[symbol].right)
-  }
-}
-
 spec fn has(rules: Rules, side: Symbol?) -> Bool { (side else 0) < rules.entries.size }
 
 spec fn side(rules: Rules, symbol: Symbol?) -> [u8] {
