@@ -28,9 +28,9 @@ A stroke is a bell's number, and can be any byte. Positions count from 0.
 | `grammar.size`, `rule_count()`, `top_size()` | Count the strokes, the rules and the top-level symbols. |
 | `grammar.save()`, `peal.load(bytes)` | Convert to bytes and back. `load` fails with a `Damaged` that says what's wrong. The format is in saving.stet. |
 | `ringing.Method.invent(bells, seed)` | Invents a method on 4 to 16 bells. `notation()` gives its place notation. |
-| `method.ring(rows, seed)` | Rings from rounds, with bobs and singles that keep any row from repeating. It fails with `TooManyRows` if it can't find that many. A million strokes need 9 bells or more. |
+| `method.ring(rows, seed)` | Rings from rounds, with bobs and singles that keep any row from repeating. It fails with `TooManyRows` if it can't find that many. A peal of 5,040 rows needs 8 bells or more, and a million strokes need 9. |
 
-A small file can stand for a vast peal, so look at `size` before you ask for all of one that you didn't build.
+A small file can stand for a vast peal, so look at `size` before you ask for all of one that you didn't build. A passage that doesn't fit in memory ends the program.
 
 demo/main.stet jumps to a passage and plays on from it. Build it with `stet build demo/main.stet -o tmp/demo`.
 
@@ -51,22 +51,20 @@ These are from test/million.stet, which takes the number of strokes as its argum
 
 Building needs about 13 bytes for each stroke of ringing. A grammar then takes 12 bytes for each rule and 2 for each top-level symbol, or 16 and 4 if it has over 65,280 rules. Its index takes 1.25 bits for each stroke, or 8 bytes for each top-level symbol if that's less. Since rows never repeat, the rules are short: the million strokes above take 1.04 MB in memory, which is about a byte each.
 
-A rule of up to 14 strokes holds them as well as its length, or of up to 7 if any bell is outside 1 to 16. A seek takes a step for each level of longer rules that it descends, so its time depends on the grammar. These are for 100,000 jumps, by the slowest of the three ways of reading, in a typical run.
+A rule of up to 14 strokes holds them as well as its length, or of up to 7 if any bell is outside 1 to 16. A seek takes a step for each level of longer rules that it descends. So a grammar of over 64 levels, which ringing never needs, is played from a shallow *twin* with the same strokes (balancing.stet). That has up to seven times as many rules, and is never saved. These are for 100,000 jumps, by the slowest of the three ways of reading, in a typical run.
 
 | Grammar | Levels | To anywhere | All to the deepest stroke |
 |-|-:|-:|-:|
-| A million strokes of ringing | 6 | 0.02 s | 0.01 s |
-| A million of longer and longer prefixes | 1,371 | 0.14 s | 0.34 s |
-| A million of nested passages, the deepest that we could get `build` to make | 1,984 | 0.19 s | 0.52 s |
-| A loaded chain of 200,000 rules, by `stroke_at` | 200,000 | 30 s | |
-
-So the spec's second is for grammars that `build` made of up to a million strokes. `load` sets no limit on depth.
+| A million strokes of ringing | 6 | 0.02 s | 0.02 s |
+| A million of longer and longer prefixes | 1,371 | 0.08 s | 0.05 s |
+| A million of nested passages | 1,984 | 0.08 s | 0.07 s |
+| 768,000 strokes in a loaded chain of rules | 167,567 | 0.17 s | 0.05 s |
 
 ## What's proved
 A grammar's *sequence* is what its top level expands to, as meaning.stet defines it. The first three groups hold for every grammar, whether it was built or loaded.
 
 **Reading**
-- `stroke_at`, `strokes` and a player from `play_from` give exactly the sequence's strokes, from any position to the end. They return none just when the position or the passage is out of range.
+- `stroke_at`, `strokes` and a player from `play_from` give exactly the sequence's strokes, from any position to the end. That holds with or without a twin. They return none just when the position or the passage is out of range.
 - None of them can panic or loop forever, and `stroke_at` allocates nothing.
 
 **Rules**
@@ -79,6 +77,9 @@ A grammar's *sequence* is what its top level expands to, as meaning.stet defines
 - A file that loads is refused if it's cut short anywhere.
 - Neither `save` nor `load` can panic or loop forever.
 
+**Building**
+- `build` fails with `TooLong` just when it's given over 2^30 strokes.
+
 **Ringing**
 - When `ring` succeeds, it gives as many rows as were asked for, starting with rounds. No row repeats, and each is the one before it with some pairs of neighbors swapped, so no bell moves more than one place.
 
@@ -89,9 +90,12 @@ The proofs assume the claims of Stet's standard library, and that memory doesn't
 - Indexes and sums in building and ringing, where the compiler can't prove them safe.
 
 ## What's only tested
-- That `build`, `invent` and `ring` finish without a panic, and that `ring` finds enough rows.
+- That `build`, `invent` and `ring` finish without a panic, and that `ring` finds enough rows: over half of all that there are on 5 to 7 bells, and a million strokes on 9.
 - Each rule replaces a commonest pair, ties go as NOTES.md says, and no pair repeats at the end. Short inputs are compared with plain versions that recount for every rule, and long ones with the simpler builder in plain_pairing.tests. On a million strokes, the script checks that no rule is used more than the one before it, and that no pair repeats.
 - Which `Damaged` a refused file gets, that a flipped bit is refused, and that an ordinary file takes the quick loader.
-- That `rule_count`, `top_size` and `notation` are right, and that ringing is the same as a plain version's.
+- That `rule_count` and `top_size` are right.
+- That the rows which are rung follow the method's `notation`, apart from bobs and singles, and are the same as a plain version's.
 - That a jump unpacks nothing before it, on a peal of 2^62 strokes.
-- The times. test/million.stet fails if 100,000 jumps take over a second in each of five tries, on any of its inputs, or if a million strokes take over 5 s to build. That `build` can make nothing much deeper than the nested passages isn't proved.
+- That a deep grammar gets a twin, and that the twin is shallow.
+- That a program which adds the package builds, even with extreme constants for positions (test/import.sh).
+- The times. test/million.stet fails if 100,000 jumps take over a second in each of five tries, in any grammar that it builds or loads, or if a million strokes take over 5 s to build.
