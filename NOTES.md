@@ -1,11 +1,8 @@
 # Notes
 
 ## Open questions about the spec
-- **Must generated ringing come back to rounds?** The spec only says that no row repeats. It starts in rounds and stops after the rows that were asked for.
-- **What's "commonest" in a run?** Pairs are counted without overlap, since that's how many can be replaced: `1 1 1` has one pair, and `1 1 1 1` has two.
-- **Should seven bells be able to ring a peal?** That takes all 5,040 of their rows. The search for calls tries each lead once and finds about 4,000, so `ring` fails with `TooManyRows`. Reaching them all would take another way of composing.
-- **Does "no full expansion in memory" mean less memory than the strokes?** I took it to mean that nothing is unpacked. Ringing has few long repeats, so its grammar takes about a byte a stroke, as the strokes themselves would.
-- **Should `ring` refuse an impossible number of rows at once?** It searches first, so that it can say how many can be had. That takes 14 s and 1.4 GB on 12 bells, and grows with the number of possible rows.
+- **Which refusal does a touch get if it's over building's limit, and has another fault too?** The one that ringing meets first. Ringing stops at the first row that passes the limit, and `TooLong` counts the strokes to there. So a row that repeats by then makes it false, and a search that gives out by then fails with `TooManyRows`.
+- **Should loading check that a touch is true?** That would unpack it, so it doesn't. A file that was made by hand loads if its checksum is right and its rows, leads and calls fit its number of strokes, whatever those strokes are.
 
 ## Rules that must always hold
 1. Wherever I start playing, I hear exactly the strokes that the original has there, up to its end.
@@ -13,12 +10,23 @@
 3. A file that's cut short, has circular rules or has lengths that don't add up is refused, and no file crashes or hangs the loader.
 4. Each rule replaces a pair that was the commonest at the time, and building goes on until no pair repeats.
 5. Jumping to a stroke never unpacks what comes before it, and a million strokes build in close to linear time. In any grammar of up to a million strokes, built or loaded, and however deep its rules, 100,000 jumps take a second at most.
-6. Generated ringing never repeats a row, and no bell moves more than one place from one row to the next.
+6. Invented ringing never repeats a row, and no bell moves more than one place from one row to the next.
+7. A touch is exactly what its notation and calling say. No bell moves more than one place, and no row repeats, except closing rounds. A true one is never called false.
+8. Jumping to a row, lead or call lands on its first stroke without unpacking what comes before, and asking where I am there agrees. On a million strokes, making a touch takes close to linear time, and 100,000 lookups, each with a jump, take a second at most.
+9. A saved touch loads with the same strokes, rows, leads and calls. Its file is refused if those don't fit its number of strokes. Old files still load, and bare grammars save the same bytes.
 
 ## Other rules
+- "No full expansion in memory" means that nothing is unpacked. A grammar needn't be smaller than its strokes.
+- Pairs are counted without overlap: `1 1 1` has one pair, and `1 1 1 1` has two.
 - Ties go by a queue for each count, and the highest count's queue is served first. A pair joins the back of one when it first appears. If its count falls, it keeps its place until it reaches the front, and only then joins the back of the queue for the count that it has now. So a newer pair can be replaced before one that has had the same count for longer.
 - Pairs that appear together are queued from left to right, except that a run of a new symbol queues its own pair before the one that leads into it. The same strokes always give the same grammar.
 - A saved rule may only use earlier rules. One that uses a later rule is refused as circular, even if it closes no circle.
 - A saved number that's padded with zero digits is accepted, up to ten bytes.
 - Bytes after the end of a saved grammar are refused.
-- The search for calls tries each lead once, so `ring` may fail before every possible row is used. On 6 to 9 bells it typically reaches two thirds of them or more.
+- Invented ringing starts in rounds and stops after the rows that were asked for, so it never comes round.
+- The search for calls tries each lead once, so `ring` may fail before every possible row is used, even on seven bells. On 6 to 9 bells it typically reaches two thirds of them or more. It searches before it refuses, even if the count is impossible.
+- An invented touch has each lead that it has a row of, so its final row may start a lead. A calling's final row never does.
+- A bob or a single may be written with a comma, as a lead may. Its length is counted once that's written out.
+- Case matters in notation and in a calling, and a tab or a line break isn't a space.
+- A change in which every place stays is good notation. It repeats a row, so it's false unless that row is closing rounds.
+- A call counts even if its changes are the same as those that it replaces.
