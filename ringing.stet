@@ -13,7 +13,7 @@ pub const min_bells = 4
 pub const max_bells = 16
 pub type BellCount = Int where min_bells <= it <= max_bells
 
-const symbols = "1234567890ETABCD"
+internal const symbols = "1234567890ETABCD"
 
 // The places beyond the method's bells never move.
 type Row = [u8; max_bells]
@@ -24,7 +24,7 @@ type Order = [u8; max_bells]
 const unmoved: Order = [0, 1, 2, 3, 4, 5, 6, 7, 8, 9, 10, 11, 12, 13, 14, 15]
 
 // Bit n swaps the bells in places n and n + 1. No two neighboring bits are set.
-type Change = u16
+internal type Change = u16
 
 // The change that ends a lead. In place notation these are 12, 14 and 1234.
 type Call = plain | bob | single

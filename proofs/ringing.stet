@@ -5,7 +5,7 @@ part of ringing
 // ## Changes
 
 // The place that a bell comes from in a change.
-spec fn source(change: Change, place: Int) -> Int {
+internal spec fn source(change: Change, place: Int) -> Int {
   claim if 0 <= place < max_bells { 0 <= result < max_bells }
 
   if 0 <= place < max_bells - 1 and has_bit(change, place) { return place + 1 }
@@ -13,14 +13,14 @@ spec fn source(change: Change, place: Int) -> Int {
 }
 
 // Whether a change only swaps separate pairs, in the places from..to.
-spec fn swaps_within(change: Change, from: Int, to: Int) -> Bool {
+internal spec fn swaps_within(change: Change, from: Int, to: Int) -> Bool {
   every place in 0..16 {
     not has_bit(change, place)
       or from <= place and place + 1 < to and not has_bit(change, place + 1)
   }
 }
 
-spec fn is_change(change: Change, bells: Int) -> Bool { swaps_within(change, 0, bells) }
+internal spec fn is_change(change: Change, bells: Int) -> Bool { swaps_within(change, 0, bells) }
 
 proof fn sources(change: Change, bells: Int) {
   require is_change(change, bells), bells <= max_bells

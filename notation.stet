@@ -1,0 +1,66 @@
+// Reads place notation, such as "x16x16x16,12".
+
+import ./ringing { BellCount, Change, is_change, source, swaps_within, symbols }
+
+const place_symbols = ascii_set(symbols)
+
+pub spec fn are_changes(changes: [Change], bells: Int) -> Bool {
+  changes.size >= 1 and every change in changes { is_change(change, bells) }
+}
+
+// Returns the changes in the order that they're rung, or none if the notation is bad.
+pub fn parse(text: Str, bells: BellCount) -> List<Change>? {
+  claim if result is some(changes) { are_changes(changes, bells) }
+
+  (before, after) = text.bytes.cut(',')
+  first = try parse_side(before, bells)
+  second = after else return first
+  there_and_back(first) + there_and_back(try parse_side(second, bells))
+}
+
+fn there_and_back(changes: [Change]) -> List<Change> {
+  changes.list() + changes[..changes.size - 1].reversed()
+}
+
+// Reads one change or more, with no comma among them.
+fn parse_side(text: [u8], bells: BellCount) -> List<Change>? {
+  claim if result is some(changes) { are_changes(changes, bells) }
+
+  var changes = List<Change>(), at = 0
+  while at < text.size {
+    all_swap = text[at] is 'x' | '-'
+    end = if all_swap { at + 1 } else { text.skip(at, place_symbols) }
+    if end == at { return none }
+    changes.push(try change_making(if all_swap { [] } else { text[at..end] }, bells))
+    if end == text.size { return changes }
+    at = if text[end] == '.' { end + 1 } else { end }
+  }
+
+  none  // It's empty, or ends with a dot.
+}
+
+// Returns the change in which just the named places stay, or none if the others don't pair up.
+fn change_making(places: [u8], bells: BellCount) -> Change? {
+  claim if result is some(change) {
+    is_change(change, bells) and every place in 0..bells {
+      (source(change, place) == place) == places.has(symbols[place])
+    }
+  }
+
+  var change: Change = 0, place = 0, made = 0
+  while place < bells {
+    invariant 0 <= place <= bells and swaps_within(change, 0, place)
+
+    if places.get(made) == symbols[place] {
+      made += 1
+      place += 1
+    } else {
+      if place + 1 == bells { return none }
+      change |= Change(1) << place
+      place += 2
+    }
+  }
+
+  // A place is left over if it's out of order, beyond the bells, or the second of a pair.
+  if made == places.size { change } else { none }
+}
