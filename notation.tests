@@ -28,7 +28,7 @@ test "anything else is bad notation" {
 }
 
 // The plain version, from the ticket's words. It gives each change as the places that stay.
-pub fn plain_parse(text: Str, bells: Int) -> List<List<Int>>? {
+fn plain_parse(text: Str, bells: Int) -> List<List<Int>>? {
   sides = text.split(',').list()
   if sides.size > 2 { return none }
   var all = List<List<Int>>()

@@ -16,8 +16,8 @@ pub type BellCount = Int where min_bells <= it <= max_bells
 internal const symbols = "1234567890ETABCD"
 
 // The places beyond the method's bells never move.
-type Row = [u8; max_bells]
-const rounds: Row = [1, 2, 3, 4, 5, 6, 7, 8, 9, 10, 11, 12, 13, 14, 15, 16]
+internal type Row = [u8; max_bells]
+internal const rounds: Row = [1, 2, 3, 4, 5, 6, 7, 8, 9, 10, 11, 12, 13, 14, 15, 16]
 
 // For each place, the place that its bell comes from.
 type Order = [u8; max_bells]
@@ -26,8 +26,8 @@ const unmoved: Order = [0, 1, 2, 3, 4, 5, 6, 7, 8, 9, 10, 11, 12, 13, 14, 15]
 // Bit n swaps the bells in places n and n + 1. No two neighboring bits are set.
 internal type Change = u16
 
-// The change that ends a lead. In place notation these are 12, 14 and 1234.
-type Call = plain | bob | single
+// How a lead ends. In an invented method, these are the changes 12, 14 and 1234.
+internal type Call = plain | bob | single
 
 // In each lead the treble hunts to the back, and then the same changes in reverse bring it home.
 // `changes` has all of a lead but the call that ends it.
@@ -267,7 +267,7 @@ fn Method.lead_end(self, head: Row) -> Row {
   row
 }
 
-fn changed(row: Row, change: Change) -> Row {
+internal fn changed(row: Row, change: Change) -> Row {
   claim if is_change(change, max_bells) {
     every place in 0..max_bells { result[place] == row[source(change, place)] }
   }

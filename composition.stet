@@ -1,0 +1,100 @@
+// A real method with a calling: reads it as a ringer writes it, and rings it.
+
+import ./notation { are_changes }
+import ./peal { TooLong }
+import ./ringing { BellCount, Call, Change, Row, changed, rounds }
+
+// The first input that's bad, in this order.
+pub type BadInput = lead | bob | single | calling
+
+BadInput is Shown {
+  fn text(self) -> Text {
+    match self {
+      :lead => "the lead isn't place notation for that many bells"
+      :bob | :single =>
+        "the {@name} isn't place notation for that many bells, or is longer than the lead"
+      :calling => "the calling needs a p, b or s for each lead, and at least one"
+    }
+  }
+}
+
+// `row` is the first to repeat another, and `repeats` is that earlier row.
+pub data FalseTouch { row: Int, repeats: Int }
+
+FalseTouch is Shown {
+  fn text(self) -> Text { "the touch is false, as row {@row} repeats row {@repeats}" }
+}
+
+pub type Composition {
+  pub readonly bells: BellCount,
+  pub readonly lead: List<Change>,
+  pub readonly bob: List<Change>,
+  pub readonly single: List<Change>,
+  pub readonly calling: List<Call>,
+}
+  claim are_changes(@lead, @bells) and are_changes(@bob, @bells) and are_changes(@single, @bells)
+  claim @bob.size <= @lead.size and @single.size <= @lead.size and @calling.size >= 1
+
+pub fn parse(bells: BellCount, lead: Str, bob: Str, single: Str, calling: Str) -> Composition
+    fails BadInput {
+  plain = notation.parse(lead, bells) else fail :lead
+  Composition {
+    bells,
+    lead: plain,
+    bob: parse_call(bob, bells, plain.size) else fail :bob,
+    single: parse_call(single, bells, plain.size) else fail :single,
+    calling: parse_calling(calling) else fail :calling,
+  }
+}
+
+fn parse_call(text: Str, bells: BellCount, lead_size: Int) -> List<Change>? {
+  changes = try notation.parse(text, bells)
+  if changes.size <= lead_size { changes } else { none }
+}
+
+fn parse_calling(text: Str) -> List<Call>? {
+  var calling = List<Call>()
+  for letter in text.bytes {
+    match letter {
+      'p' => calling.push(:plain)
+      'b' => calling.push(:bob)
+      's' => calling.push(:single)
+      ' ' => {}
+      else => return none
+    }
+  }
+
+  if calling.is_empty() { none } else { calling }
+}
+
+// The changes of a whole lead that ends with a call.
+fn Composition.lead_with(self, call: Call) -> List<Change> {
+  match call {
+    :plain => @lead
+    :bob => @lead[..@lead.size - @bob.size] + @bob
+    :single => @lead[..@lead.size - @single.size] + @single
+  }
+}
+
+// Returns the strokes of every row. It gives up at the first row that takes them over `limit`.
+pub fn Composition.ring(self, limit: Int) -> List<u8> fails FalseTouch | TooLong {
+  var row = rounds, strokes = rounds[..@bells].list(), numbers = Map<Row, Int>()
+  numbers[rounds] = 0
+  for lead, call in @calling {
+    for change in @lead_with(call) {
+      row = changed(row, change)
+      number = numbers.size
+      is_closing = lead == @calling.size - 1 and row == rounds
+      if not is_closing and numbers.get(row) is some(repeats) {
+        fail FalseTouch { row: number, repeats }
+      }
+
+      strokes.extend(row[..@bells])
+      if strokes.size > limit { fail TooLong { strokes: strokes.size } }
+      if is_closing { return strokes }
+      numbers[row] = number
+    }
+  }
+
+  strokes
+}
