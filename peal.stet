@@ -5,10 +5,11 @@
 
 pub module
 
-part playing, saving, laws, proofs/playing, proofs/saving
+part playing, saving, touches, laws, proofs/playing, proofs/saving
 
 import ./balancing { unpacked }
 import ./meaning { expansion, left_of, right_of, stacked, strokes_of }
+import ./outlines { Mark, Outline }
 import ./packed { Packed }
 import ./pairing
 import ./rules { Rules, Symbol, first_rule, max_symbols }
@@ -22,6 +23,7 @@ pub type Grammar {
   pub readonly size: Int,  // The number of strokes.
   // If the rules are deep, shallow ones that are played in their place. They're never saved.
   twin: Box<Grammar>? = none,
+  outline: Outline? = none,  // Only a touch has one.
 }
   claim every symbol in @top.items() { @symbols.can_play(symbol) }
   // The top level's lengths add up to the number of strokes.
@@ -32,6 +34,7 @@ pub type Grammar {
     strokes_of(twin.symbols.halves.items(), twin.top.items())
       == strokes_of(@symbols.halves.items(), @top.items())
   }
+  claim if @outline is some(outline) { @size == outline.rows * outline.bells }
 
 // All the strokes that a grammar stands for.
 pub spec fn Grammar.sequence(self) -> [u8] {
@@ -52,7 +55,7 @@ TooLong is Shown {
 // Builds a grammar by replacing the commonest adjacent pair with a new rule until no pair repeats.
 pub fn build(strokes: [u8]) -> Grammar fails TooLong {
   claim fails == (strokes.size > 1 << 30)
-  claim if succeeds { result.sequence() == strokes }
+  claim if succeeds { result.sequence() == strokes and result.row_count() is none }
 
   if strokes.size > max_strokes { fail TooLong { strokes: strokes.size } }
   (rules, top) = pairing.find_rules(strokes)
@@ -109,6 +112,7 @@ simd fn Grammar.lay_out(rules: Rules, top: [Symbol], size: Int) -> Grammar? {
 
 spec fn Grammar.is_made_of(self, rules: Rules, top: [Symbol], size: Int) -> Bool {
   @size == size
+    and @outline is none
     and @top.items() == top
     and @symbols.words.size == rules.entries.size
     and every rule in first_rule..rules.entries.size {

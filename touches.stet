@@ -1,0 +1,81 @@
+// Touches: grammars that also know their rows, leads and calls. Everything counts from 0. Each
+// lookup gives none if it's out of range, or if the grammar is of bare strokes.
+
+part of peal
+
+import ./composition { Composition }
+import ./ringing { BellCount }
+
+pub type BadInput = composition.BadInput
+pub type FalseTouch = composition.FalseTouch
+pub type CallKind = outlines.CallKind
+
+// `position` is the start of the row just before the call's first change.
+pub data Call { kind: CallKind, lead: Int, position: Int }
+
+// `next_call` is the number of the first call at or after the stroke.
+pub data Location { lead: Int, row: Int, place: Int, next_call: Int? }
+
+// Rings a touch from rounds. `lead`, `bob` and `single` are in place notation, and `calling` has a
+// p, b or s for each lead.
+pub fn ring_composition(bells: BellCount, lead: Str, bob: Str, single: Str, calling: Str) -> Grammar
+    fails BadInput | FalseTouch | TooLong {
+  touch_of(composition.parse(bells, lead, bob, single, calling))
+}
+
+fn touch_of(given: Composition) -> Grammar fails FalseTouch | TooLong {
+  Composition { bells, lead, bob, single, calling } = given
+  var grammar = build(given.ring(max_strokes))
+  rows = grammar.size / bells
+  grammar.outline = Outline.of(bells, rows, calling, lead.size, bob.size, single.size)
+  grammar
+}
+
+pub fn Grammar.bell_count(self) -> BellCount? { @outline?.bells }
+
+pub fn Grammar.row_count(self) -> Int? { @outline?.rows }
+
+pub fn Grammar.lead_count(self) -> Int? { @outline?.leads }
+
+pub fn Grammar.call_count(self) -> Int? { @outline?.calls.size }
+
+// Whether the touch ends in rounds, after one change or more.
+pub fn Grammar.came_round(self) -> Bool? {
+  outline = try @outline
+  if outline.rows <= 1 { return false }
+  last = @strokes(@size - outline.bells, outline.bells) else panic("a touch has whole rows")
+  last == ringing.rounds[..outline.bells]
+}
+
+// Returns the position of a row's first stroke.
+pub fn Grammar.row_start(self, row: Int) -> Int? {
+  outline = try @outline
+  if 0 <= row < outline.rows { row * outline.bells } else { none }
+}
+
+// Returns the position of a lead's first stroke.
+pub fn Grammar.lead_start(self, lead: Int) -> Int? {
+  outline = try @outline
+  if 0 <= lead < outline.leads { lead * outline.lead_size * outline.bells } else { none }
+}
+
+// Returns a bob or a single by its number. Only those whose first change is rung are counted.
+pub fn Grammar.call(self, number: Int) -> Call? {
+  outline = try @outline
+  Mark { kind, row } = try outline.calls.get(number)
+  Call { kind, lead: outline.lead_of(row), position: row * outline.bells }
+}
+
+// Says where in the touch a stroke is.
+pub fn Grammar.locate(self, position: Int) -> Location? {
+  outline = try @outline
+  if not 0 <= position < @size { return none }
+  row = position / outline.bells
+  passed = outline.calls.partition_point(call => call.row * outline.bells < position)
+  Location {
+    lead: outline.lead_of(row),
+    row,
+    place: position % outline.bells,
+    next_call: if passed < outline.calls.size { passed } else { none },
+  }
+}
