@@ -109,7 +109,7 @@ fn Method.places_made(self, change: Change) -> Text {
 }
 
 // Returns the strokes of `rows` different rows, starting with rounds. The seed chooses the calls.
-pub simd fn Method.ring(self, rows: Size, seed: Int) -> List<u8> fails TooManyRows {
+pub fn Method.ring(self, rows: Size, seed: Int) -> List<u8> fails TooManyRows {
   claim if succeeds { result.size == rows * @bells }
 
   // No row repeats.
@@ -129,8 +129,20 @@ pub simd fn Method.ring(self, rows: Size, seed: Int) -> List<u8> fails TooManyRo
     }
   }
 
+  (strokes, _) = @ring_and_call(rows, seed)
+  strokes
+}
+
+// Does the same as `ring`, and also returns the call that ends each lead. The last lead's end is
+// never rung, and is given as plain.
+internal simd fn Method.ring_and_call(self, rows: Size, seed: Int) -> (List<u8>, List<Call>)
+    fails TooManyRows {
+  claim if succeeds { is_true_ringing(result.0, @bells, rows) }
+  claim if succeeds { result.1.size == rows.ceil_div(2 * @bells) }
+
   lead = @lead_orders()
-  heads = @compose(lead[lead.size - 1], rows.ceil_div(lead.size), seed)
+  leads = rows.ceil_div(lead.size)
+  (heads, calling) = @compose(lead[lead.size - 1], leads, seed)
 
   // Each row is written with all 16 places, and the next overwrites those beyond the method's
   // bells.
@@ -157,7 +169,7 @@ pub simd fn Method.ring(self, rows: Size, seed: Int) -> List<u8> fails TooManyRo
   spec all = strokes[..at]
   strokes.truncate(rows * @bells)
   proof rows_are_true(all, strokes, self, heads, rows)
-  strokes
+  (strokes, calling[..leads].list())
 }
 
 pub spec fn row_in(strokes: [u8], bells: Int, row: Int) -> [u8] {
@@ -188,17 +200,21 @@ fn Method.lead_orders(self) -> List<Order> {
   orders
 }
 
-// Returns the first row of each lead, found by a depth-first search that tries each lead once.
+// Returns the first row of each lead and the call that ends it, found by a depth-first search that
+// tries each lead once.
 //
 // A lead is symmetrical, so two leads have a row in common only if they start with the same row, or
 // one is the other backward. That's why only their first and last rows need remembering.
-simd fn Method.compose(self, to_end: Order, leads: Int, seed: Int) -> List<Row> fails TooManyRows {
+simd fn Method.compose(self, to_end: Order, leads: Int, seed: Int) -> (List<Row>, List<Call>)
+    fails TooManyRows {
   proved require is_order(to_end, @changes, 2 * @bells - 1)
-  claim if succeeds { result.size >= leads and @is_composition(result) }
+  claim if succeeds {
+    result.1.size == result.0.size >= leads and @is_composition(result.0)
+  }
 
   to_next = Call.all.map(call => changed(to_end, @call_change(call)))
   var rng = random.new(seed), tried = Set.of([key(rounds), key(reordered(rounds, to_end))])
-  var heads: List<Row> = [rounds], longest = 1
+  var heads: List<Row> = [rounds], calling: List<Call> = [:plain], longest = 1
   prove every call: Call { to_next[Int(call)] == changed(to_end, @call_change(call)) }
   while heads.size < leads {
     invariant @is_composition(heads)  // No two leads so far share a row.
@@ -215,13 +231,16 @@ simd fn Method.compose(self, to_end: Order, leads: Int, seed: Int) -> List<Row> 
       proof one_more_lead(self, heads, next, to_end, @call_change(call))
       tried.extend([key(next), key(reordered(next, to_end))])
       heads.push(next)
+      calling[calling.size - 1] = call
+      calling.push(:plain)
       longest = max(longest, heads.size)
     } else {
       heads.pop()
+      calling.pop()
     }
   }
 
-  heads
+  (heads, calling)
 }
 
 // A row in four bits for each place, which are enough to tell the bells apart.

@@ -65,6 +65,19 @@ test "what's rung is the notation, or a bob or a single at a lead's end" (seed: 
   }
 }
 
+test "the calling says how each lead was ended, even where the search went back" (seed: Int) {
+  bells = BellCount(each(min_bells..=max_bells))
+  last = if bells % 2 == 1 { "1234567890ETABCD"[bells - 1..bells] } else { "" }
+  count = [24, 61, 361][min(bells - 4, 2)]
+  (strokes, calling) = Method.invent(bells, seed).ring_and_call(count, seed)
+  rows = strokes.chunks(bells).list()
+  expect calling.size == count.ceil_div(2 * bells) and calling.last() == :plain
+  for lead, call in calling[..calling.size - 1] {
+    head = (lead + 1) * 2 * bells
+    expect after_places(rows[head - 1], "{["12", "14", "1234"][Int(call)]}{last}") == rows[head]
+  }
+}
+
 test "no row repeats, and no bell jumps" (bells: BellCount, method_seed: Int, call_seed: Int) {
   method = Method.invent(bells, method_seed)
   rows = if bells == 4 { 24 } else if bells == 5 { 50 } else { 301 }

@@ -4,7 +4,7 @@
 part of peal
 
 import ./composition { Composition }
-import ./ringing { BellCount }
+import ./ringing { BellCount, Method, TooManyRows }
 
 pub type BadInput = composition.BadInput
 pub type FalseTouch = composition.FalseTouch
@@ -28,6 +28,16 @@ fn touch_of(given: Composition) -> Grammar fails FalseTouch | TooLong {
   var grammar = build(given.ring(max_strokes))
   rows = grammar.size / bells
   grammar.outline = Outline.of(bells, rows, calling, lead.size, bob.size, single.size)
+  grammar
+}
+
+// Makes a touch of `method.ring(rows, seed)`, with the calls that it chose.
+pub fn ring_invented(method: Method, rows: Size, seed: Int) -> Grammar fails TooManyRows | TooLong {
+  // One row over the limit is enough for `build` to refuse, and many more might not fit in memory.
+  (strokes, calling) = method.ring_and_call(min(rows, max_strokes / method.bells + 1), seed)
+  var grammar = build(strokes)
+  grammar.outline =
+    Outline.of(method.bells, rows, calling, 2 * method.bells, bob_size: 1, single_size: 1)
   grammar
 }
 

@@ -286,6 +286,20 @@ proof fn one_more_row(strokes: [u8], method: Method, heads: [Row], rows: Int) {
   claim has_rows(strokes + method.rung(heads, rows), method, heads, rows + 1)
 }
 
+// All that `ring` claims.
+spec fn is_true_ringing(strokes: [u8], bells: BellCount, rows: Int) -> Bool {
+  strokes.size == rows * bells
+    and (every later in 0..rows {
+      every earlier in 0..later {
+        row_in(strokes, bells, earlier) != row_in(strokes, bells, later)
+      }
+    })
+    and (rows <= 0 or row_in(strokes, bells, 0) == rounds[..bells])
+    and every row in 1..rows {
+      can_follow(row_in(strokes, bells, row - 1), row_in(strokes, bells, row))
+    }
+}
+
 proof fn rows_are_true(all: [u8], strokes: [u8], method: Method, heads: [Row], rows: Int) {
   spec bells = method.bells
 
@@ -293,16 +307,7 @@ proof fn rows_are_true(all: [u8], strokes: [u8], method: Method, heads: [Row], r
   require has_rows(all, method, heads, heads.size * (2 * bells))
   require strokes.size == rows * bells, strokes.is_prefix_of(all)
 
-  claim every later in 0..rows {
-    every earlier in 0..later {
-      row_in(strokes, bells, earlier) != row_in(strokes, bells, later)
-    }
-  }
-
-  claim if rows > 0 { row_in(strokes, bells, 0) == rounds[..bells] }
-  claim every row in 1..rows {
-    can_follow(row_in(strokes, bells, row - 1), row_in(strokes, bells, row))
-  }
+  claim is_true_ringing(strokes, bells, rows)
 
   prove every row in 0..rows { row_in(strokes, bells, row) == method.rung(heads, row) }
   prove every later in 0..rows {

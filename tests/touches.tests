@@ -1,4 +1,6 @@
+import crc
 import peal { Call, Grammar, Location }
+import ../ringing { Method }
 
 fn cambridge() -> Grammar {
   calling = "ppbpppp ppbbppp pppbppb ppppppb ppppppb".repeat(5)
@@ -12,6 +14,8 @@ fn grandsire(calling: Str, single: Str = "3.123") -> Grammar {
 fn plain_bob(calling: Str, lead: Str = "x16x16x16,12") -> Grammar {
   peal.ring_composition(6, lead, "14", "1234", calling)
 }
+
+fn invented(rows: Size) -> Grammar { peal.ring_invented(Method.invent(8, 1), rows, seed: 1) }
 
 // What a simulator would play from a position, with a space between rows.
 fn heard(touch: Grammar, position: Int, rows: Size) -> Text? {
@@ -107,6 +111,33 @@ test "Plain Bob Minor, however it's written" {
   expect_counts(touch, bells: 6, rows: 25, leads: 2, calls: 1, came_round: false)
   expect heard(touch, 144, 1) == "135642"
   expect_lookups_agree(touch)
+}
+
+test "an invented touch has the strokes that it always had, and the calls that it chose" {
+  touch = invented(5040)
+  strokes = try touch.strokes(0, touch.size)
+  expect strokes == Method.invent(8, 1).ring(5040, 1) and crc.crc32(0, strokes) == 133973207
+  expect_counts(touch, bells: 8, rows: 5040, leads: 315, calls: 99, came_round: false)
+  kinds = List.filled_by(99, number => touch.call(number)?.kind)
+  expect kinds.count(kind => kind == :bob) == 69 and kinds.count(kind => kind == :single) == 30
+  expect touch.call(0) == Call { kind: :bob, lead: 5, position: 760 }
+  expect touch.call(1) == Call { kind: :single, lead: 6, position: 888 }
+  expect heard(touch, try touch.lead_start(200), 1) == "16437258"
+  expect_lookups_agree(touch)
+}
+
+test "an invented touch has each lead that it has a row of" {
+  (rows, leads) = each((0, 0), (1, 1), (16, 1), (17, 2))
+  touch = invented(rows)
+  expect touch.row_count() == rows and touch.lead_count() == leads and touch.came_round() == false
+  expect_lookups_agree(touch)
+}
+
+test "an invented touch fails as its ringing does" {
+  method = Method.invent(6, 1)
+  rows = each(721, 1 << 56)
+  found = peal.ring_invented(method, rows, 1).size catch ringing.TooManyRows(e) { -e.found }
+  expect found < 0 and found == (method.ring(rows, 1).size catch e { -e.found })
 }
 
 fn refusal(lead: Str, single: Str, calling: Str) -> Text {
