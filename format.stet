@@ -6,6 +6,7 @@ import ./rules { first_rule, max_symbols }
 import ./varints { is_start, numbers_in }
 
 pub const header: [u8] = "PEAL\x01"
+pub const touch_header: [u8] = "PEALT"
 
 // The numbers between the header and the checksum.
 pub spec fn numbers_of(file: [u8]) -> [Int] { numbers_in(file, header.size, file.size - 4) }

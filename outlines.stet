@@ -60,3 +60,38 @@ pub fn Outline.of(
 
 // A calling's final row belongs to its last lead, though it could start another.
 pub fn Outline.lead_of(self, row: Int) -> Int { min(row / @lead_size, @leads - 1) }
+
+// The numbers that an outline is saved as.
+pub fn Outline.numbers(self) -> List<Int> {
+  var numbers: List<Int> = [@bells, @rows, @lead_size, @leads]
+  for call in @calls { numbers.extend([Int(call.kind), call.row]) }
+  numbers
+}
+
+// Undoes `numbers`. Returns none if they don't fit a touch of that many strokes.
+pub fn Outline.from_numbers(numbers: [Int], strokes: Int) -> Outline? {
+  [stated_bells, rows, lead_size, leads, ..] = numbers else return none
+  bells = try BellCount.of(stated_bells)
+  if numbers.size % 2 != 0 or rows.checked_mul(bells) != strokes { return none }
+  if not leads_fit(leads, lead_size, rows) { return none }
+
+  var calls = List<Mark>()
+  for call in 0..(numbers.size - 4) / 2 {
+    kind = try CallKind.all.get(numbers[4 + 2 * call])
+    row = numbers[5 + 2 * call]
+    if row < 0 or row >= rows - 1 { return none }
+    if calls.last() is some(last) and last.row / lead_size >= row / lead_size { return none }
+    calls.push(Mark { kind, row })
+  }
+
+  Outline { bells, rows, lead_size, leads, calls }
+}
+
+fn leads_fit(leads: Int, lead_size: Int, rows: Int) -> Bool {
+  claim result == are_leads(leads, lead_size, rows)
+
+  if lead_size < 1 or leads < 0 { return false }
+  if leads == 0 { return rows == 0 }
+  changes = i128(leads) * lead_size
+  changes - lead_size < rows <= changes + 1
+}

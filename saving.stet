@@ -1,9 +1,11 @@
 // The saved format. Each number is an unsigned LEB128 varint.
 //
-//   5 bytes    "PEAL", and the format's version, 1
+//   5 bytes    "PEAL", and the format's version, which is 1 for bare strokes and "T" for a touch
 //   3 numbers  how many strokes, rules and top-level symbols there are
 //   each rule  its left symbol, its right symbol and its length
 //   the top    each top-level symbol
+//   a touch    how many numbers follow; its bells, rows, changes in a lead and leads; and for each
+//              call, 0 for a bob or 1 for a single, and the row before its first change
 //   4 bytes    the CRC-32 of all the above, lowest byte first
 //
 // Symbols 0 to 255 are bells, and the rules are numbered from 256. A rule may only use earlier
@@ -14,7 +16,7 @@ part of peal
 import crc
 import leb128
 import ./format {
-  header, is_sound, is_sound_rule, is_whole, nth, numbers_of, rule_at, stated_length,
+  header, is_sound, is_sound_rule, is_whole, nth, numbers_of, rule_at, stated_length, touch_header,
 }
 import ./varints { encodings, group_size, is_start, numbers_in }
 
@@ -29,6 +31,7 @@ pub type Damaged =
   | wrong_total
   | wrong_checksum
   | trailing_bytes(Int)
+  | wrong_outline
 
 Damaged is Shown {
   fn text(self) -> Text {
@@ -42,6 +45,7 @@ Damaged is Shown {
       :wrong_total => "the top level's lengths don't add up to the number of strokes"
       :wrong_checksum => "the checksum doesn't match"
       :trailing_bytes(at) => "there's more data after the grammar, at byte {at}"
+      :wrong_outline => "the rows, leads and calls don't fit the number of strokes"
     }
   }
 }
@@ -66,18 +70,23 @@ spec fn Grammar.rule_number(self, rule: Int, field: Int) -> Int {
   }
 }
 
+fn Grammar.header(self) -> [u8] {
+  if @outline is none { header } else { touch_header }
+}
+
 pub fn Grammar.save(self) -> List<u8> {
   claim is_whole(result) and numbers_of(result) == @numbers()
   claim result[..result.size - 4] == header + encodings(@numbers())
   claim never panics
   claim terminates
 
-  var bytes = header.list()
+  var bytes = @header().list()
   bytes.reserve(6 * @rule_count() + 3 * @top.size())
   varints.put_group(edit bytes, [u64(@size), u64(@rule_count()), u64(@top.size())])
   prove bytes == header + encodings([@size, @symbols.words.size - first_rule, @top.items().size])
   @put_rules(edit bytes)
   @put_top(edit bytes)
+  @put_outline(edit bytes)
   prove bytes == header + encodings(@numbers())
   bytes.put_le32(crc.crc32(0, bytes))
   prove bytes[header.size..bytes.size - 4] == encodings(@numbers())
@@ -127,6 +136,11 @@ fn Grammar.put_top(self, edit bytes: List<u8>) {
   }
 }
 
+fn Grammar.put_outline(self, edit bytes: List<u8>) {
+  numbers = @outline?.numbers() else return
+  for number in [numbers.size] + numbers { leb128.put(edit bytes, u64(number)) }
+}
+
 // Reads what `save` wrote. Nothing is expanded, and nothing is allocated on a count's word, so it
 // takes time and memory in proportion to the bytes.
 pub fn load(bytes: [u8]) -> Grammar fails Damaged {
@@ -138,8 +152,8 @@ pub fn load(bytes: [u8]) -> Grammar fails Damaged {
   load_small(bytes) else load_any(bytes)
 }
 
-// Decodes all the numbers at once. Returns none if anything is wrong, or a number is too large for
-// that, which takes a peal of 2^28 strokes.
+// Decodes all the numbers at once. Returns none for a touch, or if anything is wrong, or a number
+// is too large for that, which takes a peal of 2^28 strokes.
 fn load_small(bytes: [u8]) -> Grammar? {
   claim if result is some(grammar) {
     is_whole(bytes) and is_sound(numbers_of(bytes)) and grammar.numbers() == numbers_of(bytes)
@@ -182,7 +196,8 @@ fn load_any(bytes: [u8]) -> Grammar fails Damaged {
   claim if succeeds { result.numbers() == numbers_of(bytes) }
 
   if header.starts_with(bytes) { fail :truncated }
-  if not bytes.starts_with(header) { fail :not_a_grammar }
+  has_outline = bytes.starts_with(touch_header)
+  if not (has_outline or bytes.starts_with(header)) { fail :not_a_grammar }
 
   proof if is_good {
     numbers_come_first(bytes, bytes.size - 4)
@@ -203,8 +218,9 @@ fn load_any(bytes: [u8]) -> Grammar fails Damaged {
   proof if is_good { varints.more_numbers(bytes, header.size, at, bytes.size - 4) }
 
   prove if is_good { at == bytes.size - 4 }
-  grammar = Grammar.assemble(rules, top, size) else fail :wrong_total
+  var grammar = Grammar.assemble(rules, top, size) else fail :wrong_total
   proof made_as_stated(grammar, numbers, rules, top)
+  if has_outline { grammar.outline = read_outline(bytes, edit at, size) }
 
   // Lengths can't show that one bell has become another. This comes last so that the faults above
   // are reported by name.
@@ -268,6 +284,13 @@ fn read_top(bytes: [u8], edit at: Int, symbol_count: Int, top_size: Int) -> List
   }
 
   top
+}
+
+fn read_outline(bytes: [u8], edit at: Int, size: Int) -> Outline fails Damaged {
+  var numbers = List<Int>()
+  for _ in 0..read_number(bytes, edit at) { numbers.push(read_number(bytes, edit at)) }
+
+  Outline.from_numbers(numbers, size) else fail :wrong_outline
 }
 
 fn read_symbol(bytes: [u8], edit at: Int, symbol_count: Int) -> Symbol fails Damaged {

@@ -5,8 +5,8 @@ import ../ringing
 
 // Writes any numbers in the saved format, with a true checksum, so only their meaning can be wrong.
 // The first is at byte 5.
-fn file(numbers: [u64]) -> List<u8> {
-  var bytes: List<u8> = ['P', 'E', 'A', 'L', 1]
+fn file(numbers: [u64], version: u8 = 1) -> List<u8> {
+  var bytes: List<u8> = ['P', 'E', 'A', 'L', version]
   for number in numbers { leb128.put(edit bytes, number) }
   bytes.put_le32(crc.crc32(0, bytes))
   bytes
@@ -105,4 +105,77 @@ test "other files are refused" {
   expect peal.load("12345678") fails :not_a_grammar
   expect peal.load("PEAL\x02") fails :not_a_grammar
   expect peal.load(file([0, 0, 0]) + [0]) fails :trailing_bytes(12)
+}
+
+// The rows 1234 2143 2413 4231 4321, with any numbers for an outline.
+fn touch_file(outline: [u64]) -> List<u8> {
+  strokes = "12342143241342314321".bytes.map(digit => u64(digit - '0'))
+  file([20, 0, 20] + strokes + [u64(outline.size)] + outline, 'T')
+}
+
+test "a touch's format, worked by hand" {
+  expect peal.ring_composition(4, "14", "12", "x", "s").save()
+    == file([8, 0, 8, 1, 2, 3, 4, 2, 1, 4, 3, 6, 4, 2, 1, 1, 1, 0], 'T')
+  saved = touch_file([4, 5, 2, 2, 0, 1, 1, 3])
+  expect peal.load(saved).call(1) == peal.Call { kind: :single, lead: 1, position: 12 }
+  expect peal.load(saved).save() == saved
+}
+
+test "a touch's bells and rows have to make up its strokes" {
+  (bells, rows) = each((u64(4), u64(4)), (4, 6), (2, 10), (20, 1), (0, 5), (4, (1 << 62) + 5))
+  expect peal.load(touch_file([bells, rows, rows, 1])) fails :wrong_outline
+}
+
+test "a touch's leads have to fit its rows" {
+  huge = u64(Int.max_value())
+  fitting: List<(u64, u64)> = [
+    (1, 4),
+    (1, 5),
+    (2, 2),
+    (2, 3),
+    (3, 2),
+    (4, 1),
+    (4, 2),
+    (5, 1),
+    (6, 1),
+    (huge, 1),
+  ]
+  counts: List<u64> = [0, 1, 2, 3, 4, 5, 6, huge]
+  for lead_size in counts {
+    for leads in counts {
+      saved = touch_file([4, 5, lead_size, leads])
+      if fitting.has((lead_size, leads)) {
+        expect peal.load(saved).locate(19)?.lead == Int(leads) - 1
+      } else {
+        expect peal.load(saved) fails :wrong_outline
+      }
+    }
+  }
+}
+
+test "a touch's calls have to be bobs or singles that are rung, in order and one to a lead" {
+  cases: List<List<u64>> = [[2, 1], [0, 4], [0, 1 << 62], [0, 3, 0, 1], [0, 2, 1, 3], [0, 1, 0]]
+  for calls in cases {
+    expect peal.load(touch_file([4, 5, 2, 2] + calls)) fails :wrong_outline
+  }
+}
+
+test "a touch needs a whole outline, and bare strokes can't have one" {
+  expect peal.load(file([0, 0, 0, 4, 4, 0, 8, 0], 'T')).row_count() == 0
+  expect peal.load(file([0, 0, 0, 4, 4, 0, 8, 0])) fails :wrong_checksum
+  expect peal.load(file([0, 0, 0], 'T')) fails :truncated
+  expect peal.load(file([0, 0, 0, 3, 4, 0, 8], 'T')) fails :wrong_outline
+  expect peal.load(file([0, 0, 0, 4, 4, 0, 8, 1], 'T')) fails :wrong_outline
+  expect peal.load(file([0, 0, 0, 1 << 62, 4, 0, 8, 0], 'T')) fails :truncated
+}
+
+test "lookups work in a touch that no memory could hold unpacked" {
+  outline: List<u64> = [4, 1 << 60, 8, 1 << 57, 0, (1 << 60) - 9]
+  touch = peal.load(file([1 << 62, 62, 1] + doublings(62) + [317, 6] + outline, 'T'))
+  call = try touch.call(0)
+  expect call == peal.Call { kind: :bob, lead: (1 << 57) - 2, position: (1 << 62) - 36 }
+  expect touch.strokes(call.position, 2) == [1, 2] and touch.came_round() == false
+  expect touch.lead_start((1 << 57) - 1) == (1 << 62) - 32
+  expect touch.locate((1 << 62) - 1)
+    == peal.Location { lead: (1 << 57) - 1, row: (1 << 60) - 1, place: 3, next_call: none }
 }

@@ -1,6 +1,12 @@
+import codec
 import crc
 import peal { Call, Grammar, Location }
 import ../ringing { Method }
+
+// Runs a test on a touch as it was made, and again once it's been saved and loaded.
+fn made_or_loaded(take touch: Grammar) -> Grammar {
+  if each(false, true) { peal.load(touch.save()) } else { touch }
+}
 
 fn cambridge() -> Grammar {
   calling = "ppbpppp ppbbppp pppbppb ppppppb ppppppb".repeat(5)
@@ -57,7 +63,7 @@ fn expect_lookups_agree(touch: Grammar) {
 }
 
 test "a peal of Cambridge Surprise Major" {
-  touch = cambridge()
+  touch = made_or_loaded(cambridge())
   expect_counts(touch, bells: 8, rows: 5601, leads: 175, calls: 35, came_round: true)
   expect touch.call(2) == Call { kind: :bob, lead: 10, position: 2808 }
   expect heard(touch, 2808, 3) == "13652748 16357284 61532748"
@@ -71,7 +77,7 @@ test "a peal of Cambridge Surprise Major" {
 }
 
 test "Grandsire Doubles, whose calls have two changes" {
-  touch = grandsire("pbpbps pbpbps")
+  touch = made_or_loaded(grandsire("pbpbps pbpbps"))
   expect_counts(touch, bells: 5, rows: 121, leads: 12, calls: 6, came_round: true)
   expect touch.call(0) == Call { kind: :bob, lead: 1, position: 90 }
   expect heard(touch, 90, 3) == "41325 14352 13425"
@@ -81,7 +87,7 @@ test "Grandsire Doubles, whose calls have two changes" {
 }
 
 test "rounds inside the last lead ends it, and a call that's never reached doesn't count" {
-  touch = grandsire(each("pbpp", "pbps"), single: "123")
+  touch = made_or_loaded(grandsire(each("pbpp", "pbps"), single: "123"))
   expect_counts(touch, bells: 5, rows: 40, leads: 4, calls: 1, came_round: true)
   expect touch.strokes(0, 200) == grandsire("pbpp").strokes(0, 200)
   expect touch.call(0) == Call { kind: :bob, lead: 1, position: 90 }
@@ -89,14 +95,14 @@ test "rounds inside the last lead ends it, and a call that's never reached doesn
 }
 
 test "a call counts if only its first change is rung, even if that's the plain lead's own" {
-  touch = grandsire("pbps", single: "5.123")
+  touch = made_or_loaded(grandsire("pbps", single: "5.123"))
   expect_counts(touch, bells: 5, rows: 40, leads: 4, calls: 2, came_round: true)
   expect touch.call(1) == Call { kind: :single, lead: 3, position: 190 }
   expect_lookups_agree(touch)
 }
 
 test "a call that's as long as its lead starts where the lead does" {
-  touch = peal.ring_composition(4, "x", "14", "12", "bpsp")
+  touch = made_or_loaded(peal.ring_composition(4, "x", "14", "12", "bpsp"))
   expect_counts(touch, bells: 4, rows: 5, leads: 4, calls: 2, came_round: false)
   expect heard(touch, 0, 5) == "1234 1324 3142 3124 1342"
   expect touch.call(0) == Call { kind: :bob, lead: 0, position: 0 }
@@ -107,14 +113,14 @@ test "a call that's as long as its lead starts where the lead does" {
 test "Plain Bob Minor, however it's written" {
   lead = each("x16x16x16,12", "-16-16-16,12", "x.16.x.16.x.16.x.16.x.16.x.12")
   expect_counts(plain_bob("ppppp", lead), bells: 6, rows: 61, leads: 5, calls: 0, came_round: true)
-  touch = plain_bob("pb", lead)
+  touch = made_or_loaded(plain_bob("pb", lead))
   expect_counts(touch, bells: 6, rows: 25, leads: 2, calls: 1, came_round: false)
   expect heard(touch, 144, 1) == "135642"
   expect_lookups_agree(touch)
 }
 
 test "an invented touch has the strokes that it always had, and the calls that it chose" {
-  touch = invented(5040)
+  touch = made_or_loaded(invented(5040))
   strokes = try touch.strokes(0, touch.size)
   expect strokes == Method.invent(8, 1).ring(5040, 1) and crc.crc32(0, strokes) == 133973207
   expect_counts(touch, bells: 8, rows: 5040, leads: 315, calls: 99, came_round: false)
@@ -128,7 +134,7 @@ test "an invented touch has the strokes that it always had, and the calls that i
 
 test "an invented touch has each lead that it has a row of" {
   (rows, leads) = each((0, 0), (1, 1), (16, 1), (17, 2))
-  touch = invented(rows)
+  touch = made_or_loaded(invented(rows))
   expect touch.row_count() == rows and touch.lead_count() == leads and touch.came_round() == false
   expect_lookups_agree(touch)
 }
@@ -163,8 +169,46 @@ test "nothing is found far outside a touch" {
 }
 
 test "bare strokes have no rows, leads or calls" {
-  bare = peal.build(try grandsire("pbpbps pbpbps").strokes(0, 605))
+  bare = made_or_loaded(peal.build(try grandsire("pbpbps pbpbps").strokes(0, 605)))
   expect bare.row_start(0) is none and bare.lead_start(0) is none and bare.call(0) is none
   expect bare.locate(0) is none and bare.came_round() is none and bare.bell_count() is none
   expect bare.row_count() is none and bare.lead_count() is none and bare.call_count() is none
+}
+
+test "a touch's file is refused if it's cut anywhere, has any bit flipped or has a byte added" {
+  var saved = grandsire("pbpbps pbpbps").save()
+  for size in 0..saved.size { expect peal.load(saved[..size]) fails :truncated }
+  for byte in 0..256 {
+    expect peal.load(saved + [u8(byte)]) fails :trailing_bytes(_)
+  }
+
+  for bit in 0..8 * saved.size {
+    saved[bit / 8] ^= u8(1) << (bit % 8)
+    expect peal.load(saved) fails _
+    saved[bit / 8] ^= u8(1) << (bit % 8)
+  }
+}
+
+// The bare strokes of the Grandsire, as the package saved them before it had touches.
+const old_file = """
+  5045414c01dd044f7b010202040502010302050402020302030202010402010502018102030305020205020304020204
+  02038002030282020301830203860289020486028a020481028002048102820204830282020483028002048402040385
+  020403058b0203058c02038402880205850288020587028b020487028c0204820283020480028302048d029802068e02
+  990206860284020486028502040288020403880204800281020482028102048a0290020689029102068e029202079302
+  0205870285020487028402049a029702089b02960208840205038502050380028b020482028c02040381020304020204
+  03028d029402078e02950207039502059e028402069f02850206a0020207a10203078a02a202068902a302069c02a802
+  0a9d02a9020aab029402098d02930207ac029202088f02b002068f02b102069002b202089102b30208aa02b602099702
+  ba02099602bb0209c302b50209c502a6020ac602a7020a8002b4028e028302ae02c002a402b702be029d02bc02ce02ae
+  029e02c9029d028202a8028e02048a02a502cb02cd02b7020502c7028702ca02c1028b029f029b028402c802ac029002
+  a60203a20295029802bd02ad02c20205a402cc028f02af02c402038302a102a0028002bf028f028d02c2020281028d02
+  8302af02c102a502b802bf029c02bd02cd02af029f02cc029c028002a9028d02048902a402ca02ce02b8020503c80287
+  02cb02c0028c029e029a028502c702ad029102a70202a30294029902bc02c402b90205a502c9028f02ae02ad02ab0283
+  02a002a1028202be028f02aa02b902b4021dc52646
+  """
+
+test "an old file loads, and its strokes still save as the same bytes" {
+  saved = try codec.from_hex(old_file.replace("\n", ""))
+  strokes = try grandsire("pbpbps pbpbps").strokes(0, 605)
+  expect peal.build(strokes).save() == saved
+  expect peal.load(saved).play_from(0)?.list() == strokes and peal.load(saved).row_start(0) is none
 }
