@@ -1,0 +1,123 @@
+// Times making touches, and lookups that are each followed by a jump. The argument is the number of
+// strokes, a million by default.
+
+import peal { Grammar }
+import random
+import ../ringing { BellCount, Method }
+
+const lookups = 100_000
+
+// The lookups get a second on a million strokes, and a few tries in case the machine is busy.
+const lookup_limit = 1s
+const lookup_tries = 5
+
+// Making a touch takes under a tenth of a second for each million strokes.
+const making_limit_per_million = 3s
+
+data BadArguments {}
+
+BadArguments is Shown {
+  fn text(self) -> Text {
+    "give a number of strokes, at least 100000, or nothing for a million"
+  }
+}
+
+fn main() {
+  size = match Env.args() {
+    [] => 1_000_000
+    [arg] if arg.to_int() is some(n) and n >= 100_000 => n
+    else => fail BadArguments {}
+  }
+
+  method = Method.invent(16, 1)
+  rows = size.ceil_div(16)
+  measure("invented", method.ring(rows, 1), () => peal.ring_invented(method, rows, 1))
+
+  // The same rows are written at both extremes: with the most leads and calls, and with the fewest.
+  (choices, strokes) = wander(size)
+  calling = choices.map(choice => ["p", "b", "s"][choice]).join("")
+  measure("a lead to each change", strokes, () => {
+    peal.ring_composition(bells, changes[0], changes[1], changes[2], calling)
+  })
+
+  lead = choices.map(choice => changes[choice]).join(".")
+  measure("one long lead", strokes, () => peal.ring_composition(bells, lead, lead, "1", "b"))
+}
+
+const bells = 15
+const changes: List<Text> = ["C", "1", "3"]
+const staying = [14, 0, 2]
+
+// Finds true ringing by choosing among the changes at random, and going back from a dead end.
+// Returns the choices and the strokes.
+fn wander(size: Int) -> (List<Int>, List<u8>) {
+  var rng = random.new(1), choices = List<Int>(), order = [0, 1, 2]
+  var rows: List<List<u8>> = [List.filled_by(bells, place => u8(place + 1))]
+  var tried = Set.of(rows)
+  while rows.size * bells < size {
+    rng.shuffle(edit order)
+    last = rows[rows.size - 1]
+    if order.first_where(choice => not tried.has(after(last, choice))) is some(choice) {
+      next = after(last, choice)
+      tried.add(next)
+      rows.push(next)
+      choices.push(choice)
+    } else {
+      rows.pop()
+      choices.pop()
+    }
+  }
+
+  (choices, rows.flatten())
+}
+
+fn after(row: [u8], choice: Int) -> List<u8> {
+  var next = copy row
+  for place in 0..staying[choice] by 2 { next.swap(place, place + 1) }
+  for place in staying[choice] + 1..bells by 2 { next.swap(place, place + 1) }
+  next
+}
+
+fn measure<E>(name: Str, strokes: [u8], make: fn() -> Grammar fails E) {
+  start = Clock.monotonic()
+  made = make()
+  making = Clock.monotonic() - start
+  if making > making_limit_per_million * max(strokes.size / 1_000_000, 1) { panic("slow making") }
+  touch = peal.load(made.save())
+  reloading = Clock.monotonic() - start - making
+  if touch.play_from(0)?.list() != strokes.list() { panic("the touch has the wrong strokes") }
+
+  Console.print("{name}: made in {making.ms()} ms, reloaded in {reloading.ms()} ms")
+  for lookup in Lookup.all {
+    Console.print("  {lookup}: {time_lookups(touch, lookup, strokes).ms()} ms")
+  }
+}
+
+type Lookup = row | lead | call | position
+
+fn time_lookups(touch: Grammar, lookup: Lookup, strokes: [u8]) -> Duration {
+  for _ in 0..lookup_tries {
+    var rng = random.new(2)
+    start = Clock.monotonic()
+    for _ in 0..lookups {
+      at = look_up(touch, lookup, edit rng) else panic("a lookup found nothing")
+      passage = strokes[at..].first_items(24)
+      if touch.strokes(at, passage.size) != passage.list() { panic("a jump went wrong") }
+    }
+
+    time = Clock.monotonic() - start
+    if time <= lookup_limit or strokes.size >= 2_000_000 { return time }
+  }
+
+  panic("slow lookups")
+}
+
+// Looks something up at random, and returns the position to jump to.
+fn look_up(touch: Grammar, lookup: Lookup, edit rng: random.Rng) -> Int? {
+  match lookup {
+    :row => touch.row_start(rng.below(try touch.row_count()))
+    :lead => touch.lead_start(rng.below(try touch.lead_count()))
+    :call => touch.call(rng.below(try touch.call_count()))?.position
+    :position => touch.row_start(try touch.locate(rng.below(touch.size))?.row)
+  }
+}
