@@ -1,4 +1,5 @@
-// Rings a peal of an invented method, stores it, and jumps to a passage in the middle.
+// Rings a peal of an invented method, stores it, and jumps to a passage in the middle. Then rings a
+// peal of Cambridge, and jumps to its third bob.
 
 import peal
 import ../ringing
@@ -8,6 +9,11 @@ const rows = 5040
 const passage_row = 3200
 
 fn main() {
+  practise_invented()
+  practise_cambridge()
+}
+
+fn practise_invented() {
   method = ringing.Method.invent(bells, seed: 1)
   Console.print("Method: {method.notation()}")
 
@@ -17,9 +23,29 @@ fn main() {
     "{grammar.size} strokes in {grammar.rule_count()} rules, saved in {saved.size} bytes"
   )
 
+  play_rows(grammar, passage_row * bells, passage_row)
+}
+
+fn practise_cambridge() {
+  saved = peal.ring_composition(
+    bells,
+    lead: "x38x14x1258x36x14x58x16x78,12",
+    bob: "14",
+    single: "1234",
+    calling: "ppbpppp ppbbppp pppbppb ppppppb ppppppb".repeat(5),
+  ).save()
+
+  touch = peal.load(saved)
+  call = touch.call(2) else panic("the peal has three bobs")
+  here = touch.locate(call.position) else panic("a call is in its touch")
+  Console.print("Cambridge Surprise Major, from the third {call.kind}, in lead {call.lead}")
+  play_rows(touch, call.position, here.row)
+}
+
+fn play_rows(grammar: peal.Grammar, position: Int, first_row: Int) {
   // A simulator would call `next` each time that a bell is due.
-  var player = grammar.play_from(passage_row * bells) else panic("the passage is in the peal")
-  for row in passage_row..passage_row + 6 {
+  var player = grammar.play_from(position) else panic("the passage is in the peal")
+  for row in first_row..first_row + 6 {
     var line = "Row {row}:"
     for _ in 0..bells {
       line.add(" {player.next() else panic("the row is in the peal")}")

@@ -20,6 +20,21 @@ fn main() {
   row = grammar.strokes(3200 * 8, 8) else panic("the row is in the peal")
   Console.print("{row.map(bell => Int(bell))}")
   read_outside(grammar)
+
+  touch = peal.load(peal.ring_composition(5, "3,1.5.1.5.1", "3.1", "3.123", "pbpbps pbpbps").save())
+  call = touch.call(2) else panic("the touch has three calls")
+  Console.print("{call.kind} in lead {call.lead} at {call.position}")
+  read_outside(touch)
+  read_outside(peal.ring_invented(ringing.Method.invent(bells: 8, seed: 1), rows: 17, seed: 1))
+  for calling in ["q", "pppppp"] {
+    _ = peal.ring_composition(6, "x16x16x16,12", "14", "1234", calling) catch e {
+      match e {
+        peal.BadInput(input) => Console.print("bad {input.name}")
+        peal.FalseTouch(fault) => Console.print("{fault.row} repeats {fault.repeats}")
+        peal.TooLong(_) => Console.print("too long")
+      }
+    }
+  }
 }
 END
 
@@ -27,7 +42,8 @@ END
 count=0
 calls=
 for at in 'Int.min_value()' -1 '1 << 32' '1 << 62' 'Int.max_value() - 3' 'Int.max_value()'; do
-  for call in "stroke_at($at)" "strokes($at, 1)" "strokes(0, $at)" "play_from($at)"; do
+  for call in "stroke_at($at)" "strokes($at, 1)" "strokes(0, $at)" "play_from($at)" \
+    "row_start($at)" "lead_start($at)" "call($at)" "locate($at)"; do
     count=$((count + 1))
     echo "fn finds_$count(grammar: peal.Grammar) -> Bool { grammar.$call is not none }"
     calls="$calls  if finds_$count(grammar) { Console.print(\"$call\") }\n"
@@ -37,4 +53,7 @@ done >> src/main.stet
 printf "fn read_outside(grammar: peal.Grammar) {\n$calls}\n" >> src/main.stet
 stet build
 heard=$(tmp/main)
-test "$heard" = "[1, 6, 4, 3, 7, 2, 5, 8]"
+test "$heard" = "[1, 6, 4, 3, 7, 2, 5, 8]
+single in lead 5 at 290
+bad calling
+60 repeats 0"
