@@ -1,8 +1,13 @@
 // A real method with a calling: reads it as a ringer writes it, and rings it.
 
+part proofs/composition
+
 import ./notation { are_changes }
 import ./peal { TooLong }
-import ./ringing { BellCount, Call, Change, Row, changed, rounds }
+import ./ringing {
+  BellCount, Call, Change, Row, can_follow, changed, is_change, max_bells, rounds, row_in, source,
+  sources,
+}
 
 // The first input that's bad, in this order.
 pub type BadInput = lead | bob | single | calling
@@ -78,12 +83,30 @@ fn Composition.lead_with(self, call: Call) -> List<Change> {
 
 // Returns the strokes of every row. It gives up at the first row that takes them over `limit`.
 pub fn Composition.ring(self, limit: Int) -> List<u8> fails FalseTouch | TooLong {
+  claim if succeeds { @is_rung_as(result) and result.size <= limit }
+  claim if fails FalseTouch(fault) { @is_false_at(fault.row, fault.repeats) }
+  claim if fails TooLong(fault) {
+    fault.strokes > limit and @reaches(fault.strokes / @bells - 1)
+  }
+
   var row = rounds, strokes = rounds[..@bells].list(), numbers = Map<Row, Int>()
   numbers[rounds] = 0
   for lead, call in @calling {
-    for change in @lead_with(call) {
-      row = changed(row, change)
+    invariant numbers.size == lead * @lead.size + 1
+    invariant row == @whole_row(numbers.size - 1) and @has_rows(strokes, numbers.size)
+    invariant @has_numbered(numbers) and @all_differ(numbers.size)
+
+    for step, change in @lead_with(call) {
+      invariant numbers.size == lead * @lead.size + step + 1
+      invariant row == @whole_row(numbers.size - 1) and @has_rows(strokes, numbers.size)
+      invariant @has_numbered(numbers) and @all_differ(numbers.size)
+
       number = numbers.size
+      row = changed(row, change)
+      prove change == @change_at(lead, step)
+      proof next_row(self, lead, step, number)
+      proof looked_up(self, numbers)
+      proof one_more_row(self, strokes, number)
       is_closing = lead == @calling.size - 1 and row == rounds
       if not is_closing and numbers.get(row) is some(repeats) {
         fail FalseTouch { row: number, repeats }

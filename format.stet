@@ -2,6 +2,7 @@
 // layout is at the top of saving.stet.
 
 import crc
+import ./ringing { max_bells, min_bells }
 import ./rules { first_rule, max_symbols }
 import ./varints { is_start, numbers_in }
 
@@ -11,11 +12,13 @@ pub const touch_header: [u8] = "PEALT"
 // The numbers between the header and the checksum.
 pub spec fn numbers_of(file: [u8]) -> [Int] { numbers_in(file, header.size, file.size - 4) }
 
-// Whether a file is the header, whole numbers, and a true checksum.
+pub spec fn is_touch(file: [u8]) -> Bool { touch_header.is_prefix_of(file) }
+
+// Whether a file is a header, whole numbers, and a true checksum.
 pub spec fn is_whole(file: [u8]) -> Bool {
   end = file.size - 4
   end >= header.size
-    and file[..header.size] == header
+    and (file[..header.size] == header or is_touch(file))
     and is_start(file, end)
     and little_endian(file[end..]) == crc.crc32_of(0, file[..end])
 }
@@ -50,4 +53,56 @@ pub spec fn is_sound(numbers: [Int]) -> Bool {
     and (every rule in first_rule..symbol_count { is_sound_rule(numbers, rule) })
     and (every symbol in numbers[rule_at(symbol_count)..] { 0 <= symbol < symbol_count })
     and size == numbers[rule_at(symbol_count)..].sum(symbol => stated_length(numbers, symbol))
+}
+
+// Whether every lead has a row, and every row has a lead. The last lead may have one row extra.
+pub spec fn are_leads(leads: Int, lead_size: Int, rows: Int) -> Bool {
+  lead_size >= 1
+    and if leads > 0 {
+      (leads - 1) * lead_size < rows <= leads * lead_size + 1
+    } else {
+      leads == 0 and rows == 0
+    }
+}
+
+// Whether a touch's rows, leads and calls fit its number of strokes.
+pub spec fn is_sound_outline(numbers: [Int], strokes: Int) -> Bool {
+  (bells, rows, lead_size, leads) =
+    (nth(numbers, 0), nth(numbers, 1), nth(numbers, 2), nth(numbers, 3))
+  numbers.size % 2 == 0
+    and min_bells <= bells <= max_bells
+    and rows * bells == strokes
+    and max(lead_size, leads) <= Int.max_value()
+    and are_leads(leads, lead_size, rows)
+    and every call in 0..(numbers.size - 4) / 2 { is_sound_call(numbers, call) }
+}
+
+// Whether a call is a bob or a single, its first change is rung, and it's in a later lead than the
+// call before it.
+pub spec fn is_sound_call(numbers: [Int], call: Int) -> Bool {
+  (rows, lead_size, at) = (nth(numbers, 1), nth(numbers, 2), 4 + 2 * call)
+  (previous_row, kind, row) = (nth(numbers, at - 1), nth(numbers, at), nth(numbers, at + 1))
+  0 <= kind <= 1
+    and 0 <= row < rows - 1
+    and lead_size >= 1
+    and (call == 0 or previous_row / lead_size < row / lead_size)
+}
+
+// How many numbers there are as far as the end of the top level.
+pub spec fn top_end(numbers: [Int]) -> Int {
+  rule_at(first_rule + nth(numbers, 1)) + nth(numbers, 2)
+}
+
+pub spec fn is_sound_touch(numbers: [Int]) -> Bool {
+  end = top_end(numbers)
+  0 <= end < numbers.size
+    and is_sound(numbers[..end])
+    and numbers[end] == numbers[end + 1..].size
+    and is_sound_outline(numbers[end + 1..], numbers[0])
+}
+
+// Whether a file is a saved grammar, of either kind.
+pub spec fn is_saved(file: [u8]) -> Bool {
+  is_whole(file)
+    and if is_touch(file) { is_sound_touch(numbers_of(file)) } else { is_sound(numbers_of(file)) }
 }

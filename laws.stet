@@ -2,12 +2,14 @@
 
 part of peal
 
-// A grammar that was saved always loads, and as the same sequence.
+// A grammar that was saved always loads, and as the same sequence. A touch has the same rows,
+// leads and calls, and bare strokes still have none.
 pub proof fn saved_grammar_loads(grammar: Grammar) {
   claim load(grammar.save()).sequence() == grammar.sequence()
+  claim load(grammar.save()).outline == grammar.outline
 
-  grammar_is_sound(grammar)
-  numbers_fix_sequence(load(grammar.save()), grammar)
+  numbers_are_sound(grammar)
+  numbers_fix_grammar(load(grammar.save()), grammar)
 }
 
 // From end to end: after building, saving and loading, any position has the original's stroke.
@@ -31,4 +33,50 @@ pub proof fn cut_file_is_refused(file: [u8], size: Size) {
     varints.numbers_split(file, header.size, size - 4, file.size - 4)
     varints.more_numbers(file, header.size, size - 4, file.size - 4)
   }
+}
+
+// A jump to a row plays that row, and asking where I am there agrees.
+pub proof fn row_is_found(touch: Grammar, row: Int) {
+  claim if touch.row_start(row) is some(start) and touch.bell_count() is some(bells) {
+    touch.strokes(start, bells) is some(heard)
+      and heard == row_in(touch.sequence(), bells, row)
+      and touch.locate(start) is some(here)
+      and here.row == row
+      and here.place == 0
+  }
+}
+
+// A stroke is in a lead just when it's from that lead's start up to the next one's, if any.
+pub proof fn lead_is_found(touch: Grammar, lead: Int, position: Int) {
+  claim if touch.lead_start(lead) is some(start) {
+    touch.locate(start) is some(here) and here.lead == lead and here.place == 0
+  }
+
+  claim if touch.locate(position) is some(here) {
+    touch.lead_start(here.lead) is not none
+      and if touch.lead_start(lead) is some(start) { (start <= position) == (lead <= here.lead) }
+  }
+}
+
+// A call is at the start of a row of its own lead, and is the next call there.
+pub proof fn call_is_found(touch: Grammar, number: Int) {
+  claim if touch.call(number) is some(call) {
+    touch.locate(call.position) is some(here)
+      and here.lead == call.lead
+      and here.place == 0
+      and here.next_call == number
+  }
+
+  if touch.outline is some(outline) { outlines.calls_rise(outline) }
+}
+
+// The calls at or after a stroke are its next call and those that follow that.
+pub proof fn no_call_is_missed(touch: Grammar, position: Int, number: Int) {
+  claim if touch.locate(position) is some(here) and touch.call(number) is some(call) {
+    (call.position >= position) == (here.next_call is some(next) and next <= number)
+  }
+
+  claim if touch.locate(position)?.next_call is some(next) { touch.call(next) is not none }
+
+  if touch.outline is some(outline) { outlines.calls_rise(outline) }
 }

@@ -50,6 +50,9 @@ fn change_making(places: [u8], bells: BellCount) -> Change? {
   var change: Change = 0, place = 0, made = 0
   while place < bells {
     invariant 0 <= place <= bells and swaps_within(change, 0, place)
+    invariant 0 <= made <= places.size and every other in 0..bells {
+      places[..made].has(symbols[other]) == (other < place and source(change, other) == other)
+    }
 
     if places.get(made) == symbols[place] {
       made += 1

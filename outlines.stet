@@ -1,5 +1,6 @@
 // What a touch knows besides its strokes: where its rows, leads and calls are.
 
+import ./format { are_leads, is_sound_call, is_sound_outline }
 import ./ringing { BellCount, Call }
 
 pub type CallKind = bob | single
@@ -21,14 +22,19 @@ pub type Outline {
     @calls[at - 1].row / @lead_size < @calls[at].row / @lead_size
   }
 
-// Whether every lead has a row, and every row has a lead. The last lead may have one row extra.
-pub spec fn are_leads(leads: Int, lead_size: Int, rows: Int) -> Bool {
-  lead_size >= 1
-    and if leads > 0 {
-      (leads - 1) * lead_size < rows <= leads * lead_size + 1
-    } else {
-      leads == 0 and rows == 0
-    }
+// The bobs and singles of a calling whose first changes are rung.
+pub spec fn calls_rung(
+  calling: [Call],
+  rows: Int,
+  lead_size: Int,
+  bob_size: Int,
+  single_size: Int,
+) -> [Mark] {
+  call = calling.last() else return []
+  earlier = calls_rung(calling[..calling.size - 1], rows, lead_size, bob_size, single_size)
+  row = calling.size * lead_size - if call is :bob { bob_size } else { single_size }
+  if call is :plain or not 0 <= row < rows - 1 <= Int.max_value() { return earlier }
+  earlier + [Mark { kind: if call is :bob { :bob } else { :single }, row }]
 }
 
 // The outline of a calling's first `rows` rows. The sizes are numbers of changes.
@@ -42,9 +48,21 @@ pub fn Outline.of(
 ) -> Outline {
   proved require are_leads(calling.size, lead_size, rows)
   proved require 1 <= bob_size <= lead_size, 1 <= single_size <= lead_size
+  claim result.bells == bells and result.rows == rows
+  claim result.lead_size == lead_size and result.leads == calling.size
+  claim result.calls == calls_rung(calling, rows, lead_size, bob_size, single_size)
 
   var calls = List<Mark>()
   for lead, call in calling {
+    invariant calls == calls_rung(calling[..lead], rows, lead_size, bob_size, single_size)
+    invariant every earlier in calls {
+      0 <= earlier.row < rows - 1 and earlier.row / lead_size < lead
+    }
+
+    invariant every at in 1..calls.size {
+      calls[at - 1].row / lead_size < calls[at].row / lead_size
+    }
+
     lead_end = (lead + 1) * lead_size
     mark = match call {
       :plain => continue
@@ -52,6 +70,7 @@ pub fn Outline.of(
       :single => Mark { kind: :single, row: lead_end - single_size }
     }
 
+    prove mark.row / lead_size == lead
     if mark.row < rows - 1 { calls.push(mark) }
   }
 
@@ -62,14 +81,40 @@ pub fn Outline.of(
 pub fn Outline.lead_of(self, row: Int) -> Int { min(row / @lead_size, @leads - 1) }
 
 // The numbers that an outline is saved as.
-pub fn Outline.numbers(self) -> List<Int> {
+pub spec fn Outline.numbers(self) -> [Int] {
+  claim result.size == 4 + 2 * @calls.size
+  claim every at, call in @calls {
+    result[4 + 2 * at] == Int(call.kind) and result[5 + 2 * at] == call.row
+  }
+
+  [Int(@bells), @rows, @lead_size, @leads]
+    + range_list(0, 2 * @calls.size).map(at => @call_number(at / 2, at % 2))
+}
+
+spec fn Outline.call_number(self, index: Int, field: Int) -> Int {
+  call = @calls.get(index) else return 0
+  if field == 0 { Int(call.kind) } else { call.row }
+}
+
+pub fn Outline.to_numbers(self) -> List<Int> {
+  claim result == @numbers()
+  claim every number in result { number >= 0 }
+
   var numbers: List<Int> = [@bells, @rows, @lead_size, @leads]
-  for call in @calls { numbers.extend([Int(call.kind), call.row]) }
+  for at, call in @calls {
+    invariant numbers == @numbers()[..4 + 2 * at]
+
+    numbers.extend([Int(call.kind), call.row])
+  }
+
   numbers
 }
 
-// Undoes `numbers`. Returns none if they don't fit a touch of that many strokes.
+// Undoes `to_numbers`. Returns none if they don't fit a touch of that many strokes.
 pub fn Outline.from_numbers(numbers: [Int], strokes: Int) -> Outline? {
+  claim (result is not none) == is_sound_outline(numbers, strokes)
+  claim if result is some(outline) { outline.numbers() == numbers }
+
   [stated_bells, rows, lead_size, leads, ..] = numbers else return none
   bells = try BellCount.of(stated_bells)
   if numbers.size % 2 != 0 or rows.checked_mul(bells) != strokes { return none }
@@ -77,6 +122,12 @@ pub fn Outline.from_numbers(numbers: [Int], strokes: Int) -> Outline? {
 
   var calls = List<Mark>()
   for call in 0..(numbers.size - 4) / 2 {
+    invariant calls.size == call and every at, mark in calls {
+      is_sound_call(numbers, at)
+        and numbers[4 + 2 * at] == Int(mark.kind)
+        and numbers[5 + 2 * at] == mark.row
+    }
+
     kind = try CallKind.all.get(numbers[4 + 2 * call])
     row = numbers[5 + 2 * call]
     if row < 0 or row >= rows - 1 { return none }
@@ -94,4 +145,22 @@ fn leads_fit(leads: Int, lead_size: Int, rows: Int) -> Bool {
   if leads == 0 { return rows == 0 }
   changes = i128(leads) * lead_size
   changes - lead_size < rows <= changes + 1
+}
+
+pub proof fn calls_rise(outline: Outline) {
+  spec calls = outline.calls
+
+  claim every later in 0..calls.size {
+    every earlier in 0..later { calls[earlier].row < calls[later].row }
+  } by {
+    calls_rise_to(outline, later)
+  }
+}
+
+proof fn calls_rise_to(outline: Outline, later: Int) {
+  require 0 <= later < outline.calls.size
+  decreases later
+  claim every earlier in 0..later { outline.calls[earlier].row < outline.calls[later].row }
+
+  if later > 0 { calls_rise_to(outline, later - 1) }
 }

@@ -16,7 +16,8 @@ part of peal
 import crc
 import leb128
 import ./format {
-  header, is_sound, is_sound_rule, is_whole, nth, numbers_of, rule_at, stated_length, touch_header,
+  header, is_saved, is_sound, is_sound_call, is_sound_outline, is_sound_rule, is_sound_touch,
+  is_touch, is_whole, nth, numbers_of, rule_at, stated_length, top_end, touch_header,
 }
 import ./varints { encodings, group_size, is_start, numbers_in }
 
@@ -51,7 +52,14 @@ Damaged is Shown {
 }
 
 // The numbers that a grammar is saved as.
-pub spec fn Grammar.numbers(self) -> [Int] {
+pub spec fn Grammar.numbers(self) -> [Int] { @stroke_numbers() + @outline_numbers() }
+
+spec fn Grammar.outline_numbers(self) -> [Int] {
+  outline = @outline else return []
+  [outline.numbers().size] + outline.numbers()
+}
+
+spec fn Grammar.stroke_numbers(self) -> [Int] {
   [@size, @symbols.words.size - first_rule, @top.items().size]
     + @rule_numbers()
     + @top.items().map(symbol => Int(symbol))
@@ -76,18 +84,19 @@ fn Grammar.header(self) -> [u8] {
 
 pub fn Grammar.save(self) -> List<u8> {
   claim is_whole(result) and numbers_of(result) == @numbers()
-  claim result[..result.size - 4] == header + encodings(@numbers())
+  claim result[..result.size - 4] == @header() + encodings(@numbers())
   claim never panics
   claim terminates
 
   var bytes = @header().list()
   bytes.reserve(6 * @rule_count() + 3 * @top.size())
   varints.put_group(edit bytes, [u64(@size), u64(@rule_count()), u64(@top.size())])
-  prove bytes == header + encodings([@size, @symbols.words.size - first_rule, @top.items().size])
+  prove bytes == @header() + encodings([@size, @symbols.words.size - first_rule, @top.items().size])
   @put_rules(edit bytes)
   @put_top(edit bytes)
+  prove bytes == @header() + encodings(@stroke_numbers())
   @put_outline(edit bytes)
-  prove bytes == header + encodings(@numbers())
+  prove bytes == @header() + encodings(@numbers())
   bytes.put_le32(crc.crc32(0, bytes))
   prove bytes[header.size..bytes.size - 4] == encodings(@numbers())
   proof varints.encodings_read_back(bytes, header.size, @numbers())
@@ -137,14 +146,17 @@ fn Grammar.put_top(self, edit bytes: List<u8>) {
 }
 
 fn Grammar.put_outline(self, edit bytes: List<u8>) {
-  numbers = @outline?.numbers() else return
+  claim bytes == old bytes + encodings(@outline_numbers())
+  claim every number in @outline_numbers() { 0 <= number <= Int.max_value() }
+
+  numbers = @outline?.to_numbers() else return
   for number in [numbers.size] + numbers { leb128.put(edit bytes, u64(number)) }
 }
 
 // Reads what `save` wrote. Nothing is expanded, and nothing is allocated on a count's word, so it
 // takes time and memory in proportion to the bytes.
 pub fn load(bytes: [u8]) -> Grammar fails Damaged {
-  claim succeeds == (is_whole(bytes) and is_sound(numbers_of(bytes)))
+  claim succeeds == is_saved(bytes)
   claim if succeeds { result.numbers() == numbers_of(bytes) }
   claim never panics
   claim terminates
@@ -155,9 +167,7 @@ pub fn load(bytes: [u8]) -> Grammar fails Damaged {
 // Decodes all the numbers at once. Returns none for a touch, or if anything is wrong, or a number
 // is too large for that, which takes a peal of 2^28 strokes.
 fn load_small(bytes: [u8]) -> Grammar? {
-  claim if result is some(grammar) {
-    is_whole(bytes) and is_sound(numbers_of(bytes)) and grammar.numbers() == numbers_of(bytes)
-  }
+  claim if result is some(grammar) { is_saved(bytes) and grammar.numbers() == numbers_of(bytes) }
 
   end = bytes.size - 4
   if end <= header.size or not bytes.starts_with(header) { return none }
@@ -190,7 +200,7 @@ fn load_small(bytes: [u8]) -> Grammar? {
 // Reads one number at a time, and says what's wrong with a file.
 fn load_any(bytes: [u8]) -> Grammar fails Damaged {
   spec all = all_numbers(bytes)
-  spec is_good = is_whole(bytes) and is_sound(numbers_of(bytes))
+  spec is_good = is_saved(bytes)
 
   claim succeeds == is_good
   claim if succeeds { result.numbers() == numbers_of(bytes) }
@@ -200,8 +210,8 @@ fn load_any(bytes: [u8]) -> Grammar fails Damaged {
   if not (has_outline or bytes.starts_with(header)) { fail :not_a_grammar }
 
   proof if is_good {
-    numbers_come_first(bytes, bytes.size - 4)
-    sound_start(numbers_of(bytes), all)
+    saved_in_order(bytes)
+    sound_start(all[..top_end(all)], all)
   }
 
   var at = header.size
@@ -215,12 +225,16 @@ fn load_any(bytes: [u8]) -> Grammar fails Damaged {
   spec numbers = numbers_in(bytes, header.size, at)
   proof numbers_come_first(bytes, at)
   proof stated_total(numbers, rules, top, size)
-  proof if is_good { varints.more_numbers(bytes, header.size, at, bytes.size - 4) }
-
-  prove if is_good { at == bytes.size - 4 }
   var grammar = Grammar.assemble(rules, top, size) else fail :wrong_total
   proof made_as_stated(grammar, numbers, rules, top)
   if has_outline { grammar.outline = read_outline(bytes, edit at, size) }
+
+  proof numbers_come_first(bytes, at)
+  prove grammar.numbers() == numbers_in(bytes, header.size, at)
+  proof numbers_are_sound(grammar)
+  proof if is_good { varints.more_numbers(bytes, header.size, at, bytes.size - 4) }
+
+  prove if is_good { at == bytes.size - 4 }
 
   // Lengths can't show that one bell has become another. This comes last so that the faults above
   // are reported by name.
@@ -287,8 +301,30 @@ fn read_top(bytes: [u8], edit at: Int, symbol_count: Int, top_size: Int) -> List
 }
 
 fn read_outline(bytes: [u8], edit at: Int, size: Int) -> Outline fails Damaged {
+  spec all = all_numbers(bytes)
+  spec first = numbers_in(bytes, header.size, old at).size
+
+  proved require has_read(bytes, at, first)
+  claim if has_outline_at(all, first, size) { succeeds }
+  claim if succeeds {
+    end = first + 1 + result.numbers().size
+    result.rows * result.bells == size
+      and has_read(bytes, at, end)
+      and end <= all.size
+      and all[first..end] == [result.numbers().size] + result.numbers()
+  }
+
+  proof if has_outline_at(all, first, size) {
+    outline_is_readable(all[first + 1..first + 1 + all[first]], size)
+  }
+
   var numbers = List<Int>()
-  for _ in 0..read_number(bytes, edit at) { numbers.push(read_number(bytes, edit at)) }
+  for count in 0..read_number(bytes, edit at) {
+    invariant numbers.size == count and has_read(bytes, at, first + 1 + count)
+    invariant first + count < all.size and numbers == all[first + 1..first + 1 + count]
+
+    numbers.push(read_number(bytes, edit at))
+  }
 
   Outline.from_numbers(numbers, size) else fail :wrong_outline
 }

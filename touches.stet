@@ -4,7 +4,7 @@
 part of peal
 
 import ./composition { Composition }
-import ./ringing { BellCount, Method, TooManyRows }
+import ./ringing { BellCount, Method, TooManyRows, row_in }
 
 pub type BadInput = composition.BadInput
 pub type FalseTouch = composition.FalseTouch
@@ -24,6 +24,22 @@ pub fn ring_composition(bells: BellCount, lead: Str, bob: Str, single: Str, call
 }
 
 fn touch_of(given: Composition) -> Grammar fails FalseTouch | TooLong {
+  claim if succeeds { given.is_rung_as(result.sequence()) }
+  claim if succeeds {
+    result.outline is some(outline)
+      and outline.bells == given.bells
+      and outline.lead_size == given.lead.size
+      and outline.leads == given.calling.size
+      and outline.calls == outlines.calls_rung(
+        given.calling, outline.rows, given.lead.size, given.bob.size, given.single.size,
+      )
+  }
+
+  claim if fails FalseTouch(fault) { given.is_false_at(fault.row, fault.repeats) }
+  claim if fails TooLong(fault) {
+    fault.strokes > 1 << 30 and given.reaches(fault.strokes / given.bells - 1)
+  }
+
   Composition { bells, lead, bob, single, calling } = given
   var grammar = build(given.ring(max_strokes))
   rows = grammar.size / bells
@@ -33,9 +49,18 @@ fn touch_of(given: Composition) -> Grammar fails FalseTouch | TooLong {
 
 // Makes a touch of `method.ring(rows, seed)`, with the calls that it chose.
 pub fn ring_invented(method: Method, rows: Size, seed: Int) -> Grammar fails TooManyRows | TooLong {
+  claim if succeeds {
+    ringing.is_true_ringing(result.sequence(), method.bells, rows)
+  }
+
+  claim if succeeds {
+    result.bell_count() == method.bells and result.row_count() == rows
+  }
+
   // One row over the limit is enough for `build` to refuse, and many more might not fit in memory.
   (strokes, calling) = method.ring_and_call(min(rows, max_strokes / method.bells + 1), seed)
   var grammar = build(strokes)
+  prove rows <= max_strokes / method.bells by { cases method.bells }
   grammar.outline =
     Outline.of(method.bells, rows, calling, 2 * method.bells, bob_size: 1, single_size: 1)
   grammar
@@ -51,6 +76,15 @@ pub fn Grammar.call_count(self) -> Int? { @outline?.calls.size }
 
 // Whether the touch ends in rounds, after one change or more.
 pub fn Grammar.came_round(self) -> Bool? {
+  claim if @outline is some(outline) {
+    last = row_in(@sequence(), outline.bells, outline.rows - 1)
+    result == (outline.rows > 1 and last == ringing.rounds[..outline.bells])
+  } else {
+    result is none
+  }
+
+  claim never panics
+
   outline = try @outline
   if outline.rows <= 1 { return false }
   last = @strokes(@size - outline.bells, outline.bells) else panic("a touch has whole rows")
@@ -59,18 +93,37 @@ pub fn Grammar.came_round(self) -> Bool? {
 
 // Returns the position of a row's first stroke.
 pub fn Grammar.row_start(self, row: Int) -> Int? {
+  claim (result is not none) == (@row_count() is some(rows) and 0 <= row < rows)
+  claim if result is some(start) and @outline is some(outline) { start == row * outline.bells }
+  claim never panics
+
   outline = try @outline
   if 0 <= row < outline.rows { row * outline.bells } else { none }
 }
 
 // Returns the position of a lead's first stroke.
 pub fn Grammar.lead_start(self, lead: Int) -> Int? {
+  claim (result is not none) == (@lead_count() is some(leads) and 0 <= lead < leads)
+  claim if result is some(start) and @outline is some(outline) {
+    start == lead * outline.lead_size * outline.bells
+  }
+
+  claim never panics
+
   outline = try @outline
   if 0 <= lead < outline.leads { lead * outline.lead_size * outline.bells } else { none }
 }
 
 // Returns a bob or a single by its number. Only those whose first change is rung are counted.
 pub fn Grammar.call(self, number: Int) -> Call? {
+  claim (result is not none) == (@call_count() is some(calls) and 0 <= number < calls)
+  claim if result is some(call) and @outline is some(outline) {
+    call.kind == outline.calls[number].kind
+      and call.position == outline.calls[number].row * outline.bells
+  }
+
+  claim never panics
+
   outline = try @outline
   Mark { kind, row } = try outline.calls.get(number)
   Call { kind, lead: outline.lead_of(row), position: row * outline.bells }
@@ -78,6 +131,13 @@ pub fn Grammar.call(self, number: Int) -> Call? {
 
 // Says where in the touch a stroke is.
 pub fn Grammar.locate(self, position: Int) -> Location? {
+  claim (result is not none) == (@row_count() is not none and 0 <= position < @size)
+  claim if result is some(here) and @outline is some(outline) {
+    0 <= here.place < outline.bells and here.row * outline.bells + here.place == position
+  }
+
+  claim never panics
+
   outline = try @outline
   if not 0 <= position < @size { return none }
   row = position / outline.bells

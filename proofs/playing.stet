@@ -110,4 +110,25 @@ proof fn twins_play_alike(
     expands_as_unpacked(twin, twin_rules, twin_top, twin_top[index])
     expands_as_unpacked(grammar, rules, top, top[index])
   }
+
+  same_strokes(twin.symbols.halves.items(), twin_top, grammar.symbols.halves.items(), top)
+}
+
+proof fn same_strokes(
+  halves: [Symbol],
+  top: [Symbol],
+  other_halves: [Symbol],
+  other_top: [Symbol],
+) {
+  require top.size == other_top.size
+  require every index in 0..top.size {
+    expansion(halves, top[index]) == expansion(other_halves, other_top[index])
+  }
+
+  decreases top.size
+  claim strokes_of(halves, top) == strokes_of(other_halves, other_top)
+
+  if top.size > 0 {
+    same_strokes(halves, top[..top.size - 1], other_halves, other_top[..top.size - 1])
+  }
 }

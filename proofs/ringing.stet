@@ -22,7 +22,7 @@ internal spec fn swaps_within(change: Change, from: Int, to: Int) -> Bool {
 
 internal spec fn is_change(change: Change, bells: Int) -> Bool { swaps_within(change, 0, bells) }
 
-proof fn sources(change: Change, bells: Int) {
+internal proof fn sources(change: Change, bells: Int) {
   require is_change(change, bells), bells <= max_bells
   claim every place in 0..max_bells { source(change, source(change, place)) == place }
   claim every place in 0..max_bells {
@@ -287,7 +287,7 @@ proof fn one_more_row(strokes: [u8], method: Method, heads: [Row], rows: Int) {
 }
 
 // All that `ring` claims.
-spec fn is_true_ringing(strokes: [u8], bells: BellCount, rows: Int) -> Bool {
+internal spec fn is_true_ringing(strokes: [u8], bells: BellCount, rows: Int) -> Bool {
   strokes.size == rows * bells
     and (every later in 0..rows {
       every earlier in 0..later {

@@ -68,14 +68,14 @@ proof fn stated_total(numbers: [Int], rules: Rules, top: [Symbol], size: Int) {
 
 proof fn made_as_stated(grammar: Grammar, numbers: [Int], rules: Rules, top: [Symbol]) {
   require states(numbers, rules, top, grammar.size), grammar.is_made_of(rules, top, grammar.size)
-  claim grammar.numbers() == numbers
+  claim grammar.stroke_numbers() == numbers
 }
 
 // ## A grammar's own numbers
 
 proof fn numbers_state_grammar(grammar: Grammar) {
   spec (numbers, halves, words) =
-    (grammar.numbers(), grammar.symbols.halves.items(), grammar.symbols.words)
+    (grammar.stroke_numbers(), grammar.symbols.halves.items(), grammar.symbols.words)
 
   claim numbers[0] == grammar.size
     and numbers[1] == words.size - first_rule
@@ -90,16 +90,16 @@ proof fn numbers_state_grammar(grammar: Grammar) {
 }
 
 proof fn grammar_is_sound(grammar: Grammar) {
-  claim is_sound(grammar.numbers())
+  claim is_sound(grammar.stroke_numbers())
 
-  (numbers, words) = (grammar.numbers(), grammar.symbols.words)
+  (numbers, words) = (grammar.stroke_numbers(), grammar.symbols.words)
   numbers_state_grammar(grammar)
   top = numbers[rule_at(words.size)..]
   prove top.map(symbol => stated_length(numbers, symbol)) == lengths_of(grammar.top.items(), words)
 }
 
 proof fn numbers_fix_sequence(one: Grammar, other: Grammar) {
-  require one.numbers() == other.numbers()
+  require one.stroke_numbers() == other.stroke_numbers()
   claim one.sequence() == other.sequence()
 
   numbers_state_grammar(one)
@@ -108,5 +108,77 @@ proof fn numbers_fix_sequence(one: Grammar, other: Grammar) {
   prove every at in 0..halves.size { halves[at] == other_halves[at] } by {
     rule = first_rule + at / 2
     prove left_of(halves, rule) == left_of(other_halves, rule)
+  }
+}
+
+// ## Touches
+
+// Whether the numbers from `first` on start with a count, and that many that make a sound outline.
+spec fn has_outline_at(all: [Int], first: Int, strokes: Int) -> Bool {
+  0 <= first < all.size
+    and 0 <= all[first] < all.size - first
+    and is_sound_outline(all[first + 1..first + 1 + all[first]], strokes)
+}
+
+proof fn outline_is_readable(numbers: [Int], strokes: Int) {
+  require is_sound_outline(numbers, strokes), strokes <= Int.max_value()
+  claim every at in 0..numbers.size { 0 <= numbers[at] <= Int.max_value() } by {
+    prove if at >= 4 { is_sound_call(numbers, (at - 4) / 2) }
+  }
+}
+
+// What a reader finds as it goes through a saved file.
+proof fn saved_in_order(file: [u8]) {
+  spec (numbers, all) = (numbers_of(file), all_numbers(file))
+  spec end = top_end(all)
+
+  require is_saved(file)
+
+  claim 3 <= end <= numbers.size <= all.size and is_sound(all[..end])
+  claim if is_touch(file) {
+    has_outline_at(all, end, all[0]) and numbers.size == end + 1 + all[end]
+  } else {
+    numbers.size == end
+  }
+
+  numbers_come_first(file, file.size - 4)
+  prove top_end(numbers) == end
+  prove numbers[..end] == all[..end]
+}
+
+proof fn outline_is_sound(outline: Outline) {
+  claim is_sound_outline(outline.numbers(), outline.rows * outline.bells)
+}
+
+proof fn numbers_are_sound(grammar: Grammar) {
+  spec numbers = grammar.numbers()
+
+  claim top_end(numbers) == grammar.stroke_numbers().size
+  claim if grammar.outline is none { is_sound(numbers) } else { is_sound_touch(numbers) }
+
+  grammar_is_sound(grammar)
+  prove top_end(numbers) == grammar.stroke_numbers().size
+  prove numbers[..top_end(numbers)] == grammar.stroke_numbers()
+  if grammar.outline is some(outline) {
+    outline_is_sound(outline)
+    prove numbers[top_end(numbers) + 1..] == outline.numbers()
+  }
+}
+
+proof fn numbers_fix_outline(one: Outline, other: Outline) {
+  require one.numbers() == other.numbers()
+  claim one == other
+}
+
+proof fn numbers_fix_grammar(one: Grammar, other: Grammar) {
+  require one.numbers() == other.numbers()
+  claim one.sequence() == other.sequence() and one.outline == other.outline
+
+  numbers_are_sound(one)
+  numbers_are_sound(other)
+  numbers_fix_sequence(one, other)
+  prove one.outline_numbers() == other.outline_numbers()
+  if one.outline is some(outline) and other.outline is some(other_outline) {
+    numbers_fix_outline(outline, other_outline)
   }
 }
