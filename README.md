@@ -1,5 +1,5 @@
 # peal
-Stores a peal's bell strokes as a pair-replacement grammar, so that a simulator can start playing at any stroke without unpacking what comes before. It also invents simple methods, and rings them.
+Stores a peal's bell strokes as a pair-replacement grammar, so that a simulator can start playing at any stroke without unpacking what comes before. It also rings real compositions and invented methods, and finds their rows, leads and calls.
 
 Add it to your project with `stet add DIR bells/peal`, where DIR is this folder. Then:
 
@@ -26,13 +26,53 @@ A stroke is a bell's number, and can be any byte. Positions count from 0.
 | `grammar.strokes(position, count)` | Returns a passage, or none if it isn't all there. |
 | `grammar.play_from(position)` | Returns an iterator over the strokes from there to the end, or none outside `0..=size`. |
 | `grammar.size`, `rule_count()`, `top_size()` | Count the strokes, the rules and the top-level symbols. |
-| `grammar.save()`, `peal.load(bytes)` | Convert to bytes and back. `load` fails with a `Damaged` that says what's wrong. The format is in saving.stet. |
+| `grammar.save()`, `peal.load(bytes)` | Convert to bytes and back, whether it's a touch or bare strokes. `load` fails with a `Damaged` that says what's wrong. The format is in saving.stet. |
 | `ringing.Method.invent(bells, seed)` | Invents a method on 4 to 16 bells. `notation()` gives its place notation. |
 | `method.ring(rows, seed)` | Rings from rounds, with bobs and singles that keep any row from repeating. It fails with `TooManyRows` if it can't find that many. A peal of 5,040 rows needs 8 bells or more, and a million strokes need 9. |
 
 A small file can stand for a vast peal, so look at `size` before you ask for all of one that you didn't build. A passage that doesn't fit in memory ends the program.
 
-demo/main.stet jumps to a passage and plays on from it. Build it with `stet build demo/main.stet -o tmp/demo`.
+## Touches
+A *touch* is a grammar that also knows its rows, leads and calls. Those count from 0 too. This plays Cambridge from the third bob:
+
+```stet
+import bells/peal
+
+fn main() {
+  touch = peal.ring_composition(
+    bells: 8,
+    lead: "x38x14x1258x36x14x58x16x78,12",
+    bob: "14",
+    single: "1234",
+    calling: "ppbpppp ppbbppp pppbppb ppppppb ppppppb".repeat(5),
+  )
+
+  call = touch.call(2) else panic("the peal has three bobs")
+  for bell in touch.play_from(call.position) else panic("a call is in its touch") {
+    Console.print("{bell}")  // 1, 3, 6, 5, 2, 7, 4, 8 and so on
+  }
+}
+```
+
+- A change is `x` or `-` if all swap, or else every place that stays, rising, from `1234567890ETABCD`. The other places have to pair up as neighbors.
+- One dot separates changes, and is optional beside `x` or `-`. With one comma, each side is rung forward and then backward, without repeating its last change.
+- A bob or a single replaces as many of the lead's last changes as it has, and can't be longer than the lead.
+- The calling has `p`, `b` or `s` for each lead, and at least one. Spaces in it are ignored.
+- Row 0 is rounds. The touch ends after its last lead, or as soon as rounds comes up in that lead. That closing rounds is stored, and is the only repeat allowed. A touch needn't come round.
+
+| Call | What it does |
+|-|-|
+| `peal.ring_composition(bells, lead, bob, single, calling)` | Makes a touch on 4 to 16 bells. It fails with a `BadInput` that names the first bad input, a `FalseTouch` with the first repeating `row` and the one that it `repeats`, or `TooLong`. |
+| `peal.ring_invented(method, rows, seed)` | Makes a touch of `method.ring(rows, seed)`, with the calls that it chose. It fails with `TooManyRows` or `TooLong`. |
+| `touch.bell_count()`, `row_count()`, `lead_count()`, `call_count()` | Count those. A call is a bob or a single whose first change is rung. |
+| `touch.came_round()` | Says whether it ends in rounds. One row alone hasn't come round. |
+| `touch.row_start(n)`, `lead_start(n)` | Return the position of a row's or a lead's first stroke. |
+| `touch.call(n)` | Returns a call's `kind`, `lead` and `position`, which is the start of the row just before its first change. |
+| `touch.locate(position)` | Returns a stroke's `lead`, `row` and `place`, and `next_call`, the number of the first call at or after it, if any. A calling's final row is in its last lead. |
+
+Each of a touch's methods returns none if it's asked for something out of range, or on a grammar of bare strokes.
+
+demo/main.stet jumps to a passage and to that bob, and plays on from each. Build it with `stet build demo/main.stet -o tmp/demo`.
 
 ## Speed and size
 bench/library.stet times a simulator's library: 30 long lengths of a million strokes and 300 peals, 45 million strokes in all, with 3.6 million jumps. Build it with `stet build bench/library.stet -o tmp/library`. These are the best of 12 runs on one core of a shared machine, where a typical run took 1.7 times as long.
@@ -60,6 +100,14 @@ A rule of up to 14 strokes holds them as well as its length, or of up to 7 if an
 | A million of nested passages | 1,984 | 0.08 s | 0.07 s |
 | 768,000 strokes in a loaded chain of rules | 167,567 | 0.17 s | 0.05 s |
 
+These are from a run of test/long_touches.stet on a busy machine, for the slowest of its touches, which has a lead to each change. Each lookup is followed by a jump that reads 24 strokes. A touch takes 16 bytes more than its grammar for each call.
+
+| Touch | Make | Save and load | 100,000 lookups |
+|-|-:|-:|-:|
+| 1 million strokes | 73 ms | 7 ms | 30 ms |
+| 4 million | 407 ms | 40 ms | 97 ms |
+| 16 million | 2,121 ms | 167 ms | 188 ms |
+
 ## What's proved
 A grammar's *sequence* is what its top level expands to, as meaning.stet defines it. The first three groups hold for every grammar, whether it was built or loaded.
 
@@ -72,8 +120,8 @@ A grammar's *sequence* is what its top level expands to, as meaning.stet defines
 - Every top-level symbol is a bell or a rule, and their lengths add up to `size`.
 
 **Saving and loading**
-- A saved grammar always loads, and as the same sequence.
-- `load` takes a file exactly when it has the header, whole numbers, true counts and a true checksum, each rule uses only earlier symbols, and all the lengths add up. format.stet says that in full. The grammar then has the rules and the top level that the file states.
+- A saved grammar always loads, and as the same sequence. A touch has the same bells, rows, leads and calls, and bare strokes still have none.
+- `load` takes a file exactly when it has a header, whole numbers, true counts and a true checksum, each rule uses only earlier symbols, and all the lengths add up. A touch's rows, leads and calls also have to fit its number of strokes. format.stet says that in full. The grammar then has the rules, the top level and any rows, leads and calls that the file states.
 - A file that loads is refused if it's cut short anywhere.
 - Neither `save` nor `load` can panic or loop forever.
 
@@ -82,6 +130,18 @@ A grammar's *sequence* is what its top level expands to, as meaning.stet defines
 
 **Ringing**
 - When `ring` succeeds, it gives as many rows as were asked for, starting with rounds. No row repeats, and each is the one before it with some pairs of neighbors swapped, so no bell moves more than one place.
+- The same holds for the strokes of a touch from `ring_invented`.
+
+**Ringing a composition.** These start from the changes and the calling as they were read. Reading them is only tested, except that a change which is accepted keeps just the places that it names, and swaps the rest in pairs.
+- The touch has exactly the rows that they say, and ends where it should. proofs/composition.stet says that in full. It has the calling's leads, and just those of its bobs and singles whose first changes are rung.
+- It starts in rounds, no bell moves more than one place, and no row repeats, except that the last may be rounds.
+- A true touch is never called false. A `FalseTouch` has the first repeating row and the row that it repeats, and `TooLong` comes only if the rows pass 2^30 strokes.
+
+**Finding my place,** in any touch, made or loaded
+- `row_start`, `lead_start`, `call` and `locate` return none just when they're out of range or the strokes are bare. They can't panic.
+- Playing from `row_start` gives that row, and a lead starts at its number times the changes in a lead. At the start of a row, a lead or a call, `locate` gives place 0 and that row, lead or call.
+- At any stroke, `locate` gives its row and place, the last lead that has started, and the first call at or after it.
+- `came_round` is true just when there's more than one row and the last is rounds.
 
 The proofs assume the claims of Stet's standard library, and that memory doesn't run out. They say nothing about time. laws.stet has the rules that take several calls, and proofs/ has the lemmas.
 
@@ -90,12 +150,15 @@ The proofs assume the claims of Stet's standard library, and that memory doesn't
 - Indexes and sums in building and ringing, where the compiler can't prove them safe.
 
 ## What's only tested
-- That `build`, `invent` and `ring` finish without a panic, and that `ring` finds enough rows: over half of all that there are on 5 to 7 bells, and a million strokes on 9.
+- That `build`, `invent`, `ring`, `ring_composition` and `ring_invented` finish without a panic, and that `ring` finds enough rows: over half of all that there are on 5 to 7 bells, and a million strokes on 9.
 - Each rule replaces a commonest pair, ties go as NOTES.md says, and no pair repeats at the end. Short inputs are compared with plain versions that recount for every rule, and long ones with the simpler builder in plain_pairing.tests. On a million strokes, the script checks that no rule is used more than the one before it, and that no pair repeats.
-- Which `Damaged` a refused file gets, that a flipped bit is refused, and that an ordinary file takes the quick loader.
+- Which `Damaged` a refused file gets, that a flipped bit is refused, and that an ordinary file of bare strokes takes the quick loader.
+- That a file from before touches loads, and that its strokes save as the same bytes.
+- Reading notation and callings, and which `BadInput` a refusal gets. Every short text of notation, and every set of places, is compared with a plain version.
+- That an invented touch has the same strokes and failures as `ring`, and that its leads and calls are those that were rung.
 - That `rule_count` and `top_size` are right.
 - That the rows which are rung follow the method's `notation`, apart from bobs and singles, and are the same as a plain version's.
-- That a jump unpacks nothing before it, on a peal of 2^62 strokes.
+- That a jump or a lookup unpacks nothing before it, on a peal of 2^62 strokes.
 - That a deep grammar gets a twin, and that the twin is shallow.
 - That a program which adds the package builds, even with extreme constants for positions (test/import.sh).
-- The times. test/million.stet fails if 100,000 jumps take over a second in each of five tries, in any grammar that it builds or loads, or if a million strokes take over 5 s to build.
+- The times. test/million.stet fails if 100,000 jumps take over a second in each of five tries, in any grammar that it builds or loads, or if a million strokes take over 5 s to build. test/long_touches.stet does the same for 100,000 lookups with their jumps, and allows 3 s to make a touch.
