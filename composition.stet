@@ -92,6 +92,7 @@ pub fn Composition.ring(self, limit: Int) -> List<u8> fails FalseTouch | TooLong
   var row = rounds, strokes = rounds[..@bells].list(), numbers = Map<Row, Int>()
   numbers[rounds] = 0
   for lead, call in @calling {
+    // There's a row for rounds and for each change so far. They're as written, and all differ.
     invariant numbers.size == lead * @lead.size + 1
     invariant row == @whole_row(numbers.size - 1) and @has_rows(strokes, numbers.size)
     invariant @has_numbered(numbers) and @all_differ(numbers.size)

@@ -54,13 +54,8 @@ pub fn Outline.of(
 
   var calls = List<Mark>()
   for lead, call in calling {
-    invariant calls == calls_rung(calling[..lead], rows, lead_size, bob_size, single_size)
     invariant every earlier in calls {
       0 <= earlier.row < rows - 1 and earlier.row / lead_size < lead
-    }
-
-    invariant every at in 1..calls.size {
-      calls[at - 1].row / lead_size < calls[at].row / lead_size
     }
 
     lead_end = (lead + 1) * lead_size
@@ -70,7 +65,6 @@ pub fn Outline.of(
       :single => Mark { kind: :single, row: lead_end - single_size }
     }
 
-    prove mark.row / lead_size == lead
     if mark.row < rows - 1 { calls.push(mark) }
   }
 
@@ -152,15 +146,5 @@ pub proof fn calls_rise(outline: Outline) {
 
   claim every later in 0..calls.size {
     every earlier in 0..later { calls[earlier].row < calls[later].row }
-  } by {
-    calls_rise_to(outline, later)
   }
-}
-
-proof fn calls_rise_to(outline: Outline, later: Int) {
-  require 0 <= later < outline.calls.size
-  decreases later
-  claim every earlier in 0..later { outline.calls[earlier].row < outline.calls[later].row }
-
-  if later > 0 { calls_rise_to(outline, later - 1) }
 }

@@ -60,7 +60,6 @@ pub fn ring_invented(method: Method, rows: Size, seed: Int) -> Grammar fails Too
   // One row over the limit is enough for `build` to refuse, and many more might not fit in memory.
   (strokes, calling) = method.ring_and_call(min(rows, max_strokes / method.bells + 1), seed)
   var grammar = build(strokes)
-  prove rows <= max_strokes / method.bells by { cases method.bells }
   grammar.outline =
     Outline.of(method.bells, rows, calling, 2 * method.bells, bob_size: 1, single_size: 1)
   grammar

@@ -145,7 +145,6 @@ proof fn whole_row_is_row(given: Composition, number: Int) {
 proof fn same_rows(given: Composition, one: Int, other: Int) {
   claim (given.row(one) == given.row(other)) == (given.whole_row(one) == given.whole_row(other))
 
-  whole_row_is_row(given, one)
   whole_row_is_row(given, other)
 }
 
@@ -160,9 +159,7 @@ proof fn next_row(given: Composition, lead: Int, step: Int, number: Int) {
   claim given.is_closing(number)
     == (lead == given.calling.size - 1 and given.whole_row(number) == rounds)
 
-  prove (number - 1) / size == lead and (number - 1) % size == step
   whole_row_is_row(given, number)
-  same_rows(given, number, 0)
 }
 
 proof fn looked_up(given: Composition, numbers: Map<Row, Int>) {

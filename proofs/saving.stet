@@ -122,9 +122,7 @@ spec fn has_outline_at(all: [Int], first: Int, strokes: Int) -> Bool {
 
 proof fn outline_is_readable(numbers: [Int], strokes: Int) {
   require is_sound_outline(numbers, strokes), strokes <= Int.max_value()
-  claim every at in 0..numbers.size { 0 <= numbers[at] <= Int.max_value() } by {
-    prove if at >= 4 { is_sound_call(numbers, (at - 4) / 2) }
-  }
+  claim every at in 0..numbers.size { 0 <= numbers[at] <= Int.max_value() }
 }
 
 // What a reader finds as it goes through a saved file.
@@ -142,8 +140,6 @@ proof fn saved_in_order(file: [u8]) {
   }
 
   numbers_come_first(file, file.size - 4)
-  prove top_end(numbers) == end
-  prove numbers[..end] == all[..end]
 }
 
 proof fn outline_is_sound(outline: Outline) {
@@ -157,12 +153,7 @@ proof fn numbers_are_sound(grammar: Grammar) {
   claim if grammar.outline is none { is_sound(numbers) } else { is_sound_touch(numbers) }
 
   grammar_is_sound(grammar)
-  prove top_end(numbers) == grammar.stroke_numbers().size
-  prove numbers[..top_end(numbers)] == grammar.stroke_numbers()
-  if grammar.outline is some(outline) {
-    outline_is_sound(outline)
-    prove numbers[top_end(numbers) + 1..] == outline.numbers()
-  }
+  if grammar.outline is some(outline) { outline_is_sound(outline) }
 }
 
 proof fn numbers_fix_outline(one: Outline, other: Outline) {
@@ -175,9 +166,7 @@ proof fn numbers_fix_grammar(one: Grammar, other: Grammar) {
   claim one.sequence() == other.sequence() and one.outline == other.outline
 
   numbers_are_sound(one)
-  numbers_are_sound(other)
   numbers_fix_sequence(one, other)
-  prove one.outline_numbers() == other.outline_numbers()
   if one.outline is some(outline) and other.outline is some(other_outline) {
     numbers_fix_outline(outline, other_outline)
   }
