@@ -1,8 +1,7 @@
 # Notes
 
 ## Open questions about the spec
-- **Which refusal does a touch get if it's over building's limit, and has another fault too?** The one that ringing meets first. Ringing stops at the first row that passes the limit, and `TooLong` counts the strokes to there. So a row that repeats by then makes it false, and a search that gives out by then fails with `TooManyRows`.
-- **Should loading check that a touch is true?** That would unpack it, so it doesn't. A file that was made by hand loads if its checksum is right and its rows, leads and calls fit its number of strokes, whatever those strokes are.
+- **Does finding a row by its bells have to be as quick as the other lookups?** The ticket gives no time, but calls it a lookup, so it's held to rule 8. That takes an index, which costs 8 bytes for each row, and some time whenever a touch is made or loaded. Without one, each lookup would play the touch from its start.
 
 ## Rules that must always hold
 1. Wherever I start playing, I hear exactly the strokes that the original has there, up to its end.
@@ -14,6 +13,8 @@
 7. A touch is exactly what its notation and calling say. No bell moves more than one place, and no row repeats, except closing rounds. A true one is never called false.
 8. Jumping to a row, lead or call lands on its first stroke without unpacking what comes before, and asking where I am there agrees. On a million strokes, making a touch takes close to linear time, and 100,000 lookups, each with a jump, take a second at most.
 9. A saved touch loads with the same strokes, rows, leads and calls. Its file is refused if those don't fit its number of strokes. Old files still load, and bare grammars save the same bytes.
+10. If a row is found by its bells, playing from its position gives exactly those bells, and asking where I am there gives that row and place 0.
+11. A row that a touch has is always found by its bells, whether the touch was composed, invented or loaded, even from an older file. Only a whole row counts, and I get the first that matches.
 
 ## Other rules
 - "No full expansion in memory" means that nothing is unpacked. A grammar needn't be smaller than its strokes.
@@ -30,3 +31,6 @@
 - Case matters in notation and in a calling, and a tab or a line break isn't a space.
 - A change in which every place stays is good notation. It repeats a row, so it's false unless that row is closing rounds.
 - A call counts even if its changes are the same as those that it replaces.
+- A touch that's too long and has another fault gets the refusal that ringing meets first. Ringing stops at the first row that passes the limit, and `TooLong` counts the strokes to there.
+- Loading doesn't check that a touch is true. A file that was made by hand loads if its checksum is right and its rows, leads and calls fit its number of strokes, whatever those strokes are.
+- A touch's bells are 1 up to its number of bells. So if a hand-made file has a row with any other bell, or with one twice, asking for that is still a bad row.
