@@ -1,4 +1,4 @@
-// Reads place notation, such as "x16x16x16,12".
+// Reads place notation, such as "x16x16x16,12", and rows, such as "135246".
 
 import ./ringing { BellCount, Change, is_change, source, swaps_within, symbols }
 
@@ -66,4 +66,17 @@ fn change_making(places: [u8], bells: BellCount) -> Change? {
 
   // A place is left over if it's out of order, beyond the bells, or the second of a pair.
   if made == places.size { change } else { none }
+}
+
+// Returns a row's bells in the order that they strike, or none unless it has each just once.
+pub fn parse_row(text: Str, bells: BellCount) -> List<u8>? {
+  if text.size != bells { return none }
+  var row = List<u8>()
+  for symbol in text.bytes {
+    bell = u8(1 + try symbols.bytes[..bells].find(symbol))
+    if row.has(bell) { return none }
+    row.push(bell)
+  }
+
+  row
 }

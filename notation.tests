@@ -95,3 +95,20 @@ test "every set of places is read as the plain version reads it" {
 test "any text is read as the plain version reads it" (text: Text, bells: BellCount) {
   expect_read_plainly(text, bells)
 }
+
+test "a row has a symbol for each bell" {
+  expect parse_row("2143", 4) == [2, 1, 4, 3]
+  expect parse_row("DCBATE0987654321", 16) == List.filled_by(16, place => u8(16 - place))
+}
+
+test "a short text is a row just when it's an order of rounds" {
+  bells = BellCount(each(4, 5))
+  rounds = "12345".bytes[..bells]
+  var texts: List<Text> = [""]
+  for _ in 0..5 {
+    texts = texts.flat_map(text => "1234560 é".char_list().map(next => "{text}{next}"))
+    for text in texts {
+      expect (text, parse_row(text, bells) is not none) == (text, text.bytes.sorted() == rounds)
+    }
+  }
+}

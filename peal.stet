@@ -5,7 +5,7 @@
 
 pub module
 
-part playing, saving, touches, laws, proofs/playing, proofs/saving
+part playing, saving, touches, finding, laws, proofs/playing, proofs/saving
 
 import ./balancing { unpacked }
 import ./meaning { expansion, left_of, right_of, stacked, strokes_of }
