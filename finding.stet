@@ -3,6 +3,7 @@
 part of peal
 
 import ./notation
+import ./repeats { Repeat }
 
 // A row's number, and the position of its first stroke.
 pub data FoundRow { row: Int, position: Int }
@@ -20,9 +21,15 @@ BadRow is Shown {
 pub fn Grammar.find_row(self, text: Str) -> FoundRow? fails BadRow {
   outline = try @outline
   wanted = notation.parse_row(text, outline.bells) else fail BadRow {}
-  for row in 0..outline.rows {
-    position = row * outline.bells
-    if @strokes(position, outline.bells) == wanted { return FoundRow { row, position } }
+  end = Repeat { from: outline.rows, to: outline.rows }
+  var from = 0
+  for repeat in repeats.find(@symbols, @top, outline.bells) + [end] {
+    for row in from..repeat.from {
+      position = row * outline.bells
+      if @strokes(position, outline.bells) == wanted { return FoundRow { row, position } }
+    }
+
+    from = repeat.to
   }
 
   none

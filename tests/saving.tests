@@ -1,6 +1,7 @@
 import crc
 import leb128
 import peal
+import random
 import ../ringing
 
 // Writes any numbers in the saved format, with a true checksum, so only their meaning can be wrong.
@@ -178,4 +179,52 @@ test "lookups work in a touch that no memory could hold unpacked" {
   expect touch.lead_start((1 << 57) - 1) == (1 << 62) - 32
   expect touch.locate((1 << 62) - 1)
     == peal.Location { lead: (1 << 57) - 1, row: (1 << 60) - 1, place: 3, next_call: none }
+}
+
+test "a row is found at the far end of a touch that no memory could hold unpacked" {
+  // Its rows are 1212 over and over, then 3412, then 1212 as many times again, and then 1243.
+  outline: List<u64> = [4, (1 << 60) + 1, 1, 1 << 60]
+  top: List<u64> = [316, 3, 4, 316, 4, 3]
+  touch = peal.load(file([(1 << 62) + 4, 61, 6] + doublings(61) + top + [4] + outline, 'T'))
+  expect touch.find_row("3412") == peal.FoundRow { row: 1 << 59, position: 1 << 61 }
+  expect touch.find_row("1243") == peal.FoundRow { row: 1 << 60, position: 1 << 62 }
+  expect touch.find_row("1234") is none
+  expect touch.find_row("1212") fails peal.BadRow {}
+}
+
+// Gives any strokes the outline of a touch, as only a hand-made file can.
+fn hand_made(strokes: [u8], bells: Int) -> peal.Grammar {
+  var bytes = peal.build(strokes).save()
+  bytes.truncate(bytes.size - 4)
+  bytes[4] = 'T'
+  rows = strokes.size / bells
+  for number in [4, bells, rows, 1, rows] { leb128.put(edit bytes, u64(number)) }
+  bytes.put_le32(crc.crc32(0, bytes))
+  peal.load(bytes)
+}
+
+test "in a false touch, the row that's found is the first that a plain search meets" {
+  bells = each(4..=16)
+  var rng = random.new(each(0..8)), strokes = List<u8>()
+  rounds = List.filled_by(bells, place => u8(place + 1))
+  var shuffled = copy rounds
+
+  // Passages come back at any place in a row, so the rules are long and straddle rows.
+  while strokes.size < 300 * bells {
+    rng.shuffle(edit shuffled)
+    strokes.extend(shuffled)
+    passage = strokes[rng.below(strokes.size)..].first_items(rng.below(20 * bells)).list()
+    strokes.extend(passage)
+  }
+
+  strokes.truncate(300 * bells)
+  touch = hand_made(strokes, bells)
+  rows = strokes.chunks(bells).map(row => row.list())
+  for at in 0..=strokes.size - bells {
+    wanted = strokes[at..at + bells].list()
+    if wanted.sorted() != rounds { continue }
+    text = try wanted.map(bell => "1234567890ETABCD"[bell - 1]).into_text()
+    first = rows.find(wanted).map(row => peal.FoundRow { row, position: row * bells })
+    expect touch.find_row(text) == first
+  }
 }
