@@ -23,7 +23,8 @@ pub type Grammar {
   pub readonly size: Int,  // The number of strokes.
   // If the rules are deep, shallow ones that are played in their place. They're never saved.
   twin: Box<Grammar>? = none,
-  outline: Outline? = none,  // Only a touch has one.
+  outline: Outline? = none,   // Only a touch has one.
+  row_index: List<Int> = [],  // Finds a touch's rows by their bells. It's never saved.
 }
   claim every symbol in @top.items() { @symbols.can_play(symbol) }
   // The top level's lengths add up to the number of strokes.

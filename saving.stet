@@ -227,7 +227,7 @@ fn load_any(bytes: [u8]) -> Grammar fails Damaged {
   proof stated_total(numbers, rules, top, size)
   var grammar = Grammar.assemble(rules, top, size) else fail :wrong_total
   proof made_as_stated(grammar, numbers, rules, top)
-  if has_outline { grammar.outline = read_outline(bytes, edit at, size) }
+  if has_outline { grammar.set_outline(read_outline(bytes, edit at, size)) }
 
   proof numbers_come_first(bytes, at)
   prove grammar.numbers() == numbers_in(bytes, header.size, at)

@@ -43,7 +43,7 @@ fn touch_of(given: Composition) -> Grammar fails FalseTouch | TooLong {
   Composition { bells, lead, bob, single, calling } = given
   var grammar = build(given.ring(max_strokes))
   rows = grammar.size / bells
-  grammar.outline = Outline.of(bells, rows, calling, lead.size, bob.size, single.size)
+  grammar.set_outline(Outline.of(bells, rows, calling, lead.size, bob.size, single.size))
   grammar
 }
 
@@ -60,8 +60,9 @@ pub fn ring_invented(method: Method, rows: Size, seed: Int) -> Grammar fails Too
   // One row over the limit is enough for `build` to refuse, and many more might not fit in memory.
   (strokes, calling) = method.ring_and_call(min(rows, max_strokes / method.bells + 1), seed)
   var grammar = build(strokes)
-  grammar.outline =
+  grammar.set_outline(
     Outline.of(method.bells, rows, calling, 2 * method.bells, bob_size: 1, single_size: 1)
+  )
   grammar
 }
 

@@ -93,14 +93,14 @@ fn measure<E>(name: Str, strokes: [u8], make: fn() -> Grammar fails E) {
   }
 }
 
-type Lookup = row | lead | call | position
+type Lookup = row | lead | call | position | bells
 
 fn time_lookups(touch: Grammar, lookup: Lookup, strokes: [u8]) -> Duration {
   for _ in 0..lookup_tries {
     var rng = random.new(2)
     start = Clock.monotonic()
     for _ in 0..lookups {
-      at = look_up(touch, lookup, edit rng) else panic("a lookup found nothing")
+      at = look_up(touch, lookup, strokes, edit rng) else panic("a lookup found nothing")
       passage = strokes[at..].first_items(24)
       if touch.strokes(at, passage.size) != passage.list() { panic("a jump went wrong") }
     }
@@ -113,11 +113,18 @@ fn time_lookups(touch: Grammar, lookup: Lookup, strokes: [u8]) -> Duration {
 }
 
 // Looks something up at random, and returns the position to jump to.
-fn look_up(touch: Grammar, lookup: Lookup, edit rng: random.Rng) -> Int? {
+fn look_up(touch: Grammar, lookup: Lookup, strokes: [u8], edit rng: random.Rng) -> Int? {
   match lookup {
     :row => touch.row_start(rng.below(try touch.row_count()))
     :lead => touch.lead_start(rng.below(try touch.lead_count()))
     :call => touch.call(rng.below(try touch.call_count()))?.position
     :position => touch.row_start(try touch.locate(rng.below(touch.size))?.row)
+    :bells => {
+      position = try touch.row_start(rng.below(try touch.row_count()))
+      row = strokes[position..].first_items(try touch.bell_count())
+      text = try row.map(bell => "1234567890ETABCD"[bell - 1]).into_text()
+      if touch.find_row(text)?.position != position { panic("the wrong row was found") }
+      position
+    }
   }
 }
