@@ -1,5 +1,5 @@
 // Rings a peal of an invented method, stores it, and jumps to a passage in the middle. Then rings a
-// peal of Cambridge, and jumps to its third bob.
+// peal of Cambridge, and jumps to its third bob and to a course end.
 
 import peal
 import ../ringing
@@ -7,6 +7,7 @@ import ../ringing
 const bells = 8
 const rows = 5040
 const passage_row = 3200
+const course_end = "15623478"
 
 fn main() {
   practise_invented()
@@ -40,6 +41,10 @@ fn practise_cambridge() {
   here = touch.locate(call.position) else panic("a call is in its touch")
   Console.print("Cambridge Surprise Major, from the third {call.kind}, in lead {call.lead}")
   play_rows(touch, call.position, here.row)
+
+  found = touch.find_row(course_end) else panic("the peal has that course end")
+  Console.print("And from the course end {course_end}")
+  play_rows(touch, found.position, found.row)
 }
 
 fn play_rows(grammar: peal.Grammar, position: Int, first_row: Int) {

@@ -24,6 +24,9 @@ fn main() {
   touch = peal.load(peal.ring_composition(5, "3,1.5.1.5.1", "3.1", "3.123", "pbpbps pbpbps").save())
   call = touch.call(2) else panic("the touch has three calls")
   Console.print("{call.kind} in lead {call.lead} at {call.position}")
+  found = touch.find_row("13524") else panic("the touch has every row")
+  Console.print("row {found.row} at {found.position}")
+  _ = touch.find_row("1352") catch peal.BadRow(_) { Console.print("bad row") }
   read_outside(touch)
   read_outside(peal.ring_invented(ringing.Method.invent(bells: 8, seed: 1), rows: 17, seed: 1))
   for calling in ["q", "pppppp"] {
@@ -55,5 +58,7 @@ stet build
 heard=$(tmp/main)
 test "$heard" = "[1, 6, 4, 3, 7, 2, 5, 8]
 single in lead 5 at 290
+row 70 at 350
+bad row
 bad calling
 60 repeats 0"
