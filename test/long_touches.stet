@@ -1,6 +1,8 @@
 // Times making touches, and lookups that are each followed by a jump. The argument is the number of
 // strokes, a million by default.
 
+import crc
+import leb128
 import peal { Grammar }
 import random
 import ../ringing { BellCount, Method }
@@ -42,6 +44,28 @@ fn main() {
 
   lead = choices.map(choice => changes[choice]).join(".")
   measure("one long lead", strokes, () => peal.ring_composition(bells, lead, lead, "1", "b"))
+
+  // Only a hand-made file can be this deep.
+  measure("a loaded chain", strokes, () => peal.load(chained_file(strokes)))
+}
+
+// A touch's file with a chain of rules that each add a stroke, and the other strokes on top. It has
+// one lead, with a bob.
+fn chained_file(strokes: [u8]) -> List<u8> {
+  chained = strokes.size / 5
+  var numbers: List<Int> = [strokes.size, chained, strokes.size - chained], chain = Int(strokes[0])
+  for rule in 0..chained {
+    numbers.extend([chain, strokes[rule + 1], rule + 2])
+    chain = 256 + rule
+  }
+
+  rows = strokes.size / bells
+  numbers += [chain] + strokes[chained + 1..].map(bell => Int(bell))
+  numbers += [6, bells, rows, rows, 1, 0, 0]
+  var bytes = copy "PEALT".bytes
+  for number in numbers { leb128.put(edit bytes, u64(number)) }
+  bytes.put_le32(crc.crc32(0, bytes))
+  bytes
 }
 
 const bells = 15
