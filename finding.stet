@@ -8,7 +8,7 @@ part of peal
 
 import fnv
 import ./notation
-import ./repeats
+import ./repeats { is_first }
 
 // A row's number, and the position of its first stroke.
 pub data FoundRow { row: Int, position: Int }
@@ -24,15 +24,39 @@ BadRow is Shown {
 // Finds the first whole row with the bells that are written, as in "15623478". Returns none if
 // it's never rung, or if the grammar is of bare strokes.
 pub fn Grammar.find_row(self, text: Str) -> FoundRow? fails BadRow {
-  outline = try @outline
-  wanted = notation.parse_row(text, outline.bells) else fail BadRow {}
-  hash = row_hash(wanted)
-  for entry in @row_index[@row_index.partition_point(entry => entry < hash)..] {
-    row = entry - hash
-    position = try @row_start(row)  // If this is past the last row, so are the rest.
-    if @strokes(position, outline.bells) == wanted { return FoundRow { row, position } }
+  claim fails == (@bell_count() is some(bells) and not notation.is_row(text.bytes, bells))
+  claim if @bell_count() is none { succeeds and result is none }
+  claim if succeeds and @outline is some(outline) {
+    wanted = notation.bells_of(text.bytes)
+    if result is some(found) {
+      0 <= found.row < outline.rows
+        and found.position == found.row * outline.bells
+        and row_in(@sequence(), outline.bells, found.row) == wanted
+        and every row in 0..found.row { row_in(@sequence(), outline.bells, row) != wanted }
+    } else {
+      every row in 0..outline.rows { row_in(@sequence(), outline.bells, row) != wanted }
+    }
   }
 
+  claim never panics
+  claim terminates
+
+  outline = try @outline
+  bells = outline.bells
+  wanted = notation.parse_row(text, bells) else fail BadRow {}
+  hash = row_hash(wanted)
+  for at in @row_index.partition_point(entry => entry < hash)..@row_index.size {
+    invariant every tried in 0..at {
+      row_in(@sequence(), bells, @row_index[tried] - hash) != wanted
+    }
+
+    row = @row_index[at] - hash
+    proof none_before(@row_index, @sequence(), bells, wanted, at, min(row, outline.rows))
+    position = try @row_start(row)  // If this is past the last row, so are the rest.
+    if @strokes(position, bells) == wanted { return FoundRow { row, position } }
+  }
+
+  proof none_before(@row_index, @sequence(), bells, wanted, @row_index.size, outline.rows)
   none
 }
 
@@ -41,8 +65,15 @@ fn row_hash(row: [u8]) -> Int { Int(fnv.hash_64(row) >> 2) }
 
 // Makes bare strokes into a touch.
 fn Grammar.set_outline(edit self, take outline: Outline) {
+  proved require @size == outline.rows * outline.bells
+  claim @outline == outline and @size == old @size
+  claim identical(@symbols, old @symbols) and identical(@top, old @top)
+
+  prove @sequence().size == @size
   var index = List<Int>(), from = 0
   for repeat in repeats.find(@symbols, @top, outline.bells) {
+    invariant 0 <= from and indexes(index, @sequence(), outline.bells, from)
+
     @index_rows(outline.bells, from, repeat.from, edit index)
     from = repeat.to
   }
@@ -54,11 +85,19 @@ fn Grammar.set_outline(edit self, take outline: Outline) {
 
 // Adds entries for the rows from..to. It reads a piece at a time, so that little is unpacked.
 fn Grammar.index_rows(self, bells: BellCount, from: Int, to: Int, edit index: List<Int>) {
+  proved require 0 <= from, to * bells <= @size, indexes(index, @sequence(), bells, from)
+  claim indexes(index, @sequence(), bells, to)
+
   var row = from
   while row < to {
+    invariant 0 <= row and indexes(index, @sequence(), bells, row)
+
     count = min(to - row, 1024)
     piece = @strokes(row * bells, count * bells) else panic("a touch has whole rows")
     for at in 0..count {
+      invariant indexes(index, @sequence(), bells, row + at)
+
+      prove piece[at * bells..(at + 1) * bells] == row_in(@sequence(), bells, row + at)
       index.push(row_hash(piece[at * bells..(at + 1) * bells]) + row + at)
     }
 

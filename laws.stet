@@ -80,3 +80,24 @@ pub proof fn no_call_is_missed(touch: Grammar, position: Int, number: Int) {
 
   if touch.outline is some(outline) { outlines.calls_rise(outline) }
 }
+
+// A jump to a row that was found by its bells plays those bells, and asking where I am agrees.
+pub proof fn found_row_is_heard(touch: Grammar, text: Str) {
+  claim if touch.find_row(text) returns some(found) {
+    touch.strokes(found.position, text.size) is some(heard)
+      and heard == notation.bells_of(text.bytes)
+      and touch.locate(found.position) is some(here)
+      and here.row == found.row
+      and here.place == 0
+  }
+}
+
+// If I hear a row and write it down, it's found there or earlier.
+pub proof fn heard_row_is_found(touch: Grammar, row: Int, text: Str) {
+  require touch.bell_count() is some(bells) and notation.is_row(text.bytes, bells)
+  claim if touch.row_start(row) is some(start)
+      and touch.strokes(start, text.size) is some(heard)
+      and heard == notation.bells_of(text.bytes) {
+    touch.find_row(text) is some(found) and found.row <= row
+  }
+}

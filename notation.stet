@@ -68,11 +68,40 @@ fn change_making(places: [u8], bells: BellCount) -> Change? {
   if made == places.size { change } else { none }
 }
 
+// Whether a text has each bell's symbol just once, and nothing else.
+pub spec fn is_row(text: [u8], bells: BellCount) -> Bool {
+  text.size == bells and every place, symbol in text {
+    symbols.bytes[..bells].has(symbol) and not text[..place].has(symbol)
+  }
+}
+
+// The bell that each symbol stands for.
+pub spec fn bells_of(text: [u8]) -> [u8] { text.map(symbol => bell_of(symbol)) }
+
+spec fn bell_of(symbol: u8) -> u8 {
+  match symbol {
+    '1'..='9' => symbol - '0'
+    '0' => 10
+    'E' => 11
+    'T' => 12
+    'A'..='D' => symbol - 'A' + 13
+    else => 0
+  }
+}
+
 // Returns a row's bells in the order that they strike, or none unless it has each just once.
 pub fn parse_row(text: Str, bells: BellCount) -> List<u8>? {
+  claim (result is not none) == is_row(text.bytes, bells)
+  claim if result is some(row) { row == bells_of(text.bytes) }
+
   if text.size != bells { return none }
   var row = List<u8>()
-  for symbol in text.bytes {
+  for place, symbol in text.bytes {
+    invariant row == bells_of(text.bytes[..place])
+    invariant every done in 0..place {
+      symbols.bytes[..bells].has(text.bytes[done]) and not text.bytes[..done].has(text.bytes[done])
+    }
+
     bell = u8(1 + try symbols.bytes[..bells].find(symbol))
     if row.has(bell) { return none }
     row.push(bell)

@@ -5,7 +5,7 @@
 
 pub module
 
-part playing, saving, touches, finding, laws, proofs/playing, proofs/saving
+part playing, saving, touches, finding, laws, proofs/playing, proofs/saving, proofs/finding
 
 import ./balancing { unpacked }
 import ./meaning { expansion, left_of, right_of, stacked, strokes_of }
@@ -36,6 +36,10 @@ pub type Grammar {
       == strokes_of(@symbols.halves.items(), @top.items())
   }
   claim if @outline is some(outline) { @size == outline.rows * outline.bells }
+  claim if @outline is some(outline) {
+    strokes = strokes_of(@symbols.halves.items(), @top.items())
+    @row_index.sorted((a, b) => a < b) and indexes(@row_index, strokes, outline.bells, outline.rows)
+  }
 
 // All the strokes that a grammar stands for.
 pub spec fn Grammar.sequence(self) -> [u8] {
