@@ -72,8 +72,6 @@ fn Grammar.set_outline(edit self, take outline: Outline) {
   prove @sequence().size == @size
   var index = List<Int>(), from = 0
   for repeat in repeats.find(@symbols, @top, outline.bells) {
-    invariant 0 <= from and indexes(index, @sequence(), outline.bells, from)
-
     @index_rows(outline.bells, from, repeat.from, edit index)
     from = repeat.to
   }
@@ -97,7 +95,6 @@ fn Grammar.index_rows(self, bells: BellCount, from: Int, to: Int, edit index: Li
     for at in 0..count {
       invariant indexes(index, @sequence(), bells, row + at)
 
-      prove piece[at * bells..(at + 1) * bells] == row_in(@sequence(), bells, row + at)
       index.push(row_hash(piece[at * bells..(at + 1) * bells]) + row + at)
     }
 

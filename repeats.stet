@@ -95,12 +95,11 @@ fn enter(
 
   var symbol = root
   while not is_short(symbols.words[symbol]) and (entered[symbol] >> place) & 1 == 0 {
-    invariant symbols.can_play(symbol) and every later in pending { symbols.can_play(later) }
+    // The symbol and what's pending always make up the same strokes.
     invariant expansion(halves, symbol) + stacked(halves, pending)
       == passage + stacked(halves, old pending)
     invariant plays_at(passage, expansion(halves, symbol), 0)
     invariant every rule in 0..=Int(symbol) { entered[rule] == (old entered)[rule] }
-    invariant marks_starts_of(passage, halves, old entered, entered, place)
     decreases symbol
 
     entered[symbol] |= u16(1) << place

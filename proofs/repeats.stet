@@ -73,14 +73,6 @@ proof fn more_have_played(
   require 0 <= at < next <= strokes.size, have_played(strokes, halves, was, bells, at)
   require marks_starts_of(strokes[at..], halves, was, entered, at % bells)
   claim have_played(strokes, halves, entered, bells, next)
-
-  prove every rule: Symbol {
-    if plays_at(strokes[at..], expansion(halves, rule), 0) {
-      has_played(strokes, expansion(halves, rule), bells, at % bells, next)
-    }
-  } by {
-    prove plays_at(strokes, expansion(halves, rule), at)
-  }
 }
 
 proof fn row_repeats(
@@ -98,9 +90,6 @@ proof fn row_repeats(
 
   earlier = row - (at / bells - start / bells)
   offset = row * bells - at
-  prove earlier * bells == start + offset
-  prove 0 <= earlier < row
-  prove row_in(strokes, bells, row) == passage[offset..offset + bells]
   prove row_in(strokes, bells, earlier) == passage[offset..offset + bells]
 }
 
