@@ -69,10 +69,13 @@ fn main() {
 | `touch.row_start(n)`, `lead_start(n)` | Return the position of a row's or a lead's first stroke. |
 | `touch.call(n)` | Returns a call's `kind`, `lead` and `position`, which is the start of the row just before its first change. |
 | `touch.locate(position)` | Returns a stroke's `lead`, `row` and `place`, and `next_call`, the number of the first call at or after it, if any. A calling's final row is in its last lead. |
+| `touch.find_row(text)` | Returns the number, `row`, and the `position` of the first whole row with those bells, or none if it's never rung. It fails with `BadRow` unless the text has each of the touch's bells just once, and nothing else. |
 
 Each of a touch's methods returns none if it's asked for something out of range, or on a grammar of bare strokes.
 
-demo/main.stet jumps to a passage and to that bob, and plays on from each. Build it with `stet build demo/main.stet -o tmp/demo`.
+A row is written with a symbol for each bell, from `1234567890ETABCD`. Case matters, and spaces aren't allowed. In the Cambridge above, `touch.find_row("15623478")` gives row 448 at position 3,584, and rounds is row 0. On bare strokes the answer is none, whatever the text.
+
+demo/main.stet jumps to a passage, to that bob and to that course end, and plays on from each. Build it with `stet build demo/main.stet -o tmp/demo`.
 
 ## Speed and size
 bench/library.stet times a simulator's library: 30 long lengths of a million strokes and 300 peals, 45 million strokes in all, with 3.6 million jumps. Build it with `stet build bench/library.stet -o tmp/library`. These are the best of 12 runs on one core of a shared machine, where a typical run took 1.7 times as long.
@@ -100,13 +103,15 @@ A rule of up to 14 strokes holds them as well as its length, or of up to 7 if an
 | A million of nested passages | 1,984 | 0.08 s | 0.07 s |
 | 768,000 strokes in a loaded chain of rules | 167,567 | 0.17 s | 0.05 s |
 
-These are from a run of test/long_touches.stet on a busy machine, for the slowest of its touches, which has a lead to each change. Each lookup is followed by a jump that reads 24 strokes. A touch takes 16 bytes more than its grammar for each call.
+These are from a run of test/long_touches.stet on a busy machine, for the slowest of the touches that it rings, which has a lead to each change. Each lookup is followed by a jump that reads 24 strokes. A touch takes 16 bytes more than its grammar for each call, and 8 for each row.
 
-| Touch | Make | Save and load | 100,000 lookups |
-|-|-:|-:|-:|
-| 1 million strokes | 73 ms | 7 ms | 30 ms |
-| 4 million | 407 ms | 40 ms | 97 ms |
-| 16 million | 2,121 ms | 167 ms | 188 ms |
+| Touch | Make | Save and load | 100,000 lookups by number | 100,000 by bells |
+|-|-:|-:|-:|-:|
+| 1 million strokes | 50 ms | 10 ms | 17 ms | 60 ms |
+| 4 million | 297 ms | 42 ms | 40 ms | 99 ms |
+| 16 million | 1,074 ms | 183 ms | 59 ms | 143 ms |
+
+Those 8 bytes are an index of hashes for `find_row` (finding.stet). It's never saved, and is worked out whenever a touch is made or loaded, which takes about 2.5 ms for a million strokes, or half of a load. It passes over the rows that a rule repeats (repeats.stet), so even a vast hand-made touch loads in time and memory in proportion to its file. In one of nearly 2^63 strokes, a single `find_row` can take time in that proportion too.
 
 ## What's proved
 A grammar's *sequence* is what its top level expands to, as meaning.stet defines it. The first three groups hold for every grammar, whether it was built or loaded.
@@ -143,6 +148,11 @@ A grammar's *sequence* is what its top level expands to, as meaning.stet defines
 - At any stroke, `locate` gives its row and place, the last lead that has started, and the first call at or after it.
 - `came_round` is true just when there's more than one row and the last is rounds.
 
+**Finding a row by its bells,** in any touch, made or loaded
+- If a row is found, playing from its position gives exactly the bells that were written, and `locate` there gives that row and place 0.
+- A well-written row that the touch has is always found, as the first whole row that matches. One that it lacks gives none.
+- `find_row` fails with `BadRow` just when the text isn't each of the touch's bells once. On bare strokes it always returns none. It can't panic or loop forever.
+
 The proofs assume the claims of Stet's standard library, and that memory doesn't run out. They say nothing about time. laws.stet has the rules that take several calls, and proofs/ has the lemmas.
 
 ## What's checked at run time
@@ -153,7 +163,7 @@ The proofs assume the claims of Stet's standard library, and that memory doesn't
 - That `build`, `invent`, `ring`, `ring_composition` and `ring_invented` finish without a panic, and that `ring` finds enough rows: over half of all that there are on 5 to 7 bells, and a million strokes on 9.
 - Each rule replaces a commonest pair, ties go as NOTES.md says, and no pair repeats at the end. Short inputs are compared with plain versions that recount for every rule, and long ones with the simpler builder in plain_pairing.tests. On a million strokes, the script checks that no rule is used more than the one before it, and that no pair repeats.
 - Which `Damaged` a refused file gets, that a flipped bit is refused, and that an ordinary file of bare strokes takes the quick loader.
-- That a file from before touches loads, and that its strokes save as the same bytes.
+- That a file from before touches loads, and that its strokes save as the same bytes. Likewise for a touch that was saved before `find_row`.
 - Reading notation and callings, and which `BadInput` a refusal gets. Every short text of notation, and every set of places, is compared with a plain version.
 - That an invented touch has the same strokes and failures as `ring`, and that its leads and calls are those that were rung.
 - That `rule_count` and `top_size` are right.
