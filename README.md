@@ -114,37 +114,41 @@ These are from a run of test/long_touches.stet on a busy machine, for the slowes
 Those 8 bytes are an index of hashes for `find_row` (finding.stet). It's never saved, and is worked out whenever a touch is made or loaded, which takes about 2.5 ms for a million strokes, or half of a load. It passes over the rows that a rule repeats (repeats.stet), so even a vast hand-made touch loads in time and memory in proportion to its file. In one of nearly 2^63 strokes, a single `find_row` can take time in that proportion too.
 
 ## What's proved
-A grammar's *sequence* is what its top level expands to, as meaning.stet defines it. The first three groups hold for every grammar, whether it was built or loaded.
+A grammar's *sequence* is all the strokes that it stands for (meaning.stet). That those are the strokes which you gave to `build` is checked on every call, as the next section says. The first three groups hold for every grammar, whether it was built or loaded.
 
 **Reading**
-- `stroke_at`, `strokes` and a player from `play_from` give exactly the sequence's strokes, from any position to the end. That holds with or without a twin. They return none just when the position or the passage is out of range.
+- `stroke_at`, `strokes` and a player from `play_from` give exactly the sequence's strokes, from any position to the end. That holds however deep the rules are. They return none just when the position or the passage is out of range.
 - None of them can panic or loop forever, and `stroke_at` allocates nothing.
 
 **Rules**
-- In the rules that are played and saved, none is part of itself, and each length is both the sum of its halves' and the number of strokes that it expands to.
+- No rule is part of itself. A rule's length is the number of strokes that it expands to, and is the sum of its two halves' lengths.
 - Every top-level symbol is a bell or a rule, and their lengths add up to `size`.
 
 **Saving and loading**
 - A saved grammar always loads, and as the same sequence. A touch has the same bells, rows, leads and calls, and bare strokes still have none.
-- `load` takes a file exactly when it has a header, whole numbers, true counts and a true checksum, each rule uses only earlier symbols, and all the lengths add up. A touch's rows, leads and calls also have to fit its number of strokes. format.stet says that in full. The grammar then has the rules, the top level and any rows, leads and calls that the file states.
-- A file that loads is refused if it's cut short anywhere.
+- `load` accepts a file just when it's in the saved format, its counts and checksum are right, each rule uses only bells and earlier rules, and all the lengths add up. A touch's rows, leads and calls also have to fit its number of strokes. format.stet says that in full.
+- A loaded grammar has just what its file states. Loading doesn't check the ringing, so a hand-made touch may repeat rows, ring bells that it doesn't have, or list calls that aren't rung.
+- If you cut a good file short anywhere, it's refused.
 - Neither `save` nor `load` can panic or loop forever.
 
 **Building**
 - `build` fails with `TooLong` just when it's given over 2^30 strokes.
 
-**Ringing**
+**Ringing an invented method**
 - When `ring` succeeds, it gives as many rows as were asked for, starting with rounds. No row repeats, and each is the one before it with some pairs of neighbors swapped, so no bell moves more than one place.
-- The same holds for the strokes of a touch from `ring_invented`.
+- The same holds for the strokes of a touch from `ring_invented`. It's only tested that the rows follow the method, and that the touch lists the leads and calls that were rung.
 
-**Ringing a composition.** These start from the changes and the calling as they were read. Reading them is only tested, except that a change which is accepted keeps just the places that it names, and swaps the rest in pairs.
-- The touch has exactly the rows that they say, and ends where it should. proofs/composition.stet says that in full. It has the calling's leads, and just those of its bobs and singles whose first changes are rung.
+**Ringing a composition.** These hold once the notation and the calling have been read. Reading that text is only tested, apart from the first rule here.
+- A change that's accepted keeps just the places that it names, and swaps the rest in pairs.
+- The touch has exactly the rows that its changes and calling say. It ends after its last lead, or as soon as rounds comes up in that lead. proofs/composition.stet says that in full.
+- It has the calling's leads, and just those of its bobs and singles whose first changes are rung.
 - It starts in rounds, no bell moves more than one place, and no row repeats, except that the last may be rounds.
 - A true touch is never called false. A `FalseTouch` has the first repeating row and the row that it repeats, and `TooLong` comes only if the rows pass 2^30 strokes.
 
-**Finding my place,** in any touch, made or loaded
+**Finding my place,** in any touch, made or loaded. These go by the leads and calls that the touch lists. That those were really rung is only proved for a composition.
 - `row_start`, `lead_start`, `call` and `locate` return none just when they're out of range or the strokes are bare. They can't panic.
-- Playing from `row_start` gives that row, and a lead starts at its number times the changes in a lead. At the start of a row, a lead or a call, `locate` gives place 0 and that row, lead or call.
+- Playing from `row_start` gives that row. If a lead has k changes, lead n starts at row n × k.
+- At the start of a row, a lead or a call, `locate` gives place 0 and that row, lead or call.
 - At any stroke, `locate` gives its row and place, the last lead that has started, and the first call at or after it.
 - `came_round` is true just when there's more than one row and the last is rounds.
 
