@@ -21,6 +21,6 @@ All of it ran through a program that imports the package, and was compared with 
 - **Finding rows:** those that are there, missing, across two rows, or written with control characters or non-ASCII text. Also in 2,000 hand-made touches with repeated rows and deep rules.
 - **Building:** 122,000 inputs with runs, ties, repeated passages and up to 256 different bells. For 20,000 I recounted the pairs at every rule.
 - **Files:** the Grandsire's, cut at each byte, with each byte changed to every other value, doubled, and with a byte added. All were refused.
-- **Times:** ten awkward sequences of a million strokes built in 0.21 s or less, and four million took about four times as long. 100,000 jumps took 0.35 s at most, even in loaded chains of a million rules.
+- **Times:** ten awkward sequences of a million strokes built in 0.21 s or less, and four million took about four times as long. On a million strokes, 100,000 jumps took 0.35 s at most, even in loaded chains of a million rules.
 - **The largest input:** an invented touch of exactly 2^30 strokes took 139 s and 13 GB to make. It reloaded, and 100,000 lookups by bells took 0.4 s. One more row gave `TooLong`, as did one more bare stroke. A single bell repeated takes twice the memory, so I only built that to 2^26 strokes.
 - README.md's two examples and the demo print what it says they do.
