@@ -33,6 +33,7 @@ pub type Damaged =
   | wrong_checksum
   | trailing_bytes(Int)
   | wrong_outline
+  | no_such_bell
 
 Damaged is Shown {
   fn text(self) -> Text {
@@ -47,6 +48,7 @@ Damaged is Shown {
       :wrong_checksum => "the checksum doesn't match"
       :trailing_bytes(at) => "there's more data after the grammar, at byte {at}"
       :wrong_outline => "the rows, leads and calls don't fit the number of strokes"
+      :no_such_bell => "the touch rings a bell that it doesn't have"
     }
   }
 }

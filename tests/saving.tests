@@ -228,3 +228,56 @@ test "in a false touch, the row that's found is the first that a plain search me
     expect touch.find_row(text) == first
   }
 }
+
+// ## A touch's own bells
+
+// A touch with one lead and no calls. `rules` has each rule's halves and its length.
+fn one_lead_file(bells: u64, rows: u64, top: [u64], rules: [u64] = []) -> List<u8> {
+  counts = [bells * rows, u64(rules.size / 3), u64(top.size)]
+  file(counts + rules + top + [4, bells, rows, rows, 1], 'T')
+}
+
+const strange_rows: List<u64> = [1, 2, 3, 4, 0, 200, 9, 9, 1, 2, 3, 4]
+
+test "a touch that rings a bell that it doesn't have is refused" {
+  expect peal.load(one_lead_file(4, 3, strange_rows)) fails :no_such_bell
+  expect peal.load(one_lead_file(4, 2, [1, 2, 3, 4, 2, 1, 4, 5])) fails :no_such_bell
+  expect peal.load(one_lead_file(4, 2, [1, 2, 3, 4, 2, 1, 4, 0])) fails :no_such_bell
+  expect peal.load(one_lead_file(4, 2, [1, 2, 3, 4, 2, 1, 256], [4, 9, 2])) fails :no_such_bell
+  expect peal.load(
+    one_lead_file(16, 1, List.filled_by(15, i => u64(i + 1)) + [17])
+  ) fails :no_such_bell
+  expect "{peal.Damaged.no_such_bell}" == "the touch rings a bell that it doesn't have"
+}
+
+test "any other fault in a file is reported ahead of a bell that it doesn't have" {
+  var saved = one_lead_file(4, 3, strange_rows)
+  for size in 0..saved.size { expect peal.load(saved[..size]) fails :truncated }
+  expect peal.load(saved + [0]) fails :trailing_bytes(_)
+  expect peal.load(file([12, 0, 12] + strange_rows + [4, 4, 3, 1, 9], 'T')) fails :wrong_outline
+  expect peal.load(one_lead_file(4, 2, strange_rows)) fails :wrong_total
+  saved[saved.size - 1] ^= 1
+  expect peal.load(saved) fails :wrong_checksum
+}
+
+test "a bell may ring twice in a row, and unplayed rules and bare strokes may have any byte" {
+  expect peal.load(one_lead_file(4, 2, [1, 2, 3, 4, 4, 4, 1, 1])).strokes(4, 4) == [4, 4, 1, 1]
+  unplayed = peal.load(one_lead_file(4, 2, [1, 2, 3, 4, 2, 1, 4, 3], [200, 9, 2]))
+  expect unplayed.strokes(0, 8) == [1, 2, 3, 4, 2, 1, 4, 3]
+  strokes = strange_rows.map(bell => u8(bell))
+  expect peal.load(peal.build(strokes).save()).strokes(0, 12) == strokes
+}
+
+// Rounds on 8 bells, doubled to 2^62 strokes, and then 1 3 5 7 2 4 6 and one more.
+fn vast_touch_file(last: u64) -> List<u8> {
+  var rules: List<u64> = [1, 2, 2]
+  for bell in 3..=8 { rules.extend([u64(253 + bell), u64(bell), u64(bell)]) }
+  for i in 0..59 { rules.extend([u64(262 + i), u64(262 + i), u64(16) << i]) }
+  one_lead_file(8, (1 << 59) + 1, [321, 1, 3, 5, 7, 2, 4, 6, last], rules)
+}
+
+test "a vast touch's bells are checked without unpacking it" {
+  expect peal.load(vast_touch_file(9)) fails :no_such_bell
+  touch = peal.load(vast_touch_file(8))
+  expect touch.find_row("13572468") == peal.FoundRow { row: 1 << 59, position: 1 << 62 }
+}
