@@ -65,7 +65,7 @@ fn row_hash(row: [u8]) -> Int { Int(fnv.hash_64(row) >> 2) }
 
 // Makes bare strokes into a touch.
 fn Grammar.set_outline(edit self, take outline: Outline) {
-  proved require @size == outline.rows * outline.bells
+  proved require @size == outline.rows * outline.bells, are_bells(@sequence(), outline.bells)
   claim @outline == outline and @size == old @size
   claim identical(@symbols, old @symbols) and identical(@top, old @top)
 

@@ -32,3 +32,8 @@ pub spec fn stacked(halves: [Symbol], stack: [Symbol]) -> [u8] {
   last = stack.last() else return []
   expansion(halves, last) + stacked(halves, stack[..stack.size - 1])
 }
+
+// Whether each stroke is one of the bells from 1 up to `bells`.
+pub spec fn are_bells(strokes: [u8], bells: Int) -> Bool {
+  every stroke in strokes { 1 <= stroke <= bells }
+}

@@ -8,7 +8,7 @@ pub module
 part playing, saving, touches, finding, laws, proofs/playing, proofs/saving, proofs/finding
 
 import ./balancing { unpacked }
-import ./meaning { expansion, left_of, right_of, stacked, strokes_of }
+import ./meaning { are_bells, expansion, left_of, right_of, stacked, strokes_of }
 import ./outlines { Mark, Outline }
 import ./packed { Packed }
 import ./pairing
@@ -36,6 +36,10 @@ pub type Grammar {
       == strokes_of(@symbols.halves.items(), @top.items())
   }
   claim if @outline is some(outline) { @size == outline.rows * outline.bells }
+  // Every stroke of a touch is one of its own bells.
+  claim if @outline is some(outline) {
+    are_bells(strokes_of(@symbols.halves.items(), @top.items()), outline.bells)
+  }
   claim if @outline is some(outline) {
     strokes = strokes_of(@symbols.halves.items(), @top.items())
     @row_index.sorted((a, b) => a < b) and indexes(@row_index, strokes, outline.bells, outline.rows)

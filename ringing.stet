@@ -7,6 +7,7 @@ pub module
 part proofs/ringing
 
 import random { Rng }
+import ./meaning { are_bells }
 
 // Fewer than four leaves no room for a call, and the largest rings in towers have 16.
 pub const min_bells = 4

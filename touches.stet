@@ -43,6 +43,8 @@ fn touch_of(given: Composition) -> Grammar fails FalseTouch | TooLong {
   Composition { bells, lead, bob, single, calling } = given
   var grammar = build(given.ring(max_strokes))
   rows = grammar.size / bells
+  proof composition.sounds_true(given, grammar.sequence())
+  proof ringing.has_own_bells(grammar.sequence(), bells, rows)
   grammar.set_outline(Outline.of(bells, rows, calling, lead.size, bob.size, single.size))
   grammar
 }
@@ -60,6 +62,7 @@ pub fn ring_invented(method: Method, rows: Size, seed: Int) -> Grammar fails Too
   // One row over the limit is enough for `build` to refuse, and many more might not fit in memory.
   (strokes, calling) = method.ring_and_call(min(rows, max_strokes / method.bells + 1), seed)
   var grammar = build(strokes)
+  proof ringing.has_own_bells(strokes, method.bells, rows)
   grammar.set_outline(
     Outline.of(method.bells, rows, calling, 2 * method.bells, bob_size: 1, single_size: 1)
   )

@@ -322,3 +322,30 @@ proof fn rows_are_true(all: [u8], strokes: [u8], method: Method, heads: [Row], r
     row_follows(method, heads, row)
   }
 }
+
+// Changes only move bells about, so rows that follow from rounds have no others.
+internal proof fn has_own_bells(strokes: [u8], bells: BellCount, rows: Int) {
+  require strokes.size == rows * bells, rows <= 0 or row_in(strokes, bells, 0) == rounds[..bells]
+  require every row in 1..rows {
+    can_follow(row_in(strokes, bells, row - 1), row_in(strokes, bells, row))
+  }
+
+  claim are_bells(strokes, bells)
+
+  prove every at in 0..strokes.size { 1 <= strokes[at] <= bells } by {
+    row_has_own_bells(strokes, bells, at / bells)
+    prove strokes[at] == row_in(strokes, bells, at / bells)[at % bells]
+  }
+}
+
+proof fn row_has_own_bells(strokes: [u8], bells: BellCount, last: Int) {
+  require last >= 0, row_in(strokes, bells, 0) == rounds[..bells]
+  require every row in 1..last + 1 {
+    can_follow(row_in(strokes, bells, row - 1), row_in(strokes, bells, row))
+  }
+
+  decreases last
+  claim are_bells(row_in(strokes, bells, last), bells)
+
+  if last > 0 { row_has_own_bells(strokes, bells, last - 1) }
+}

@@ -281,3 +281,34 @@ test "a vast touch's bells are checked without unpacking it" {
   touch = peal.load(vast_touch_file(8))
   expect touch.find_row("13572468") == peal.FoundRow { row: 1 << 59, position: 1 << 62 }
 }
+
+// A strange bell may be on top, at any depth in a rule, or in a rule that's never played.
+test "a hand-made touch loads just when it only plays its own bells" (seed: Int) {
+  var rng = random.new(seed)
+  bells = each(4..=16)
+  var played = List.filled_by(256, bell => [u8(bell)].list()), rules = List<u64>()
+  var symbols = List.filled_by(bells, place => place + 1)
+  symbols.push([0, bells + 1, 17, 255, rng.below(256)][rng.below(5)])
+  for _ in 0..rng.below(12) {
+    (left, right) = (try rng.choice(symbols), try rng.choice(symbols.last_items(3)))
+    halves = if rng.chance(0.5) { [left, right] } else { [right, left] }
+    symbols.push(played.size)
+    played.push(played[halves[0]] + played[halves[1]])
+    rules.extend([u64(halves[0]), u64(halves[1]), u64(played[played.size - 1].size)])
+  }
+
+  var top = List<u64>(), strokes = List<u8>()
+  drawn = List.filled_by(rng.below(6), _ => symbols[rng.below(symbols.size)])
+  while top.size < drawn.size or strokes.size % bells != 0 {
+    symbol = drawn.get(top.size) else bells
+    top.push(u64(symbol))
+    strokes.extend(played[symbol])
+  }
+
+  saved = one_lead_file(u64(bells), u64(strokes.size / bells), top, rules)
+  if strokes.all(bell => 1 <= bell <= bells) {
+    expect peal.load(saved).strokes(0, strokes.size) == strokes
+  } else {
+    expect peal.load(saved) fails :no_such_bell
+  }
+}
