@@ -12,9 +12,10 @@
 6. Invented ringing never repeats a row, and no bell moves more than one place from one row to the next.
 7. A touch is exactly what its notation and calling say. No bell moves more than one place, and no row repeats, except closing rounds. A true one is never called false.
 8. Jumping to a row, lead or call lands on its first stroke without unpacking what comes before, and asking where I am there agrees. On a million strokes, making a touch takes close to linear time, and 100,000 lookups, each with a jump, take a second at most.
-9. A saved touch loads with the same strokes, rows, leads and calls. Its file is refused if those don't fit its number of strokes. Old files still load, and bare grammars save the same bytes.
+9. A saved touch loads with the same strokes, rows, leads and calls. Its file is refused if those don't fit its number of strokes. Every file that the package saved from its own building or ringing still loads, and bare grammars save the same bytes.
 10. If a row is found by its bells, playing from its position gives exactly those bells, and asking where I am there gives that row and place 0.
 11. A row that a touch has is always found by its bells, whether the touch was composed, invented or loaded, even from an older file. Only a whole row counts, and I get the first that matches.
+12. Every stroke of a touch, whether composed, invented or loaded, is one of its own bells.
 
 ## Other rules
 - "No full expansion in memory" means that nothing is unpacked. A grammar needn't be smaller than its strokes.
@@ -32,5 +33,5 @@
 - A change in which every place stays is good notation. It repeats a row, so it's false unless that row is closing rounds.
 - A call counts even if its changes are the same as those that it replaces.
 - A touch that's too long and has another fault gets the refusal that ringing meets first. Ringing stops at the first row that passes the limit, and `TooLong` counts the strokes to there.
-- Loading doesn't check that a touch is true. A file that was made by hand loads if its checksum is right and its rows, leads and calls fit its number of strokes, whatever those strokes are.
-- A touch's bells are 1 up to its number of bells. So if a hand-made file has a row with any other bell, or with one twice, asking for that is still a bad row.
+- Loading doesn't check that a touch is true. A file that was made by hand loads if its checksum is right, its rows, leads and calls fit its number of strokes, and it only plays its own bells.
+- If a hand-made touch has a row with a bell twice, asking for that is still a bad row.

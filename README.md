@@ -71,6 +71,8 @@ fn main() {
 | `touch.locate(position)` | Returns a stroke's `lead`, `row` and `place`, and `next_call`, the number of the first call at or after it, if any. A calling's final row is in its last lead. |
 | `touch.find_row(text)` | Returns the number, `row`, and the `position` of the first whole row with those bells, or none if it's never rung. It fails with `BadRow` unless the text has each of the touch's bells just once, and nothing else. |
 
+Every stroke of a touch is from 1 up to its `bell_count()`. If a touch's file would play any other bell, and has no other fault, `load` refuses it as `no_such_bell`. A rule that's never played doesn't count.
+
 Each of a touch's methods returns none if it's asked for something out of range, or on a grammar of bare strokes.
 
 A row is written with a symbol for each bell, from `1234567890ETABCD`. Case matters, and spaces aren't allowed. In the Cambridge above, `touch.find_row("15623478")` gives row 448 at position 3,584, and rounds is row 0. On bare strokes the answer is none, whatever the text.
@@ -126,10 +128,13 @@ A grammar's *sequence* is all the strokes that it stands for (meaning.stet). Tha
 
 **Saving and loading**
 - A saved grammar always loads, and as the same sequence. A touch has the same bells, rows, leads and calls, and bare strokes still have none.
-- `load` accepts a file just when it's in the saved format, its counts and checksum are right, each rule uses only bells and earlier rules, and all the lengths add up. A touch's rows, leads and calls also have to fit its number of strokes. format.stet says that in full.
-- A loaded grammar has just what its file states. Loading doesn't check the ringing, so a hand-made touch may repeat rows, ring bells that it doesn't have, or list calls that aren't rung.
+- `load` accepts a file just when it's in the saved format, its counts and checksum are right, each rule uses only bells and earlier rules, and all the lengths add up. A touch's rows, leads and calls also have to fit its number of strokes, and it has to play only its own bells. format.stet says that in full.
+- A loaded grammar has just what its file states. Loading doesn't check the ringing, so a hand-made touch may repeat rows, have a row with a bell twice, or list calls that aren't rung.
 - If you cut a good file short anywhere, it's refused.
 - Neither `save` nor `load` can panic or loop forever.
+
+**A touch's bells**
+- Every stroke of a touch, whether it was composed, invented or loaded, is from 1 up to its number of bells.
 
 **Building**
 - `build` fails with `TooLong` just when it's given over 2^30 strokes.

@@ -93,12 +93,32 @@ pub spec fn top_end(numbers: [Int]) -> Int {
   rule_at(first_rule + nth(numbers, 1)) + nth(numbers, 2)
 }
 
+// Whether a symbol only plays the bells from 1 up to `bells`.
+pub spec fn is_within(numbers: [Int], symbol: Int, bells: Int) -> Bool {
+  decreases max(symbol, 0)
+
+  if symbol < first_rule { return 1 <= symbol <= bells }
+  (left, right) = (nth(numbers, rule_at(symbol)), nth(numbers, rule_at(symbol) + 1))
+  left < symbol
+    and right < symbol
+    and is_within(numbers, left, bells)
+    and is_within(numbers, right, bells)
+}
+
+// Whether each top-level symbol does. A rule that's never played makes no difference.
+pub spec fn is_top_within(numbers: [Int], bells: Int) -> Bool {
+  every index in rule_at(first_rule + nth(numbers, 1))..numbers.size {
+    is_within(numbers, nth(numbers, index), bells)
+  }
+}
+
 pub spec fn is_sound_touch(numbers: [Int]) -> Bool {
   end = top_end(numbers)
   0 <= end < numbers.size
     and is_sound(numbers[..end])
     and numbers[end] == numbers[end + 1..].size
     and is_sound_outline(numbers[end + 1..], numbers[0])
+    and is_top_within(numbers[..end], nth(numbers, end + 1))
 }
 
 // Whether a file is a saved grammar, of either kind.

@@ -17,7 +17,8 @@ import crc
 import leb128
 import ./format {
   header, is_saved, is_sound, is_sound_call, is_sound_outline, is_sound_rule, is_sound_touch,
-  is_touch, is_whole, nth, numbers_of, rule_at, stated_length, top_end, touch_header,
+  is_top_within, is_touch, is_whole, is_within, nth, numbers_of, rule_at, stated_length, top_end,
+  touch_header,
 }
 import ./varints { encodings, group_size, is_start, numbers_in }
 
@@ -229,21 +230,54 @@ fn load_any(bytes: [u8]) -> Grammar fails Damaged {
   proof stated_total(numbers, rules, top, size)
   var grammar = Grammar.assemble(rules, top, size) else fail :wrong_total
   proof made_as_stated(grammar, numbers, rules, top)
-  if has_outline { grammar.set_outline(read_outline(bytes, edit at, size)) }
+  outline = if has_outline { some(read_outline(bytes, edit at, size)) } else { none }
 
   proof numbers_come_first(bytes, at)
-  prove grammar.numbers() == numbers_in(bytes, header.size, at)
-  proof numbers_are_sound(grammar)
   proof if is_good { varints.more_numbers(bytes, header.size, at, bytes.size - 4) }
 
   prove if is_good { at == bytes.size - 4 }
 
-  // Lengths can't show that one bell has become another. This comes last so that the faults above
-  // are reported by name.
+  // Lengths can't show that one bell has become another. This comes after the faults above, so that
+  // they're reported by name.
   checksum = bytes.le32(at) else fail :truncated
   if checksum != crc.crc32(0, bytes[..at]) { fail :wrong_checksum }
   if at + 4 < bytes.size { fail :trailing_bytes(at + 4) }
+
+  // A strange bell is only blamed once it's known not to be damage on the way.
+  if take outline is some(touch) {
+    proof top_is_within(grammar, touch.bells)
+    if not grammar.rings_only(touch.bells) { fail :no_such_bell }
+    grammar.set_outline(touch)
+  }
+
+  prove grammar.numbers() == numbers_in(bytes, header.size, at)
+  proof numbers_are_sound(grammar)
   grammar
+}
+
+// Whether every stroke is from 1 up to `bells`. It looks at each rule once, and unpacks none.
+fn Grammar.rings_only(self, bells: BellCount) -> Bool {
+  spec halves = @symbols.halves.items()
+
+  claim result == are_bells(@sequence(), bells)
+
+  var fits = List.filled_by(first_rule, bell => 1 <= bell <= bells)
+  for rule in first_rule..@symbols.words.size {
+    invariant fits.size == rule and every symbol in 0..rule {
+      fits[symbol] == are_bells(expansion(halves, Symbol(symbol)), bells)
+    }
+
+    (left, right) = @symbols.halves_of(Symbol(rule))
+    proof bells_of_rule(@symbols, Symbol(rule), bells)
+    fits.push(fits[left] and fits[right])
+  }
+
+  proof bells_of_symbols(halves, @top.items(), bells)
+  for index in 0..@top.size() {
+    if not fits[@top.get(index)] { return false }
+  }
+
+  true
 }
 
 fn read_rules(bytes: [u8], edit at: Int, symbol_count: Int) -> Rules fails Damaged {

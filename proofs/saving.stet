@@ -111,6 +111,76 @@ proof fn numbers_fix_sequence(one: Grammar, other: Grammar) {
   }
 }
 
+// ## A touch's bells
+
+proof fn bells_of_both(one: [u8], other: [u8], bells: Int) {
+  claim are_bells(one + other, bells) == (are_bells(one, bells) and are_bells(other, bells))
+
+  prove every at in 0..one.size { (one + other)[at] == one[at] }
+  prove every at in 0..other.size { (one + other)[one.size + at] == other[at] }
+}
+
+proof fn bells_of_rule(symbols: Spellings, rule: Symbol, bells: Int) {
+  spec halves = symbols.halves.items()
+  spec (left, right) =
+    (expansion(halves, left_of(halves, rule)), expansion(halves, right_of(halves, rule)))
+
+  require first_rule <= rule < symbols.words.size
+
+  claim are_bells(expansion(halves, rule), bells)
+    == (are_bells(left, bells) and are_bells(right, bells))
+
+  bells_of_both(left, right, bells)
+}
+
+proof fn bells_of_symbols(halves: [Symbol], symbols: [Symbol], bells: Int) {
+  decreases symbols.size
+  claim are_bells(strokes_of(halves, symbols), bells)
+    == every symbol in symbols { are_bells(expansion(halves, symbol), bells) }
+
+  if symbols.last() is some(last) {
+    earlier = symbols[..symbols.size - 1]
+    prove strokes_of(halves, symbols) == strokes_of(halves, earlier) + expansion(halves, last)
+    bells_of_symbols(halves, earlier, bells)
+    bells_of_both(strokes_of(halves, earlier), expansion(halves, last), bells)
+  }
+}
+
+proof fn symbol_is_within(grammar: Grammar, symbol: Symbol, bells: Int) {
+  spec halves = grammar.symbols.halves.items()
+
+  require symbol < grammar.symbols.words.size
+
+  decreases symbol
+
+  claim is_within(grammar.stroke_numbers(), symbol, bells)
+    == are_bells(expansion(halves, symbol), bells)
+
+  if symbol >= first_rule {
+    numbers_state_grammar(grammar)
+    bells_of_rule(grammar.symbols, symbol, bells)
+    symbol_is_within(grammar, left_of(halves, symbol), bells)
+    symbol_is_within(grammar, right_of(halves, symbol), bells)
+  }
+}
+
+proof fn top_is_within(grammar: Grammar, bells: Int) {
+  spec (numbers, halves, top) =
+    (grammar.stroke_numbers(), grammar.symbols.halves.items(), grammar.top.items())
+
+  claim is_top_within(numbers, bells) == are_bells(grammar.sequence(), bells)
+
+  numbers_state_grammar(grammar)
+  bells_of_symbols(halves, top, bells)
+  first = rule_at(grammar.symbols.words.size)
+  prove every index in 0..top.size {
+    is_within(numbers, nth(numbers, first + index), bells)
+      == are_bells(expansion(halves, top[index]), bells)
+  } by {
+    symbol_is_within(grammar, top[index], bells)
+  }
+}
+
 // ## Touches
 
 // Whether the numbers from `first` on start with a count, and that many that make a sound outline.
@@ -153,7 +223,10 @@ proof fn numbers_are_sound(grammar: Grammar) {
   claim if grammar.outline is none { is_sound(numbers) } else { is_sound_touch(numbers) }
 
   grammar_is_sound(grammar)
-  if grammar.outline is some(outline) { outline_is_sound(outline) }
+  if grammar.outline is some(outline) {
+    outline_is_sound(outline)
+    top_is_within(grammar, outline.bells)
+  }
 }
 
 proof fn numbers_fix_outline(one: Outline, other: Outline) {

@@ -231,10 +231,11 @@ test "in a false touch, the row that's found is the first that a plain search me
 
 // ## A touch's own bells
 
-// A touch with one lead and no calls. `rules` has each rule's halves and its length.
+// A touch with no calls, and one lead unless it has no rows. `rules` has each rule's halves and its
+// length.
 fn one_lead_file(bells: u64, rows: u64, top: [u64], rules: [u64] = []) -> List<u8> {
   counts = [bells * rows, u64(rules.size / 3), u64(top.size)]
-  file(counts + rules + top + [4, bells, rows, rows, 1], 'T')
+  file(counts + rules + top + [4, bells, rows, max(rows, 1), min(rows, 1)], 'T')
 }
 
 const strange_rows: List<u64> = [1, 2, 3, 4, 0, 200, 9, 9, 1, 2, 3, 4]
@@ -260,7 +261,7 @@ test "any other fault in a file is reported ahead of a bell that it doesn't have
   expect peal.load(saved) fails :wrong_checksum
 }
 
-test "a bell may ring twice in a row, and unplayed rules and bare strokes may have any byte" {
+test "a row may have a bell twice, and unplayed rules and bare strokes may have any byte" {
   expect peal.load(one_lead_file(4, 2, [1, 2, 3, 4, 4, 4, 1, 1])).strokes(4, 4) == [4, 4, 1, 1]
   unplayed = peal.load(one_lead_file(4, 2, [1, 2, 3, 4, 2, 1, 4, 3], [200, 9, 2]))
   expect unplayed.strokes(0, 8) == [1, 2, 3, 4, 2, 1, 4, 3]
