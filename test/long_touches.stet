@@ -3,10 +3,11 @@
 
 import crc
 import leb128
-import peal { Grammar }
+import peal { FoundRow, Grammar }
 import random
 import ../ringing { BellCount, Method }
 
+const symbols = "1234567890ETABCD"
 const lookups = 100_000
 
 // The lookups get a second on a million strokes, and a few tries in case the machine is busy.
@@ -47,6 +48,42 @@ fn main() {
 
   // Only a hand-made file can be this deep.
   measure("a loaded chain", strokes, () => peal.load(chained_file(strokes)))
+
+  measure_false_touches()
+}
+
+// In each of these, the row that's repeated has nearly the same FNV hash as the one that's sought.
+fn measure_false_touches() {
+  (common, last) = ("365B7AE802TD94C1", "TB857CADE3241960")
+  touch = peal.load(unruled_file(16, common.repeat(62_499) + last))
+  time_finding(touch, common, FoundRow { row: 0, position: 0 })
+  time_finding(touch, last, FoundRow { row: 62_499, position: 999_984 })
+  time_finding(peal.load(unruled_file(12, "9052T734E861".repeat(83_333))), "80962E5713T4", none)
+}
+
+fn time_finding(touch: Grammar, text: Str, expected: FoundRow?) {
+  for _ in 0..lookup_tries {
+    start = Clock.monotonic()
+    var done = 0
+    while done < lookups and Clock.monotonic() - start <= lookup_limit {
+      if touch.find_row(text) != expected { panic("the wrong row was found") }
+      done += 1
+    }
+
+    if done == lookups {
+      Console.print("{text} in a false touch: {(Clock.monotonic() - start).ms()} ms")
+      return
+    }
+  }
+
+  panic("slow lookups of {text}")
+}
+
+// A touch's file with no rules, one lead and no calls.
+fn unruled_file(row_size: Int, written: Str) -> List<u8> {
+  strokes = written.bytes.map(symbol => 1 + (symbols.find(symbol) else panic("it's a bell")))
+  rows = strokes.size / row_size
+  touch_file([strokes.size, 0, strokes.size] + strokes + [4, row_size, rows, rows, 1])
 }
 
 // A touch's file with a chain of rules that each add a stroke, and the other strokes on top. It has
@@ -61,7 +98,10 @@ fn chained_file(strokes: [u8]) -> List<u8> {
 
   rows = strokes.size / bells
   numbers += [chain] + strokes[chained + 1..].map(bell => Int(bell))
-  numbers += [6, bells, rows, rows, 1, 0, 0]
+  touch_file(numbers + [6, bells, rows, rows, 1, 0, 0])
+}
+
+fn touch_file(numbers: [Int]) -> List<u8> {
   var bytes = copy "PEALT".bytes
   for number in numbers { leb128.put(edit bytes, u64(number)) }
   bytes.put_le32(crc.crc32(0, bytes))
@@ -146,7 +186,7 @@ fn look_up(touch: Grammar, lookup: Lookup, strokes: [u8], edit rng: random.Rng) 
     :bells => {
       position = try touch.row_start(rng.below(try touch.row_count()))
       row = strokes[position..].first_items(try touch.bell_count())
-      text = try row.map(bell => "1234567890ETABCD"[bell - 1]).into_text()
+      text = try row.map(bell => symbols[bell - 1]).into_text()
       if touch.find_row(text)?.position != position { panic("the wrong row was found") }
       position
     }
