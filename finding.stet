@@ -6,6 +6,7 @@
 
 part of peal
 
+import cost
 import fnv
 import ./notation
 import ./repeats { is_first }
@@ -40,6 +41,7 @@ pub fn Grammar.find_row(self, text: Str) -> FoundRow? fails BadRow {
 
   claim never panics
   claim terminates
+  claim cost.steps() <= 1000  // However long the touch is, and whatever its rows and rules are.
 
   outline = try @outline
   bells = outline.bells
