@@ -1,7 +1,7 @@
 # Notes
 
 ## Open questions about the spec
-- **Does finding a row by its bells have to be as quick as the other lookups?** The ticket gives no time, but calls it a lookup, so it's held to rule 8. That takes an index, which costs 8 bytes for each row, and some time whenever a touch is made or loaded. Without one, each lookup would play the touch from its start.
+None.
 
 ## Rules that must always hold
 1. Wherever I start playing, I hear exactly the strokes that the original has there, up to its end.
@@ -16,6 +16,7 @@
 10. If a row is found by its bells, playing from its position gives exactly those bells, and asking where I am there gives that row and place 0.
 11. A row that a touch has is always found by its bells, whether the touch was composed, invented or loaded, even from an older file. Only a whole row counts, and I get the first that matches.
 12. Every stroke of a touch, whether composed, invented or loaded, is one of its own bells.
+13. In any touch of up to a million strokes, however it was made, 100,000 lookups of rows by their bells take a second at most, whether or not the rows are there.
 
 ## Other rules
 - "No full expansion in memory" means that nothing is unpacked. A grammar needn't be smaller than its strokes.

@@ -105,15 +105,15 @@ A rule of up to 14 strokes holds them as well as its length, or of up to 7 if an
 | A million of nested passages | 1,984 | 0.08 s | 0.07 s |
 | 768,000 strokes in a loaded chain of rules | 167,567 | 0.17 s | 0.05 s |
 
-These are from a run of test/long_touches.stet on a busy machine, for the slowest of the touches that it rings, which has a lead to each change. Each lookup is followed by a jump that reads 24 strokes. A touch takes 16 bytes more than its grammar for each call, and 8 for each row.
+These are from a run of test/long_touches.stet on a busy machine, for the slowest of the touches that it rings, which has a lead to each change. Each lookup is followed by a jump that reads 24 strokes. A touch takes 16 bytes more than its grammar for each call, and 16 for each row.
 
 | Touch | Make | Save and load | 100,000 lookups by number | 100,000 by bells |
 |-|-:|-:|-:|-:|
-| 1 million strokes | 50 ms | 10 ms | 17 ms | 60 ms |
-| 4 million | 297 ms | 42 ms | 40 ms | 99 ms |
-| 16 million | 1,074 ms | 183 ms | 59 ms | 143 ms |
+| 1 million strokes | 67 ms | 13 ms | 24 ms | 59 ms |
+| 4 million | 336 ms | 56 ms | 59 ms | 126 ms |
+| 16 million | 1,479 ms | 265 ms | 105 ms | 164 ms |
 
-Those 8 bytes are an index of hashes for `find_row` (finding.stet). It's never saved, and is worked out whenever a touch is made or loaded, which takes about 2.5 ms for a million strokes, or half of a load. It passes over the rows that a rule repeats (repeats.stet), so even a vast hand-made touch loads in time and memory in proportion to its file. In one of nearly 2^63 strokes, a single `find_row` can take time in that proportion too.
+Those 16 bytes are an index for `find_row` (finding.stet). It has each row's bells, so a lookup is one binary search, however the touch was made. It's never saved, and is worked out whenever a touch is made or loaded, which is about half of a load. It passes over the rows that a rule repeats (repeats.stet), so even a vast hand-made touch is loaded or refused in time and memory in proportion to its file.
 
 ## What's proved
 A grammar's *sequence* is all the strokes that it stands for (meaning.stet). That those are the strokes which you gave to `build` is checked on every call, as the next section says. The first three groups hold for every grammar, whether it was built or loaded.
@@ -161,8 +161,9 @@ A grammar's *sequence* is all the strokes that it stands for (meaning.stet). Tha
 - If a row is found, playing from its position gives exactly the bells that were written, and `locate` there gives that row and place 0.
 - A well-written row that the touch has is always found, as the first whole row that matches. One that it lacks gives none.
 - `find_row` fails with `BadRow` just when the text isn't each of the touch's bells once. On bare strokes it always returns none. It can't panic or loop forever.
+- It takes 1,000 steps at most, however long the touch is. A step is about one pass of a loop, as Stet counts them.
 
-The proofs assume the claims of Stet's standard library, and that memory doesn't run out. They say nothing about time. laws.stet has the rules that take several calls, and proofs/ has the lemmas.
+The proofs assume the claims of Stet's standard library, and that memory doesn't run out. Apart from those steps, they say nothing about time. laws.stet has the rules that take several calls, and proofs/ has the lemmas.
 
 ## What's checked at run time
 - **That a built grammar's sequence is the original.** The search for rules isn't proved. Every `build` plays its grammar through, and panics if that differs from the strokes that it was given. The comparison is proved, so a grammar that `build` returns is never wrong.
@@ -180,4 +181,4 @@ The proofs assume the claims of Stet's standard library, and that memory doesn't
 - That a jump or a lookup unpacks nothing before it, on a peal of 2^62 strokes.
 - That a deep grammar gets a twin, and that the twin is shallow.
 - That a program which adds the package builds, even with extreme constants for positions (test/import.sh).
-- The times. test/million.stet fails if 100,000 jumps take over a second in each of five tries, in any grammar that it builds or loads, or if a million strokes take over 5 s to build. test/long_touches.stet does the same for 100,000 lookups with their jumps, and allows 3 s to make a touch.
+- The times. test/million.stet fails if 100,000 jumps take over a second in each of five tries, in any grammar that it builds or loads, or if a million strokes take over 5 s to build. test/long_touches.stet does the same for 100,000 lookups with their jumps, and for finding rows in false touches, and allows 3 s to make a touch.

@@ -1,13 +1,12 @@
 // Finding a row of a touch by its bells.
 //
-// A touch's index has an entry for each row that may be the first with its bells: the hash of those
-// bells, plus the row's number. The entries are sorted, so the rows to try come just after a hash,
-// earliest first. The bells themselves are only in the grammar, and are checked there.
+// A touch's index has an entry for each row that may be the first with its bells. An entry's key
+// spells those bells in full, and the entries are sorted by key and then by row. So one binary
+// search gives the answer, and no stroke is played.
 
 part of peal
 
 import cost
-import fnv
 import ./notation
 import ./repeats { is_first }
 
@@ -44,26 +43,26 @@ pub fn Grammar.find_row(self, text: Str) -> FoundRow? fails BadRow {
   claim cost.steps() <= 1000  // However long the touch is, and whatever its rows and rules are.
 
   outline = try @outline
-  bells = outline.bells
-  wanted = notation.parse_row(text, bells) else fail BadRow {}
-  hash = row_hash(wanted)
-  for at in @row_index.partition_point(entry => entry < hash)..@row_index.size {
-    invariant every tried in 0..at {
-      row_in(@sequence(), bells, @row_index[tried] - hash) != wanted
-    }
-
-    row = @row_index[at] - hash
-    proof none_before(@row_index, @sequence(), bells, wanted, at, min(row, outline.rows))
-    position = try @row_start(row)  // If this is past the last row, so are the rest.
-    if @strokes(position, bells) == wanted { return FoundRow { row, position } }
-  }
-
-  proof none_before(@row_index, @sequence(), bells, wanted, @row_index.size, outline.rows)
-  none
+  wanted = notation.parse_row(text, outline.bells) else fail BadRow {}
+  key = row_key(wanted)
+  at = @row_index.partition_point(entry => entry.key < key)
+  proof search_is_right(@row_index, @sequence(), outline.bells, outline.rows, wanted, at)
+  entry = try @row_index.get(at)
+  if entry.key != key { return none }
+  FoundRow { row: entry.row, position: entry.row * outline.bells }
 }
 
-// It has 62 bits, which leaves room to add any row's number.
-fn row_hash(row: [u8]) -> Int { Int(fnv.hash_64(row) >> 2) }
+data IndexEntry { key: Int, row: Int }
+
+// A row in four bits for each place, which are enough to tell a touch's bells apart.
+fn row_key(row: [u8]) -> Int {
+  proved require row.size <= ringing.max_bells
+  claim every place, bell in row { digit_at(u64.wrap(result), place) == bell & 15 }
+
+  var key: u64 = 0
+  for place, bell in row { key |= u64(bell & 15) << (4 * place) }
+  Int.wrap(key)
+}
 
 // Makes bare strokes into a touch.
 fn Grammar.set_outline(edit self, take outline: Outline) {
@@ -72,32 +71,33 @@ fn Grammar.set_outline(edit self, take outline: Outline) {
   claim identical(@symbols, old @symbols) and identical(@top, old @top)
 
   prove @sequence().size == @size
-  var index = List<Int>(), from = 0
+  var index = List<IndexEntry>(), from = 0
   for repeat in repeats.find(@symbols, @top, outline.bells) {
     @index_rows(outline.bells, from, repeat.from, edit index)
     from = repeat.to
   }
 
   @index_rows(outline.bells, from, outline.rows, edit index)
-  index.sort_by_int(entry => entry)
+  index.sort_by_int(entry => entry.key)  // It's stable, so a key's earliest row stays first.
   (@outline, @row_index) = (outline, index)
 }
 
 // Adds entries for the rows from..to. It reads a piece at a time, so that little is unpacked.
-fn Grammar.index_rows(self, bells: BellCount, from: Int, to: Int, edit index: List<Int>) {
-  proved require 0 <= from, to * bells <= @size, indexes(index, @sequence(), bells, from)
-  claim indexes(index, @sequence(), bells, to)
+fn Grammar.index_rows(self, bells: BellCount, from: Int, to: Int, edit index: List<IndexEntry>) {
+  proved require 0 <= from <= to, to * bells <= @size
+  proved require indexes(index, @sequence(), bells, from), rows_rise(index)
+  claim indexes(index, @sequence(), bells, to) and rows_rise(index)
 
   var row = from
   while row < to {
-    invariant 0 <= row and indexes(index, @sequence(), bells, row)
+    invariant 0 <= row <= to and indexes(index, @sequence(), bells, row) and rows_rise(index)
 
     count = min(to - row, 1024)
     piece = @strokes(row * bells, count * bells) else panic("a touch has whole rows")
     for at in 0..count {
-      invariant indexes(index, @sequence(), bells, row + at)
+      invariant indexes(index, @sequence(), bells, row + at) and rows_rise(index)
 
-      index.push(row_hash(piece[at * bells..(at + 1) * bells]) + row + at)
+      index.push(IndexEntry { key: row_key(piece[at * bells..(at + 1) * bells]), row: row + at })
     }
 
     row += count

@@ -23,8 +23,8 @@ pub type Grammar {
   pub readonly size: Int,  // The number of strokes.
   // If the rules are deep, shallow ones that are played in their place. They're never saved.
   twin: Box<Grammar>? = none,
-  outline: Outline? = none,   // Only a touch has one.
-  row_index: List<Int> = [],  // Finds a touch's rows by their bells. It's never saved.
+  outline: Outline? = none,          // Only a touch has one.
+  row_index: List<IndexEntry> = [],  // Finds a touch's rows by their bells. It's never saved.
 }
   claim every symbol in @top.items() { @symbols.can_play(symbol) }
   // The top level's lengths add up to the number of strokes.
@@ -42,7 +42,7 @@ pub type Grammar {
   }
   claim if @outline is some(outline) {
     strokes = strokes_of(@symbols.halves.items(), @top.items())
-    @row_index.sorted((a, b) => a < b) and indexes(@row_index, strokes, outline.bells, outline.rows)
+    is_in_order(@row_index) and indexes(@row_index, strokes, outline.bells, outline.rows)
   }
 
 // All the strokes that a grammar stands for.

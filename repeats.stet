@@ -24,6 +24,7 @@ pub fn find(symbols: Spellings, top: Packed, bells: BellCount) -> List<Repeat> {
   proved require strokes.size <= Int.max_value()
   proved require every symbol in top.items() { symbols.can_play(symbol) }
   claim every repeat in result { repeat.is_in(strokes, bells) }
+  claim every later in 1..result.size { result[later - 1].to <= result[later].from }
 
   // Each rule has a bit for each place that it has been entered at.
   var entered = List.filled(symbols.words.size, u16(0))
@@ -35,7 +36,8 @@ pub fn find(symbols: Spellings, top: Packed, bells: BellCount) -> List<Repeat> {
       == stacked(halves, pending) + strokes_of(halves, top.items()[next_top..])
     invariant entered.size == symbols.words.size
       and have_played(strokes, halves, entered, bells, at)
-    invariant every repeat in repeats { repeat.is_in(strokes, bells) }
+    invariant every repeat in repeats { repeat.is_in(strokes, bells) and repeat.to * bells <= at }
+    invariant every later in 1..repeats.size { repeats[later - 1].to <= repeats[later].from }
     decreases strokes.size - at
 
     var symbol = pending.pop() else {

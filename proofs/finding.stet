@@ -2,15 +2,40 @@
 
 part of peal
 
-spec fn entry_of(strokes: [u8], bells: BellCount, row: Int) -> Int {
-  row_hash(row_in(strokes, bells, row)) + row
+spec fn digit_at(key: u64, place: Int) -> u8 {
+  if 0 <= place < 16 { u8.wrap(key >> (4 * place)) & 15 } else { 0 }
 }
 
-// Whether there's an entry for each of the first `rows` rows, unless it's a repeat.
-spec fn indexes(index: [Int], strokes: [u8], bells: BellCount, rows: Int) -> Bool {
-  every row in 0..rows {
-    if is_first(strokes, bells, row) { index.has(entry_of(strokes, bells, row)) }
+spec fn key_at(strokes: [u8], bells: BellCount, row: Int) -> Int {
+  row_key(row_in(strokes, bells, row))
+}
+
+// Whether each entry is of one of the first `rows` rows, and each of those has an entry unless it's
+// a repeat.
+spec fn indexes(index: [IndexEntry], strokes: [u8], bells: BellCount, rows: Int) -> Bool {
+  (every entry in index {
+    0 <= entry.row < rows and entry.key == key_at(strokes, bells, entry.row)
+  })
+    and every row in 0..rows {
+      if is_first(strokes, bells, row) {
+        any entry in index { entry.row == row }
+      }
+    }
+}
+
+spec fn rows_rise(index: [IndexEntry]) -> Bool {
+  every later in 0..index.size {
+    every earlier in 0..later { index[earlier].row < index[later].row }
   }
+}
+
+spec fn is_in_order(index: [IndexEntry]) -> Bool {
+  index.sorted((a, b) => a.key < b.key or a.key == b.key and a.row < b.row)
+}
+
+proof fn key_fixes_row(one: [u8], other: [u8], bells: BellCount) {
+  require one.size == bells == other.size, are_bells(one, bells), are_bells(other, bells)
+  claim if row_key(one) == row_key(other) { one == other }
 }
 
 // If none of the first `rows` rows is the first with some bells, then none has them at all.
@@ -25,22 +50,31 @@ proof fn no_first_row(strokes: [u8], bells: BellCount, wanted: [u8], rows: Int) 
   if rows > 0 { no_first_row(strokes, bells, wanted, rows - 1) }
 }
 
-// Once the entries below `hash + rows` have been tried, the bells aren't in the first `rows` rows.
-proof fn none_before(
-  index: [Int],
+// The first entry with some bells' key is of the first row with those bells. If there's no such
+// entry, there's no such row.
+proof fn search_is_right(
+  index: [IndexEntry],
   strokes: [u8],
   bells: BellCount,
-  wanted: [u8],
-  tried: Int,
   rows: Int,
+  wanted: [u8],
+  at: Int,
 ) {
-  require wanted.size == bells, 0 <= tried <= index.size, indexes(index, strokes, bells, rows)
-  require every at in 0..tried {
-    row_in(strokes, bells, index[at] - row_hash(wanted)) != wanted
+  require strokes.size == rows * bells, are_bells(strokes, bells)
+  require indexes(index, strokes, bells, rows), is_in_order(index)
+  require wanted.size == bells, are_bells(wanted, bells), 0 <= at <= index.size
+  require every other, entry in index { (entry.key < row_key(wanted)) == (other < at) }
+  claim if at < index.size and index[at].key == row_key(wanted) {
+    row_in(strokes, bells, index[at].row) == wanted
+      and every row in 0..index[at].row { row_in(strokes, bells, row) != wanted }
+  } else {
+    every row in 0..rows { row_in(strokes, bells, row) != wanted }
   }
 
-  require every at in tried..index.size { index[at] >= row_hash(wanted) + rows }
-  claim every row in 0..rows { row_in(strokes, bells, row) != wanted }
-
-  no_first_row(strokes, bells, wanted, rows)
+  if at < index.size and index[at].key == row_key(wanted) {
+    key_fixes_row(row_in(strokes, bells, index[at].row), wanted, bells)
+    no_first_row(strokes, bells, wanted, index[at].row)
+  } else {
+    no_first_row(strokes, bells, wanted, rows)
+  }
 }
