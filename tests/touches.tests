@@ -161,6 +161,27 @@ test "a refusal says what's wrong" {
   expect refusal(lead, "1234", "q").starts_with("the calling ")
 }
 
+// The name of the input that's refused, for a number of bells as a ringer typed it.
+fn bad_input(bells: Int, lead: Str, calling: Str) -> Text? {
+  _ = peal.ring_composition(bells, lead, "x", "x", calling) catch peal.BadInput(input) {
+    return input.name
+  }
+
+  none
+}
+
+test "a number of bells outside 4 to 16 is refused, ahead of the other inputs" {
+  expect bad_input(each(3, 17, 0, -1), "x", "p") == "bells"
+  expect bad_input(3, "q", "") == "bells"
+}
+
+test "compositions are rung on as few as 4 bells, and as many as 16" {
+  sixteen = peal.ring_composition(16, "x", "x", "x", "p")
+  expect sixteen.row_count() == 2 and sixteen.size == 32
+  four = peal.ring_composition(4, "x14x14,12", "14", "1234", "ppp")
+  expect four.row_count() == 25 and four.came_round() == true
+}
+
 test "nothing is found far outside a touch" {
   touch = plain_bob("pb")
   outside = each(-1, Int.min_value(), 1 << 62, Int.max_value())
