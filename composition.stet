@@ -5,16 +5,17 @@ part proofs/composition
 import ./notation { are_changes }
 import ./peal { TooLong }
 import ./ringing {
-  BellCount, Call, Change, Row, can_follow, changed, is_change, max_bells, rounds, row_in, source,
-  sources,
+  BellCount, Call, Change, Row, can_follow, changed, is_change, max_bells, min_bells, rounds,
+  row_in, source, sources,
 }
 
 // The first input that's bad, in this order.
-pub type BadInput = lead | bob | single | calling
+pub type BadInput = bells | lead | bob | single | calling
 
 BadInput is Shown {
   fn text(self) -> Text {
     match self {
+      :bells => "the number of bells has to be from {min_bells} to {max_bells}"
       :lead => "the lead isn't place notation for that many bells"
       :bob | :single =>
         "the {@name} isn't place notation for that many bells, or is longer than the lead"
@@ -40,8 +41,10 @@ pub type Composition {
   claim are_changes(@lead, @bells) and are_changes(@bob, @bells) and are_changes(@single, @bells)
   claim @bob.size <= @lead.size and @single.size <= @lead.size and @calling.size >= 1
 
-pub fn parse(bells: BellCount, lead: Str, bob: Str, single: Str, calling: Str) -> Composition
+pub fn parse(bells: Int, lead: Str, bob: Str, single: Str, calling: Str) -> Composition
     fails BadInput {
+  claim never panics  // Whatever a ringer types is either read or refused.
+
   plain = notation.parse(lead, bells) else fail :lead
   Composition {
     bells,

@@ -18,8 +18,10 @@ pub data Location { lead: Int, row: Int, place: Int, next_call: Int? }
 
 // Rings a touch from rounds. `lead`, `bob` and `single` are in place notation, and `calling` has a
 // p, b or s for each lead.
-pub fn ring_composition(bells: BellCount, lead: Str, bob: Str, single: Str, calling: Str) -> Grammar
+pub fn ring_composition(bells: Int, lead: Str, bob: Str, single: Str, calling: Str) -> Grammar
     fails BadInput | FalseTouch | TooLong {
+  claim (fails BadInput(:bells)) == not (4 <= bells <= 16)
+
   touch_of(composition.parse(bells, lead, bob, single, calling))
 }
 

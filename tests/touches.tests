@@ -175,6 +175,17 @@ test "a number of bells outside 4 to 16 is refused, ahead of the other inputs" {
   expect bad_input(3, "q", "") == "bells"
 }
 
+test "any number of bells is either rung or refused" (bells: Int) {
+  expect bad_input(bells, "x", "p")
+    == if not 4 <= bells <= 16 {
+      some("bells")
+    } else if bells % 2 == 1 {
+      some("lead")
+    } else {
+      none
+    }
+}
+
 test "compositions are rung on as few as 4 bells, and as many as 16" {
   sixteen = peal.ring_composition(16, "x", "x", "x", "p")
   expect sixteen.row_count() == 2 and sixteen.size == 32
