@@ -30,6 +30,19 @@ A stroke is a bell's number, and can be any byte. Positions count from 0.
 | `ringing.Method.invent(bells, seed)` | Invents a method on 4 to 16 bells. `notation()` gives its place notation. |
 | `method.ring(rows, seed)` | Rings from rounds, with bobs and singles that keep any row from repeating. It fails with `TooManyRows` if it can't find that many. A peal of 5,040 rows needs 8 bells or more, and a million strokes need 9. |
 
+`Method.invent` needs 4 to 16 bells, and `ring` and `ring_invented` need a count of rows that isn't negative. Anything else ends the program, so check those two first if a ringer typed them:
+
+```stet
+// Returns none if the ringer should be asked again.
+fn invented(typed_bells: Int, typed_rows: Int) -> peal.Grammar? {
+  bells = ringing.BellCount.of(typed_bells) else return none
+  rows = Size.of(typed_rows) else return none
+  peal.ring_invented(ringing.Method.invent(bells, seed: 1), rows, seed: 1)
+}
+```
+
+`Size` stops at 2^56, so that check also turns away any larger count.
+
 A small file can stand for a vast peal, so look at `size` before you ask for all of one that you didn't build. A passage that doesn't fit in memory ends the program.
 
 ## Touches
@@ -62,7 +75,7 @@ fn main() {
 
 | Call | What it does |
 |-|-|
-| `peal.ring_composition(bells, lead, bob, single, calling)` | Makes a touch on 4 to 16 bells. It fails with a `BadInput` that names the first bad input, a `FalseTouch` with the first repeating `row` and the one that it `repeats`, or `TooLong`. |
+| `peal.ring_composition(bells, lead, bob, single, calling)` | Makes a touch on 4 to 16 bells. It fails with a `BadInput` that names the first bad input, which is `bells` for any other number of them, a `FalseTouch` with the first repeating `row` and the one that it `repeats`, or `TooLong`. |
 | `peal.ring_invented(method, rows, seed)` | Makes a touch of `method.ring(rows, seed)`, with the calls that it chose. It fails with `TooManyRows` or `TooLong`. |
 | `touch.bell_count()`, `row_count()`, `lead_count()`, `call_count()` | Count those. A call is a bob or a single whose first change is rung. |
 | `touch.came_round()` | Says whether it ends in rounds. One row alone hasn't come round. |
@@ -143,7 +156,10 @@ A grammar's *sequence* is all the strokes that it stands for (meaning.stet). Tha
 - When `ring` succeeds, it gives as many rows as were asked for, starting with rounds. No row repeats, and each is the one before it with some pairs of neighbors swapped, so no bell moves more than one place.
 - The same holds for the strokes of a touch from `ring_invented`. It's only tested that the rows follow the method, and that the touch lists the leads and calls that were rung.
 
-**Ringing a composition.** These hold once the notation and the calling have been read. Reading that text is only tested, apart from the first rule here.
+**Reading a composition**
+- No number of bells, notation or calling makes reading panic. A composition is refused for its `bells` just when they're outside 4 to 16, whatever the other four inputs are.
+
+**Ringing a composition.** These hold once the notation and the calling have been read. That the text is read rightly is only tested, apart from the first rule here.
 - A change that's accepted keeps just the places that it names, and swaps the rest in pairs.
 - The touch has exactly the rows that its changes and calling say. It ends after its last lead, or as soon as rounds comes up in that lead. proofs/composition.stet says that in full.
 - It has the calling's leads, and just those of its bobs and singles whose first changes are rung.
@@ -174,7 +190,7 @@ The proofs assume the claims of Stet's standard library, and that memory doesn't
 - Each rule replaces a commonest pair, ties go as NOTES.md says, and no pair repeats at the end. Short inputs are compared with plain versions that recount for every rule, and long ones with the simpler builder in plain_pairing.tests. On a million strokes, the script checks that no rule is used more than the one before it, and that no pair repeats.
 - Which `Damaged` a refused file gets, that a flipped bit is refused, and that an ordinary file of bare strokes takes the quick loader.
 - That a file from before touches loads, and that its strokes save as the same bytes. Likewise for a touch that was saved before `find_row`.
-- Reading notation and callings, and which `BadInput` a refusal gets. Every short text of notation, and every set of places, is compared with a plain version.
+- Reading notation and callings, and which of those texts a `BadInput` names. Every short text of notation, and every set of places, is compared with a plain version.
 - That an invented touch has the same strokes and failures as `ring`, and that its leads and calls are those that were rung.
 - That `rule_count` and `top_size` are right.
 - That the rows which are rung follow the method's `notation`, apart from bobs and singles, and are the same as a plain version's.

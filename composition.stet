@@ -45,12 +45,13 @@ pub fn parse(bells: Int, lead: Str, bob: Str, single: Str, calling: Str) -> Comp
     fails BadInput {
   claim never panics  // Whatever a ringer types is either read or refused.
 
-  plain = notation.parse(lead, bells) else fail :lead
+  count = BellCount.of(bells) else fail :bells
+  plain = notation.parse(lead, count) else fail :lead
   Composition {
-    bells,
+    bells: count,
     lead: plain,
-    bob: parse_call(bob, bells, plain.size) else fail :bob,
-    single: parse_call(single, bells, plain.size) else fail :single,
+    bob: parse_call(bob, count, plain.size) else fail :bob,
+    single: parse_call(single, count, plain.size) else fail :single,
     calling: parse_calling(calling) else fail :calling,
   }
 }

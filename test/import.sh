@@ -29,8 +29,8 @@ fn main() {
   _ = touch.find_row("1352") catch peal.BadRow(_) { Console.print("bad row") }
   read_outside(touch)
   read_outside(peal.ring_invented(ringing.Method.invent(bells: 8, seed: 1), rows: 17, seed: 1))
-  for calling in ["q", "pppppp"] {
-    _ = peal.ring_composition(6, "x16x16x16,12", "14", "1234", calling) catch e {
+  for (bells, calling) in [(3, "q"), (6, "q"), (6, "pppppp")] {
+    _ = peal.ring_composition(bells, "x16x16x16,12", "14", "1234", calling) catch e {
       match e {
         peal.BadInput(input) => Console.print("bad {input.name}")
         peal.FalseTouch(fault) => Console.print("{fault.row} repeats {fault.repeats}")
@@ -38,6 +38,16 @@ fn main() {
       }
     }
   }
+
+  for (bells, rows) in [(3, 10), (17, 10), (8, -1), (8, 10)] {
+    Console.print(if invented(bells, rows) is some(made) { "{made.size}" } else { "ask again" })
+  }
+}
+
+fn invented(typed_bells: Int, typed_rows: Int) -> peal.Grammar? {
+  bells = ringing.BellCount.of(typed_bells) else return none
+  rows = Size.of(typed_rows) else return none
+  peal.ring_invented(ringing.Method.invent(bells, seed: 1), rows, seed: 1)
 }
 END
 
@@ -60,5 +70,10 @@ test "$heard" = "[1, 6, 4, 3, 7, 2, 5, 8]
 single in lead 5 at 290
 row 70 at 350
 bad row
+bad bells
 bad calling
-60 repeats 0"
+60 repeats 0
+ask again
+ask again
+ask again
+80"

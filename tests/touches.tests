@@ -173,6 +173,7 @@ fn bad_input(bells: Int, lead: Str, calling: Str) -> Text? {
 test "a number of bells outside 4 to 16 is refused, ahead of the other inputs" {
   expect bad_input(each(3, 17, 0, -1), "x", "p") == "bells"
   expect bad_input(3, "q", "") == "bells"
+  expect "{peal.BadInput.bells}" == "the number of bells has to be from 4 to 16"
 }
 
 test "any number of bells is either rung or refused" (bells: Int) {
