@@ -111,7 +111,7 @@ fn Method.places_made(self, change: Change) -> Text {
 
 // Returns the strokes of `rows` different rows, starting with rounds. The seed chooses the calls.
 pub fn Method.ring(self, rows: Size, seed: Int) -> List<u8> fails TooManyRows {
-  claim if succeeds { result.size == rows * @bells }
+  claim if succeeds { result.size == rows * @bells and result.size <= 1 << 30 }
 
   // No row repeats.
   claim if succeeds {
@@ -209,6 +209,9 @@ fn Method.lead_orders(self) -> List<Order> {
 simd fn Method.compose(self, to_end: Order, leads: Int, seed: Int) -> (List<Row>, List<Call>)
     fails TooManyRows {
   proved require is_order(to_end, @changes, 2 * @bells - 1)
+
+  // The search takes memory for each lead, so it never goes beyond the one that passes the limit.
+  proved require (leads - 1) * 2 * @bells * @bells <= 1 << 30
   claim if succeeds {
     result.1.size == result.0.size >= leads and @is_composition(result.0)
   }
