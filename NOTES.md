@@ -27,12 +27,12 @@ None.
 - A saved number that's padded with zero digits is accepted, up to ten bytes.
 - Bytes after the end of a saved grammar are refused.
 - Invented ringing starts in rounds and stops after the rows that were asked for, so it never comes round.
-- The search for calls tries each lead once, so `ring` may fail before every possible row is used, even on seven bells. On 6 to 9 bells it typically reaches two thirds of them or more. It searches before it refuses, even if the count is impossible.
+- The search for calls tries each lead once, so `ring` may fail before every possible row is used, even on seven bells. On 6 to 9 bells it typically reaches two thirds of them or more. It searches before it refuses, even if the count is impossible, but only as far as the first row that passes 2^30 strokes.
 - An invented touch has each lead that it has a row of, so its final row may start a lead. A calling's final row never does.
 - A bob or a single may be written with a comma, as a lead may. Its length is counted once that's written out.
 - Case matters in notation and in a calling, and a tab or a line break isn't a space.
 - A change in which every place stays is good notation. It repeats a row, so it's false unless that row is closing rounds.
 - A call counts even if its changes are the same as those that it replaces.
-- A touch that's too long and has another fault gets the refusal that ringing meets first. Ringing stops at the first row that passes the limit, and `TooLong` counts the strokes to there.
+- A touch or bare ringing that's too long and has another fault gets the refusal that ringing meets first. Ringing stops at the first row that passes the limit, and `TooLong` counts the strokes to there.
 - Loading doesn't check that a touch is true. A file that was made by hand loads if its checksum is right, its rows, leads and calls fit its number of strokes, and it only plays its own bells.
 - If a hand-made touch has a row with a bell twice, asking for that is still a bad row.

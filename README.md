@@ -28,7 +28,7 @@ A stroke is a bell's number, and can be any byte. Positions count from 0.
 | `grammar.size`, `rule_count()`, `top_size()` | Count the strokes, the rules and the top-level symbols. |
 | `grammar.save()`, `peal.load(bytes)` | Convert to bytes and back, whether it's a touch or bare strokes. `load` fails with a `Damaged` that says what's wrong. The format is in saving.stet. |
 | `ringing.Method.invent(bells, seed)` | Invents a method on 4 to 16 bells. `notation()` gives its place notation. |
-| `method.ring(rows, seed)` | Rings from rounds, with bobs and singles that keep any row from repeating. It fails with `TooManyRows` if it can't find that many. A peal of 5,040 rows needs 8 bells or more, and a million strokes need 9. |
+| `method.ring(rows, seed)` | Rings from rounds, with bobs and singles that keep any row from repeating. It fails with `TooManyRows` if it can't find that many, or with `peal.TooLong` once it has found a row that passes 2^30 strokes. A peal of 5,040 rows needs 8 bells or more, and a million strokes need 9. |
 
 `Method.invent` needs 4 to 16 bells, and `ring` and `ring_invented` need a count of rows that isn't negative. Anything else ends the program, so check those two first if a ringer typed them:
 
@@ -76,7 +76,7 @@ fn main() {
 | Call | What it does |
 |-|-|
 | `peal.ring_composition(bells, lead, bob, single, calling)` | Makes a touch on 4 to 16 bells. It fails with a `BadInput` that names the first bad input, which is `bells` for any other number of them, a `FalseTouch` with the first repeating `row` and the one that it `repeats`, or `TooLong`. |
-| `peal.ring_invented(method, rows, seed)` | Makes a touch of `method.ring(rows, seed)`, with the calls that it chose. It fails with `TooManyRows` or `TooLong`. |
+| `peal.ring_invented(method, rows, seed)` | Makes a touch of `method.ring(rows, seed)`, with the calls that it chose. It fails with `TooManyRows` or `TooLong`, just as `ring` does. |
 | `touch.bell_count()`, `row_count()`, `lead_count()`, `call_count()` | Count those. A call is a bob or a single whose first change is rung. |
 | `touch.came_round()` | Says whether it ends in rounds. One row alone hasn't come round. |
 | `touch.row_start(n)`, `lead_start(n)` | Return the position of a row's or a lead's first stroke. |
@@ -154,7 +154,9 @@ A grammar's *sequence* is all the strokes that it stands for (meaning.stet). Tha
 
 **Ringing an invented method**
 - When `ring` succeeds, it gives as many rows as were asked for, starting with rounds. No row repeats, and each is the one before it with some pairs of neighbors swapped, so no bell moves more than one place.
-- The same holds for the strokes of a touch from `ring_invented`. It's only tested that the rows follow the method, and that the touch lists the leads and calls that were rung.
+- `ring` never gives over 2^30 strokes. It fails with `TooLong` only if more were asked for, and that counts the strokes to the end of the first row that passes the limit.
+- `ring` is refused just when `ring_invented` is, with the same refusal and the same number in it.
+- The strokes of a touch from `ring_invented` are true ringing in the same way. It's only tested that the rows follow the method, and that the touch lists the leads and calls that were rung.
 
 **Reading a composition**
 - No number of bells, notation or calling makes reading panic. A composition is refused for its `bells` just when they're outside 4 to 16, whatever the other four inputs are.
@@ -191,10 +193,11 @@ The proofs assume the claims of Stet's standard library, and that memory doesn't
 - Which `Damaged` a refused file gets, that a flipped bit is refused, and that an ordinary file of bare strokes takes the quick loader.
 - That a file from before touches loads, and that its strokes save as the same bytes. Likewise for a touch that was saved before `find_row`.
 - Reading notation and callings, and which of those texts a `BadInput` names. Every short text of notation, and every set of places, is compared with a plain version.
-- That an invented touch has the same strokes and failures as `ring`, and that its leads and calls are those that were rung.
+- That an invented touch has the same strokes as `ring`, and that its leads and calls are those that were rung.
 - That `rule_count` and `top_size` are right.
 - That the rows which are rung follow the method's `notation`, apart from bobs and singles, and are the same as a plain version's.
 - That a jump or a lookup unpacks nothing before it, on a peal of 2^62 strokes.
 - That a deep grammar gets a twin, and that the twin is shallow.
 - That a program which adds the package builds, even with extreme constants for positions (test/import.sh).
+- That `ring` gives the same 2^30 strokes as it did before it had a limit, and which refusal a far larger count gets (test/limits.stet).
 - The times. test/million.stet fails if 100,000 jumps take over a second in each of five tries, in any grammar that it builds or loads, or if a million strokes take over 5 s to build. test/long_touches.stet does the same for 100,000 lookups with their jumps, and for finding rows in false touches, and allows 3 s to make a touch.

@@ -35,6 +35,18 @@ pub proof fn cut_file_is_refused(file: [u8], size: Size) {
   }
 }
 
+// Bare strokes are refused just when their touch is, and in the same way.
+pub proof fn ringing_is_refused_alike(method: Method, rows: Size, seed: Int) {
+  claim if ring_invented(method, rows, seed) fails _ { method.ring(rows, seed) fails _ }
+  claim if method.ring(rows, seed) fails TooLong(bare) {
+    ring_invented(method, rows, seed) fails TooLong(touch) and touch == bare
+  }
+
+  claim if method.ring(rows, seed) fails TooManyRows(bare) {
+    ring_invented(method, rows, seed) fails TooManyRows(touch) and touch == bare
+  }
+}
+
 // A jump to a row plays that row, and asking where I am there agrees.
 pub proof fn row_is_found(touch: Grammar, row: Int) {
   claim if touch.row_start(row) is some(start) and touch.bell_count() is some(bells) {

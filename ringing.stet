@@ -8,6 +8,7 @@ part proofs/ringing
 
 import random { Rng }
 import ./meaning { are_bells }
+import ./peal { TooLong, max_strokes }
 
 // Fewer than four leaves no room for a call, and the largest rings in towers have 16.
 pub const min_bells = 4
@@ -110,8 +111,12 @@ fn Method.places_made(self, change: Change) -> Text {
 }
 
 // Returns the strokes of `rows` different rows, starting with rounds. The seed chooses the calls.
-pub fn Method.ring(self, rows: Size, seed: Int) -> List<u8> fails TooManyRows {
+// It gives up at the first row that takes them over `peal.max_strokes`.
+pub fn Method.ring(self, rows: Size, seed: Int) -> List<u8> fails TooManyRows | TooLong {
   claim if succeeds { result.size == rows * @bells and result.size <= 1 << 30 }
+  claim if fails TooLong(fault) {
+    rows * @bells > 1 << 30 and fault.strokes == ((1 << 30) / @bells + 1) * @bells
+  }
 
   // No row repeats.
   claim if succeeds {
@@ -137,13 +142,16 @@ pub fn Method.ring(self, rows: Size, seed: Int) -> List<u8> fails TooManyRows {
 // Does the same as `ring`, and also returns the call that ends each lead. The last lead's end is
 // never rung, and is given as plain.
 internal simd fn Method.ring_and_call(self, rows: Size, seed: Int) -> (List<u8>, List<Call>)
-    fails TooManyRows {
+    fails TooManyRows | TooLong {
   claim if succeeds { is_true_ringing(result.0, @bells, rows) }
   claim if succeeds { result.1.size == rows.ceil_div(2 * @bells) }
 
+  // One row over the limit is enough to refuse, and many more might not fit in memory.
+  sought = min(rows, max_strokes / @bells + 1)
   lead = @lead_orders()
-  leads = rows.ceil_div(lead.size)
+  leads = sought.ceil_div(lead.size)
   (heads, calling) = @compose(lead[lead.size - 1], leads, seed)
+  if sought * @bells > max_strokes { fail TooLong { strokes: sought * @bells } }
 
   // Each row is written with all 16 places, and the next overwrites those beyond the method's
   // bells.

@@ -94,7 +94,7 @@ test "a full peal of 5,040 rows is true" {
 test "asking for too many rows says how many can be had" (seed: Int) {
   bells = each(4, 5, 6)
   method = Method.invent(bells, seed)
-  _ = method.ring(721, seed) catch e {
+  _ = method.ring(721, seed) catch TooManyRows(e) {
     expect_true_ringing(method.ring(e.found, seed), bells)
     expect method.ring(e.found + 1, seed) fails TooManyRows { .. }
     return
@@ -163,7 +163,7 @@ fn Method.plain_compose(self, leads: Int, seed: Int) -> List<Row> fails TooManyR
 test "ringing is the same as the plain version's" (bells: BellCount, rows: u16, seed: Int) {
   method = Method.invent(bells, seed)
   plain = method.plain_ring(rows % 2000, seed) catch e {
-    expect (method.ring(rows % 2000, seed).size catch fast { -fast.found }) == -e.found
+    expect (method.ring(rows % 2000, seed).size catch TooManyRows(fast) { -fast.found }) == -e.found
     return
   }
 

@@ -61,8 +61,7 @@ pub fn ring_invented(method: Method, rows: Size, seed: Int) -> Grammar fails Too
     result.bell_count() == method.bells and result.row_count() == rows
   }
 
-  // One row over the limit is enough for `build` to refuse, and many more might not fit in memory.
-  (strokes, calling) = method.ring_and_call(min(rows, max_strokes / method.bells + 1), seed)
+  (strokes, calling) = method.ring_and_call(rows, seed)
   var grammar = build(strokes)
   proof ringing.has_own_bells(strokes, method.bells, rows)
   grammar.set_outline(

@@ -143,7 +143,8 @@ test "an invented touch fails as its ringing does" {
   method = Method.invent(6, 1)
   rows = each(721, 1 << 56)
   found = peal.ring_invented(method, rows, 1).size catch ringing.TooManyRows(e) { -e.found }
-  expect found < 0 and found == (method.ring(rows, 1).size catch e { -e.found })
+  expect found < 0
+    and found == (method.ring(rows, 1).size catch ringing.TooManyRows(e) { -e.found })
 }
 
 fn refusal(lead: Str, single: Str, calling: Str) -> Text {
