@@ -1,6 +1,7 @@
-// Asks for as many strokes as one request may give, and for more. It needs about 1.5 GB.
+// Asks for as many strokes as one request may give, and for more. It needs just over 1 GB.
 
 import crc
+import leb128
 import peal
 import ../ringing { BellCount, Method }
 
@@ -13,6 +14,7 @@ fn main() {
   expect_refusal(8, 30_000_000_000_000, "{ringing.TooManyRows { found: 31_136 }}")
   expect_refusal(11, 39_916_801, "{ringing.TooManyRows { found: 30_508_148 }}")
   ring_the_most()
+  read_the_most()
 }
 
 // Bare strokes and a touch have to be refused alike.
@@ -31,4 +33,36 @@ fn ring_the_most() {
   if strokes.size != limit or crc.crc32(0, strokes) != 2_136_697_901 {
     panic("the strokes have changed")
   }
+}
+
+fn read_the_most() {
+  size = 1 << 62
+  file = vast_file()
+  grammar = peal.load(file)
+  if file.size != 582 or grammar.size != size { panic("this isn't the vast file") }
+  for count in [limit + 1, 1 << 33, size] {
+    if grammar.strokes(0, count) is not none { panic("a passage was over the limit") }
+  }
+
+  for position in [0, size - limit] {
+    passage = grammar.strokes(position, limit) else panic("the longest passage wasn't given")
+    if passage.size != limit or passage.any(bell => bell != 1) { panic("the passage is wrong") }
+  }
+
+  var player = grammar.play_from(0) else panic("there's no player at the start")
+  for _ in 0..=limit {
+    if player.next() != 1 { panic("playing on went wrong") }
+  }
+
+  if grammar.play_from(size - 3)?.list() != [1, 1, 1] { panic("playing to the end went wrong") }
+}
+
+// The first rule is 1 1, and each of the others is the one before it twice.
+fn vast_file() -> List<u8> {
+  var numbers: List<Int> = [1 << 62, 62, 1, 1, 1, 2]
+  for rule in 1..62 { numbers.extend([255 + rule, 255 + rule, 2 << rule]) }
+  var bytes = copy "PEAL\x01".bytes
+  for number in numbers + [317] { leb128.put(edit bytes, u64(number)) }
+  bytes.put_le32(crc.crc32(0, bytes))
+  bytes
 }
