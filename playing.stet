@@ -34,6 +34,7 @@ pub simd fn Grammar.stroke_at(self, position: Int) -> u8? {
 pub simd fn Grammar.strokes(self, position: Int, count: Int) -> List<u8>? {
   claim (result is not none) == (position >= 0 and count >= 0 and position + count <= @size)
   claim if result is some(strokes) { strokes == @sequence()[position..position + count] }
+  claim if result is some(strokes) { strokes.size <= 1 << 30 }  // Whatever the file stood for.
   claim never panics
   claim terminates
 
