@@ -17,6 +17,7 @@ None.
 11. A row that a touch has is always found by its bells, whether the touch was composed, invented or loaded, even from an older file. Only a whole row counts, and I get the first that matches.
 12. Every stroke of a touch, whether composed, invented or loaded, is one of its own bells.
 13. In any touch of up to a million strokes, however it was made, 100,000 lookups of rows by their bells take a second at most, whether or not the rows are there.
+14. One request never hands me more than 2^30 strokes at once, and within that limit I get exactly the strokes that I would without it. Playing on from a position has no limit.
 
 ## Other rules
 - "No full expansion in memory" means that nothing is unpacked. A grammar needn't be smaller than its strokes.

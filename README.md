@@ -23,8 +23,8 @@ A stroke is a bell's number, and can be any byte. Positions count from 0.
 |-|-|
 | `peal.build(strokes)` | Replaces the commonest adjacent pair with a rule until no pair repeats. Over 2^30 strokes it fails with `TooLong`. |
 | `grammar.stroke_at(position)` | Returns one stroke, or none if there's no such stroke. |
-| `grammar.strokes(position, count)` | Returns a passage, or none if it isn't all there. |
-| `grammar.play_from(position)` | Returns an iterator over the strokes from there to the end, or none outside `0..=size`. |
+| `grammar.strokes(position, count)` | Returns a passage, or none if it isn't all there or has over 2^30 strokes. |
+| `grammar.play_from(position)` | Returns an iterator over the strokes from there to the end, however many those are, or none outside `0..=size`. |
 | `grammar.size`, `rule_count()`, `top_size()` | Count the strokes, the rules and the top-level symbols. |
 | `grammar.save()`, `peal.load(bytes)` | Convert to bytes and back, whether it's a touch or bare strokes. `load` fails with a `Damaged` that says what's wrong. The format is in saving.stet. |
 | `ringing.Method.invent(bells, seed)` | Invents a method on 4 to 16 bells. `notation()` gives its place notation. |
@@ -43,7 +43,7 @@ fn invented(typed_bells: Int, typed_rows: Int) -> peal.Grammar? {
 
 `Size` stops at 2^56, so that check also turns away any larger count.
 
-A small file can stand for a vast peal, so look at `size` before you ask for all of one that you didn't build. A passage that doesn't fit in memory ends the program.
+No call returns more than `peal.max_strokes` strokes at once. That's 2^30, which takes 1 GiB, and nothing that the package builds is longer. A small file can stand for a far longer peal. It still loads, and you can read shorter passages anywhere in it, or play on from any position.
 
 ## Touches
 A *touch* is a grammar that also knows its rows, leads and calls. Those count from 0 too. This plays Cambridge from the third bob:
@@ -132,7 +132,7 @@ Those 16 bytes are an index for `find_row` (finding.stet). It has each row's bel
 A grammar's *sequence* is all the strokes that it stands for (meaning.stet). That those are the strokes which you gave to `build` is checked on every call, as the next section says. The first three groups hold for every grammar, whether it was built or loaded.
 
 **Reading**
-- `stroke_at`, `strokes` and a player from `play_from` give exactly the sequence's strokes, from any position to the end. That holds however deep the rules are. They return none just when the position or the passage is out of range.
+- `stroke_at`, `strokes` and a player from `play_from` give exactly the sequence's strokes, from any position to the end. That holds however deep the rules are. They return none just when the position or the passage is out of range, or the passage has over 2^30 strokes.
 - None of them can panic or loop forever, and `stroke_at` allocates nothing.
 
 **Rules**
@@ -199,5 +199,5 @@ The proofs assume the claims of Stet's standard library, and that memory doesn't
 - That a jump or a lookup unpacks nothing before it, on a peal of 2^62 strokes.
 - That a deep grammar gets a twin, and that the twin is shallow.
 - That a program which adds the package builds, even with extreme constants for positions (test/import.sh).
-- That `ring` gives the same 2^30 strokes as it did before it had a limit, and which refusal a far larger count gets (test/limits.stet).
+- That `ring` gives the same 2^30 strokes as it did before it had a limit, and which refusal a far larger count gets (test/limits.stet). That script also reads passages of 2^30 strokes.
 - The times. test/million.stet fails if 100,000 jumps take over a second in each of five tries, in any grammar that it builds or loads, or if a million strokes take over 5 s to build. test/long_touches.stet does the same for 100,000 lookups with their jumps, and for finding rows in false touches, and allows 3 s to make a touch.

@@ -52,7 +52,8 @@ pub spec fn Grammar.sequence(self) -> [u8] {
   strokes_of(@symbols.halves.items(), @top.items())
 }
 
-// The most that `build` takes, since it keeps positions in 32 bits.
+// The most that `build` takes, since it keeps positions in 32 bits, and the most that any call
+// returns at once.
 pub const max_strokes = pairing.max_strokes
 
 pub data TooLong { strokes: Size }

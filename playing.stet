@@ -30,15 +30,18 @@ pub simd fn Grammar.stroke_at(self, position: Int) -> u8? {
   grammar.symbols.code.stroke(word, offset)
 }
 
-// Returns `count` strokes from a position on, or none if they aren't all there.
+// Returns `count` strokes from a position on, or none if they aren't all there, or are more than
+// `max_strokes`.
 pub simd fn Grammar.strokes(self, position: Int, count: Int) -> List<u8>? {
-  claim (result is not none) == (position >= 0 and count >= 0 and position + count <= @size)
+  claim (result is not none)
+    == (position >= 0 and 0 <= count <= 1 << 30 and position + count <= @size)
   claim if result is some(strokes) { strokes == @sequence()[position..position + count] }
   claim if result is some(strokes) { strokes.size <= 1 << 30 }  // Whatever the file stood for.
   claim never panics
   claim terminates
 
   if not 0 <= position <= @size or not 0 <= count <= @size - position { return none }
+  if count > max_strokes { return none }
   grammar = @shallow()
   var strokes = List<u8>(), buffer: Buffer = [0; buffer_size], cursor = grammar.cursor_at(position)
   strokes.reserve_exact(count)

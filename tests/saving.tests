@@ -81,6 +81,13 @@ test "a huge peal loads without being unpacked, but lengths can't wrap around" {
   expect peal.load(file([0, 63, 0] + doublings(63))) fails :number_too_large(_)
 }
 
+test "a huge peal can't be had as one passage, but can be read anywhere" {
+  huge = peal.load(file([1 << 62, 62, 1] + doublings(62) + [317]))
+  count = each((1 << 30) + 1, 1 << 33, 1 << 62)
+  expect huge.strokes(each(0, huge.size - count), count) is none
+  expect huge.strokes(huge.size - 3, 3) == [2, 1, 2]
+}
+
 test "a symbol has to be a bell or a rule" {
   expect peal.load(file([1, 0, 1, 256])) fails :unknown_symbol(8)
   expect peal.load(file([2, 1, 1, 1, 257, 2, 256])) fails :unknown_symbol(9)
