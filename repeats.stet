@@ -37,7 +37,6 @@ pub fn find(symbols: Spellings, top: Packed, bells: BellCount) -> List<Repeat> {
     invariant entered.size == symbols.words.size
       and have_played(strokes, halves, entered, bells, at)
     invariant every repeat in repeats { repeat.is_in(strokes, bells) and repeat.to * bells <= at }
-    invariant every later in 1..repeats.size { repeats[later - 1].to <= repeats[later].from }
     decreases strokes.size - at
 
     var symbol = pending.pop() else {

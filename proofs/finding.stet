@@ -33,6 +33,7 @@ spec fn is_in_order(index: [IndexEntry]) -> Bool {
   index.sorted((a, b) => a.key < b.key or a.key == b.key and a.row < b.row)
 }
 
+// This is why an entry's bells needn't be played to check them.
 proof fn key_fixes_row(one: [u8], other: [u8], bells: BellCount) {
   require one.size == bells == other.size, are_bells(one, bells), are_bells(other, bells)
   claim if row_key(one) == row_key(other) { one == other }

@@ -334,7 +334,6 @@ internal proof fn has_own_bells(strokes: [u8], bells: BellCount, rows: Int) {
 
   prove every at in 0..strokes.size { 1 <= strokes[at] <= bells } by {
     row_has_own_bells(strokes, bells, at / bells)
-    prove strokes[at] == row_in(strokes, bells, at / bells)[at % bells]
   }
 }
 

@@ -113,13 +113,6 @@ proof fn numbers_fix_sequence(one: Grammar, other: Grammar) {
 
 // ## A touch's bells
 
-proof fn bells_of_both(one: [u8], other: [u8], bells: Int) {
-  claim are_bells(one + other, bells) == (are_bells(one, bells) and are_bells(other, bells))
-
-  prove every at in 0..one.size { (one + other)[at] == one[at] }
-  prove every at in 0..other.size { (one + other)[one.size + at] == other[at] }
-}
-
 proof fn bells_of_rule(symbols: Spellings, rule: Symbol, bells: Int) {
   spec halves = symbols.halves.items()
   spec (left, right) =
@@ -129,8 +122,6 @@ proof fn bells_of_rule(symbols: Spellings, rule: Symbol, bells: Int) {
 
   claim are_bells(expansion(halves, rule), bells)
     == (are_bells(left, bells) and are_bells(right, bells))
-
-  bells_of_both(left, right, bells)
 }
 
 proof fn bells_of_symbols(halves: [Symbol], symbols: [Symbol], bells: Int) {
@@ -138,12 +129,7 @@ proof fn bells_of_symbols(halves: [Symbol], symbols: [Symbol], bells: Int) {
   claim are_bells(strokes_of(halves, symbols), bells)
     == every symbol in symbols { are_bells(expansion(halves, symbol), bells) }
 
-  if symbols.last() is some(last) {
-    earlier = symbols[..symbols.size - 1]
-    prove strokes_of(halves, symbols) == strokes_of(halves, earlier) + expansion(halves, last)
-    bells_of_symbols(halves, earlier, bells)
-    bells_of_both(strokes_of(halves, earlier), expansion(halves, last), bells)
-  }
+  if symbols.size > 0 { bells_of_symbols(halves, symbols[..symbols.size - 1], bells) }
 }
 
 proof fn symbol_is_within(grammar: Grammar, symbol: Symbol, bells: Int) {
@@ -158,7 +144,6 @@ proof fn symbol_is_within(grammar: Grammar, symbol: Symbol, bells: Int) {
 
   if symbol >= first_rule {
     numbers_state_grammar(grammar)
-    bells_of_rule(grammar.symbols, symbol, bells)
     symbol_is_within(grammar, left_of(halves, symbol), bells)
     symbol_is_within(grammar, right_of(halves, symbol), bells)
   }
@@ -170,7 +155,6 @@ proof fn top_is_within(grammar: Grammar, bells: Int) {
 
   claim is_top_within(numbers, bells) == are_bells(grammar.sequence(), bells)
 
-  numbers_state_grammar(grammar)
   bells_of_symbols(halves, top, bells)
   first = rule_at(grammar.symbols.words.size)
   prove every index in 0..top.size {
