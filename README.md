@@ -75,7 +75,7 @@ fn main() {
 
 | Call | What it does |
 |-|-|
-| `peal.ring_composition(bells, lead, bob, single, calling)` | Makes a touch on 4 to 16 bells. It fails with a `BadInput` that names the first bad input, which is `bells` for any other number of them, a `FalseTouch` with the first repeating `row` and the one that it `repeats`, or `TooLong`. |
+| `peal.ring_composition(bells, lead, bob, single, calling)` | Makes a touch on 4 to 16 bells. It fails with a `BadInput` that names the first bad input, a `FalseTouch` with the first repeating `row` and the one that it `repeats`, or `TooLong`. Any other number of bells is a bad input, and is checked first. |
 | `peal.ring_invented(method, rows, seed)` | Makes a touch of `method.ring(rows, seed)`, with the calls that it chose. It fails with `TooManyRows` or `TooLong`, just as `ring` does. |
 | `touch.bell_count()`, `row_count()`, `lead_count()`, `call_count()` | Count those. A call is a bob or a single whose first change is rung. |
 | `touch.came_round()` | Says whether it ends in rounds. One row alone hasn't come round. |
@@ -118,7 +118,7 @@ A rule of up to 14 strokes holds them as well as its length, or of up to 7 if an
 | A million of nested passages | 1,984 | 0.08 s | 0.07 s |
 | 768,000 strokes in a loaded chain of rules | 167,567 | 0.17 s | 0.05 s |
 
-These are from a run of test/long_touches.stet on a busy machine, for the slowest of the touches that it rings, which has a lead to each change. Each lookup is followed by a jump that reads 24 strokes. A touch takes 16 bytes more than its grammar for each call, and 16 for each row.
+These are from a run of test/long_touches.stet on a busy machine, for the slowest of the touches that it rings, which has a lead to each change. Each lookup is followed by a jump that reads 24 strokes. A touch takes 16 bytes more than its grammar for each call and for each row.
 
 | Touch | Make | Save and load | 100,000 lookups by number | 100,000 by bells |
 |-|-:|-:|-:|-:|
@@ -126,7 +126,7 @@ These are from a run of test/long_touches.stet on a busy machine, for the slowes
 | 4 million | 336 ms | 56 ms | 59 ms | 126 ms |
 | 16 million | 1,479 ms | 265 ms | 105 ms | 164 ms |
 
-Those 16 bytes are an index for `find_row` (finding.stet). It has each row's bells, so a lookup is one binary search, however the touch was made. It's never saved, and is worked out whenever a touch is made or loaded, which is about half of a load. It passes over the rows that a rule repeats (repeats.stet), so even a vast hand-made touch is loaded or refused in time and memory in proportion to its file.
+The rows' bytes are an index for `find_row` (finding.stet). It has each row's bells, so a lookup is one binary search, however the touch was made. It's never saved, and is worked out whenever a touch is made or loaded, which is about half of a load. It passes over the rows that a rule repeats (repeats.stet), so even a vast hand-made touch is loaded or refused in time and memory in proportion to its file.
 
 ## What's proved
 A grammar's *sequence* is all the strokes that it stands for (meaning.stet). That those are the strokes which you gave to `build` is checked on every call, as the next section says. The first three groups hold for every grammar, whether it was built or loaded.
@@ -154,9 +154,9 @@ A grammar's *sequence* is all the strokes that it stands for (meaning.stet). Tha
 
 **Ringing an invented method**
 - When `ring` succeeds, it gives as many rows as were asked for, starting with rounds. No row repeats, and each is the one before it with some pairs of neighbors swapped, so no bell moves more than one place.
+- The same holds for the strokes of a touch from `ring_invented`. It's only tested that the rows follow the method, and that the touch lists the leads and calls that were rung.
 - `ring` never gives over 2^30 strokes. It fails with `TooLong` only if more were asked for, and that counts the strokes to the end of the first row that passes the limit.
 - `ring` is refused just when `ring_invented` is, with the same refusal and the same number in it.
-- The strokes of a touch from `ring_invented` are true ringing in the same way. It's only tested that the rows follow the method, and that the touch lists the leads and calls that were rung.
 
 **Reading a composition**
 - No number of bells, notation or calling makes reading panic. A composition is refused for its `bells` just when they're outside 4 to 16, whatever the other four inputs are.
@@ -179,7 +179,7 @@ A grammar's *sequence* is all the strokes that it stands for (meaning.stet). Tha
 - If a row is found, playing from its position gives exactly the bells that were written, and `locate` there gives that row and place 0.
 - A well-written row that the touch has is always found, as the first whole row that matches. One that it lacks gives none.
 - `find_row` fails with `BadRow` just when the text isn't each of the touch's bells once. On bare strokes it always returns none. It can't panic or loop forever.
-- It takes 1,000 steps at most, however long the touch is. A step is about one pass of a loop, as Stet counts them.
+- `find_row` takes 1,000 steps at most, however long the touch is. A step is about one pass of a loop, as Stet counts them.
 
 The proofs assume the claims of Stet's standard library, and that memory doesn't run out. Apart from those steps, they say nothing about time. laws.stet has the rules that take several calls, and proofs/ has the lemmas.
 
