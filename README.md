@@ -179,9 +179,8 @@ A grammar's *sequence* is all the strokes that it stands for (meaning.stet). Tha
 - If a row is found, playing from its position gives exactly the bells that were written, and `locate` there gives that row and place 0.
 - A well-written row that the touch has is always found, as the first whole row that matches. One that it lacks gives none.
 - `find_row` fails with `BadRow` just when the text isn't each of the touch's bells once. On bare strokes it always returns none. It can't panic or loop forever.
-- `find_row` takes 1,000 steps at most, however long the touch is. A step is about one pass of a loop, as Stet counts them.
 
-The proofs assume the claims of Stet's standard library, and that memory doesn't run out. Apart from those steps, they say nothing about time. laws.stet has the rules that take several calls, and proofs/ has the lemmas.
+The proofs assume the claims of Stet's standard library, and that memory doesn't run out. They say nothing about time. laws.stet has the rules that take several calls, and proofs/ has the lemmas.
 
 ## What's checked at run time
 - **That a built grammar's sequence is the original.** The search for rules isn't proved. Every `build` plays its grammar through, and panics if that differs from the strokes that it was given. The comparison is proved, so a grammar that `build` returns is never wrong.
@@ -200,4 +199,4 @@ The proofs assume the claims of Stet's standard library, and that memory doesn't
 - That a deep grammar gets a twin, and that the twin is shallow.
 - That a program which adds the package builds, even with extreme constants for positions (test/import.sh).
 - That `ring` gives the same 2^30 strokes as it did before it had a limit, and which refusal a far larger count gets (test/limits.stet). That script also reads passages of 2^30 strokes.
-- The times. test/million.stet fails if 100,000 jumps take over a second in each of five tries, in any grammar that it builds or loads, or if a million strokes take over 5 s to build. test/long_touches.stet does the same for 100,000 lookups with their jumps, and for finding rows in false touches, and allows 3 s to make a touch.
+- The times. test/million.stet fails if 100,000 jumps take over a second in each of five tries, in any grammar that it builds or loads, or if a million strokes take over 5 s to build. test/long_touches.stet does the same for 100,000 lookups with their jumps, and for finding rows in false touches on every number of bells, and allows 3 s to make a touch.

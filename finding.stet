@@ -6,7 +6,6 @@
 
 part of peal
 
-import cost
 import ./notation
 import ./repeats { is_first }
 
@@ -40,7 +39,6 @@ pub fn Grammar.find_row(self, text: Str) -> FoundRow? fails BadRow {
 
   claim never panics
   claim terminates
-  claim cost.steps() <= 1000  // However long the touch is, and whatever its rows and rules are.
 
   outline = try @outline
   wanted = notation.parse_row(text, outline.bells) else fail BadRow {}

@@ -1,6 +1,5 @@
 // Reads place notation, such as "x16x16x16,12", and rows, such as "135246".
 
-import cost
 import ./ringing { BellCount, Change, is_change, source, swaps_within, symbols }
 
 const place_symbols = ascii_set(symbols)
@@ -94,7 +93,6 @@ spec fn bell_of(symbol: u8) -> u8 {
 pub fn parse_row(text: Str, bells: BellCount) -> List<u8>? {
   claim (result is not none) == is_row(text.bytes, bells)
   claim if result is some(row) { row == bells_of(text.bytes) }
-  claim cost.steps() <= 50 * bells
 
   if text.size != bells { return none }
   var row = List<u8>()

@@ -50,6 +50,10 @@ fn main() {
   measure("a loaded chain", strokes, () => peal.load(chained_file(strokes)))
 
   measure_false_touches()
+  var rng = random.new(3)
+  for row_size in 4..=16 {
+    for variety in [1, 30, 30_000] { measure_near_misses(row_size, variety, edit rng) }
+  }
 }
 
 // In each of these, the row that's repeated has nearly the same FNV hash as the one that's sought.
@@ -59,6 +63,32 @@ fn measure_false_touches() {
   time_finding(touch, common, FoundRow { row: 0, position: 0 })
   time_finding(touch, last, FoundRow { row: 62_499, position: 999_984 })
   time_finding(peal.load(unruled_file(12, "9052T734E861".repeat(83_333))), "80962E5713T4", none)
+}
+
+// Draws a million strokes from `variety` rows that are each a swap or a slip away from one row.
+// That row is sought where it's missing, and where it's last, and so is a row that may repeat.
+fn measure_near_misses(row_size: Int, variety: Int, edit rng: random.Rng) {
+  var sought = copy symbols.bytes[..row_size]
+  rng.shuffle(edit sought)
+  misses = List.filled_by(variety, _ => {
+    var row = copy sought
+    place = rng.below(row_size)
+    other = (place + 1 + rng.below(row_size - 1)) % row_size
+    if variety == 1 or rng.chance(0.5) { row.swap(place, other) } else { row[place] = row[other] }
+    row.utf8_lossy()
+  })
+
+  text = sought.utf8_lossy()
+  var rows = List.filled_by(1_000_000 / row_size - 1, _ => copy misses[rng.below(variety)])
+  time_finding(peal.load(unruled_file(row_size, rows.join(""))), text, none)
+
+  rows.push(text)
+  touch = peal.load(unruled_file(row_size, rows.join("")))
+  common = rows.first_where(row => Set.of(row.bytes).size == row_size) else panic("one is whole")
+  for wanted in [text, common] {
+    first = rows.find(wanted).map(row => FoundRow { row, position: row * row_size })
+    time_finding(touch, wanted, first)
+  }
 }
 
 fn time_finding(touch: Grammar, text: Str, expected: FoundRow?) {
