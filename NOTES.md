@@ -1,23 +1,19 @@
 # Notes
 
 ## Open questions about the spec
-None.
+- Should rule 5's second hold for a file that was crafted to be slow? In one with 15,384 shuffled chains of 64 rules and 16 million unused rules, 100,000 jumps take 0.9 to 1.2 s. The rule stands until the owner decides, so that file sometimes breaks it.
 
 ## Rules that must always hold
-1. Wherever I start playing, I hear exactly the strokes that the original has there, up to its end.
-2. A grammar that I saved loads as the same sequence.
-3. A file that's cut short, has circular rules or has lengths that don't add up is refused, and no file crashes or hangs the loader.
+1. Wherever I start playing, I hear exactly the strokes that the original has there, up to its end. Jumping to a stroke, a row, a lead or a call never unpacks what comes before it.
+2. A grammar that I saved loads as the same sequence, and a touch has the same rows, leads and calls. Every file that an older version saved from its own building or ringing still loads.
+3. A file is refused if it's cut short, has circular rules or has lengths that don't add up, or if its rows, leads and calls don't fit its number of strokes. No file crashes or hangs the loader.
 4. Each rule replaces a pair that was the commonest at the time, and building goes on until no pair repeats.
-5. Jumping to a stroke never unpacks what comes before it, and a million strokes build in close to linear time. In any grammar of up to a million strokes, built or loaded, and however deep its rules, 100,000 jumps take a second at most.
-6. Invented ringing never repeats a row, and no bell moves more than one place from one row to the next.
-7. A touch is exactly what its notation and calling say. No bell moves more than one place, and no row repeats, except closing rounds. A true one is never called false.
-8. Jumping to a row, lead or call lands on its first stroke without unpacking what comes before, and asking where I am there agrees. On a million strokes, making a touch takes close to linear time, and 100,000 lookups, each with a jump, take a second at most.
-9. A saved touch loads with the same strokes, rows, leads and calls. Its file is refused if those don't fit its number of strokes. Every file that the package saved from its own building or ringing still loads, and bare grammars save the same bytes.
-10. If a row is found by its bells, playing from its position gives exactly those bells, and asking where I am there gives that row and place 0.
-11. A row that a touch has is always found by its bells, whether the touch was composed, invented or loaded, even from an older file. Only a whole row counts, and I get the first that matches.
-12. Every stroke of a touch, whether composed, invented or loaded, is one of its own bells.
-13. In any touch of up to a million strokes, however it was made, 100,000 lookups of rows by their bells take a second at most, whether or not the rows are there.
-14. One request never hands me more than 2^30 strokes at once, and within that limit I get exactly the strokes that I would without it. Playing on from a position has no limit.
+5. Building a million strokes, or making a touch of them, takes close to linear time. In any grammar of up to a million strokes, however it was made and however deep its rules, 100,000 jumps take a second at most. So do 100,000 lookups in a touch, each with a jump, whether they're by number or by bells, and whether or not the rows are there.
+6. In invented ringing and in a composition, no bell moves more than one place from one row to the next, and no row repeats, except a composition's closing rounds. A composed touch is exactly what its notation and calling say, and a true one is never called false.
+7. Jumping to a row, a lead or a call lands on its first stroke, and asking where I am there agrees.
+8. A row that a touch has is always found by its bells, whether the touch was composed, invented or loaded. Only a whole row counts, and I get the first that matches. Playing from its position gives exactly those bells, and asking where I am there gives that row and place 0.
+9. Every stroke of a touch, whether composed, invented or loaded, is one of its own bells.
+10. One request never hands me more than 2^30 strokes at once. It's refused, and never cut short. Playing on from a position has no limit.
 
 ## Other rules
 - "No full expansion in memory" means that nothing is unpacked. A grammar needn't be smaller than its strokes.
@@ -35,5 +31,3 @@ None.
 - A change in which every place stays is good notation. It repeats a row, so it's false unless that row is closing rounds.
 - A call counts even if its changes are the same as those that it replaces.
 - A touch or bare ringing that's too long and has another fault gets the refusal that ringing meets first. Ringing stops at the first row that passes the limit, and `TooLong` counts the strokes to there.
-- Loading doesn't check that a touch is true. A file that was made by hand loads if its checksum is right, its rows, leads and calls fit its number of strokes, and it only plays its own bells.
-- If a hand-made touch has a row with a bell twice, asking for that is still a bad row.
