@@ -115,6 +115,24 @@ test "other files are refused" {
   expect peal.load(file([0, 0, 0]) + [0]) fails :trailing_bytes(12)
 }
 
+fn refusal(saved: [u8]) -> Text {
+  _ = peal.load(saved) catch e { return "{e}" }
+  "it loaded"
+}
+
+test "a refused file says what's wrong, and where" {
+  expect refusal("PEAL") == "the grammar is cut short"
+  expect refusal("12345678") == "this isn't a saved grammar, or it's from another version"
+  expect refusal(file([1, 0, 1, 256])) == "the symbol at byte 8 is neither a bell nor a rule"
+  expect refusal(file([2, 1, 1, 256, 1, 2, 256]))
+    == "the rule at byte 8 uses itself or a later rule"
+  expect refusal(file([3, 1, 1, 1, 2, 3, 256]))
+    == "the length of the rule at byte 8 isn't the sum of its halves"
+  expect refusal(file([3, 1, 1, 1, 2, 2, 256]))
+    == "the top level's lengths don't add up to the number of strokes"
+  expect refusal(file([0, 0, 0]) + [0]) == "there's more data after the grammar, at byte 12"
+}
+
 // The rows 1234 2143 2413 4231 4321, with any numbers for an outline.
 fn touch_file(outline: [u64]) -> List<u8> {
   strokes = "12342143241342314321".bytes.map(digit => u64(digit - '0'))
@@ -127,6 +145,22 @@ test "a touch's format, worked by hand" {
   saved = touch_file([4, 5, 2, 2, 0, 1, 1, 3])
   expect peal.load(saved).call(1) == peal.Call { kind: :single, lead: 1, position: 12 }
   expect peal.load(saved).save() == saved
+}
+
+// The rows 1234 2143, with the number of bells padded with zero digits to `width` bytes.
+fn padded_file(width: Size) -> List<u8> {
+  var bytes = file([8, 0, 8, 1, 2, 3, 4, 2, 1, 4, 3, 4], 'T')
+  bytes.truncate(bytes.size - 4)
+  bytes += [u8(0x84)] + List.filled(width - 2, u8(0x80)) + [0, 2, 1, 1]
+  bytes.put_le32(crc.crc32(0, bytes))
+  bytes
+}
+
+test "a number in a touch's file may be padded to ten bytes, and is saved without that" {
+  plain = file([8, 0, 8, 1, 2, 3, 4, 2, 1, 4, 3, 4, 4, 2, 1, 1], 'T')
+  expect plain.size == 25
+  expect peal.load(padded_file(each(2, 10))).save() == plain
+  expect refusal(padded_file(11)) == "the number at byte 17 is too large"
 }
 
 test "a touch's bells and rows have to make up its strokes" {
@@ -274,6 +308,26 @@ test "a row may have a bell twice, and unplayed rules and bare strokes may have 
   expect unplayed.strokes(0, 8) == [1, 2, 3, 4, 2, 1, 4, 3]
   strokes = strange_rows.map(bell => u8(bell))
   expect peal.load(peal.build(strokes).save()).strokes(0, 12) == strokes
+}
+
+// 1234 49 times and then 4321, but with any first stroke, as one chain of rules.
+fn deep_touch_file(first: u64) -> List<u8> {
+  strokes = [first, 2, 3, 4] + [u64(1), 2, 3, 4].repeat(48) + [4, 3, 2, 1]
+  var rules: List<u64> = [strokes[0], strokes[1], 2]
+  for at in 2..200 { rules.extend([u64(254 + at), strokes[at], u64(at + 1)]) }
+  one_lead_file(4, 50, [256 + 198], rules)
+}
+
+test "a deep touch loads and saves its own rules, unless its deepest stroke is a strange bell" {
+  expect peal.load(deep_touch_file(1)).save() == deep_touch_file(1)
+  expect peal.load(deep_touch_file(5)) fails :no_such_bell
+}
+
+test "rows are found in a deep touch" {
+  touch = peal.load(deep_touch_file(1))
+  expect touch.find_row("1234") == peal.FoundRow { row: 0, position: 0 }
+  expect touch.find_row("4321") == peal.FoundRow { row: 49, position: 196 }
+  expect touch.find_row("2143") is none
 }
 
 // Rounds on 8 bells, doubled to 2^62 strokes, and then 1 3 5 7 2 4 6 and one more.

@@ -21,6 +21,12 @@ fn plain_bob(calling: Str, lead: Str = "x16x16x16,12") -> Grammar {
   peal.ring_composition(6, lead, "14", "1234", calling)
 }
 
+fn stedman(calling: Str) -> Grammar {
+  bob = "5.3.1.3.1.3.7.1.3.1"
+  single = "567.3.1.3.1.3.7.1.3.1"
+  peal.ring_composition(7, "3.1.7.3.1.3,1", bob, single, calling)
+}
+
 fn invented(rows: Size) -> Grammar { peal.ring_invented(Method.invent(8, 1), rows, seed: 1) }
 
 // What a simulator would play from a position, with a space between rows.
@@ -86,6 +92,52 @@ test "Grandsire Doubles, whose calls have two changes" {
   expect_lookups_agree(touch)
 }
 
+test "a plain course of Stedman Triples" {
+  touch = made_or_loaded(stedman("ppppppp"))
+  expect_counts(touch, bells: 7, rows: 85, leads: 7, calls: 0, came_round: true)
+  expect touch.find_row("6347251") == FoundRow { row: 12, position: 84 }
+  expect_lookups_agree(touch)
+}
+
+test "Stedman Triples, whose calls start early in the lead" {
+  singles = made_or_loaded(stedman("spppppp spppppp"))
+  expect_counts(singles, bells: 7, rows: 169, leads: 14, calls: 2, came_round: true)
+  expect singles.call(0) == Call { kind: :single, lead: 0, position: 14 }
+  expect singles.call(1) == Call { kind: :single, lead: 7, position: 602 }
+  expect_lookups_agree(singles)
+
+  short = made_or_loaded(stedman("pbs"))
+  expect_counts(short, bells: 7, rows: 37, leads: 3, calls: 2, came_round: false)
+  expect heard(short, try short.row_start(36), 1) == "3756412"
+  expect short.call(0) == Call { kind: :bob, lead: 1, position: 98 }
+  expect short.call(1) == Call { kind: :single, lead: 2, position: 182 }
+  expect_lookups_agree(short)
+}
+
+test "two players at once each keep their own place" {
+  touch = made_or_loaded(stedman("ppppppp"))
+  var first = try touch.play_from(0), second = try touch.play_from(84)
+  var first_heard = "", second_heard = ""
+  for _ in 0..14 {
+    first_heard.add("{try first.next()}")
+    second_heard.add("{try second.next()}")
+  }
+
+  expect first_heard == "1234567" + "2135476"
+  expect second_heard == "6347251" + "3642715"
+}
+
+test "a call that's written with a comma is as long as it is when written out" {
+  calling = "pbpbps pbpbps"
+  with_commas = peal.ring_composition(5, "3,1.5.1.5.1", "3,1", "3,123", calling)
+  expect with_commas.save() == grandsire(calling).save()
+
+  touch = made_or_loaded(peal.ring_composition(6, "x16x16x16,12", "x16,14", "1234", "b"))
+  expect_counts(touch, bells: 6, rows: 13, leads: 1, calls: 1, came_round: false)
+  expect heard(touch, try touch.row_start(12), 1) == "123564"
+  expect touch.call(0) == Call { kind: :bob, lead: 0, position: 48 }
+}
+
 test "rounds inside the last lead ends it, and a call that's never reached doesn't count" {
   touch = made_or_loaded(grandsire(each("pbpp", "pbps"), single: "123"))
   expect_counts(touch, bells: 5, rows: 40, leads: 4, calls: 1, came_round: true)
@@ -132,6 +184,17 @@ test "an invented touch has the strokes that it always had, and the calls that i
   expect_lookups_agree(touch)
 }
 
+test "an invented touch on an odd number of bells" {
+  method = Method.invent(7, 1)
+  expect method.notation() == "7.1.127.3.7.5.7.5.7.3.127.1.7.127"
+  touch = made_or_loaded(peal.ring_invented(method, rows: 100, seed: 1))
+  expect_counts(touch, bells: 7, rows: 100, leads: 8, calls: 2, came_round: false)
+  expect touch.call(0) == Call { kind: :bob, lead: 5, position: 581 }
+  expect touch.call(1) == Call { kind: :single, lead: 6, position: 679 }
+  expect touch.find_row("3145276") == FoundRow { row: 99, position: 693 }
+  expect_lookups_agree(touch)
+}
+
 test "an invented touch has each lead that it has a row of" {
   (rows, leads) = each((0, 0), (1, 1), (16, 1), (17, 2))
   touch = made_or_loaded(invented(rows))
@@ -145,6 +208,11 @@ test "an invented touch fails as its ringing does" {
   found = peal.ring_invented(method, rows, 1).size catch ringing.TooManyRows(e) { -e.found }
   expect found < 0
     and found == (method.ring(rows, 1).size catch ringing.TooManyRows(e) { -e.found })
+}
+
+test "asking for too many rows says how many were found" {
+  said = peal.ring_invented(Method.invent(4, 1), 25, seed: 1).size.text() catch e { "{e}" }
+  expect said == "only 24 rows were found before one would repeat"
 }
 
 fn refusal(lead: Str, single: Str, calling: Str) -> Text {
@@ -278,6 +346,12 @@ test "a row has to have each of the touch's bells just once, and nothing else" {
   for text in ["", "1234567", "123456789", "12345679", "12345677", "1234 5678", "1234567x"] {
     expect touch.find_row(text) fails BadRow {}
   }
+}
+
+test "a bad row's refusal says what a row needs" {
+  touch = stedman("ppppppp")
+  said = touch.find_row("123").map(_ => "it was found") catch e { some("{e}") }
+  expect said == "a row needs each of the touch's bells just once, and nothing else"
 }
 
 test "a row of more than nine bells is written with 0 and capitals" {
