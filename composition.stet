@@ -3,11 +3,11 @@
 part proofs/composition
 
 import ./notation { are_changes }
-import ./peal { TooLong }
 import ./ringing {
   BellCount, Call, Change, Row, can_follow, changed, is_change, max_bells, min_bells, rounds,
   row_in, source, sources,
 }
+import ./stroke_limit { TooLong }
 
 // The first input that's bad, in this order.
 pub type BadInput = bells | lead | bob | single | calling

@@ -12,10 +12,7 @@ part listing, scanning
 import masks
 import ./queue { PairId, Queue }
 import ./rules { Rules, Symbol, first_rule }
-
-// There are fewer than three listed gaps for each stroke, and at least two for each pair. So at
-// this size a list's index fits in 32 bits, and a pair's id in 31.
-pub const max_strokes = 1 << 30
+import ./stroke_limit { max_strokes }
 
 // Stands for every pair that isn't tracked, and for the two ends of the sequence.
 const untracked: PairId = 0
@@ -49,6 +46,8 @@ inline fn key(left: u8, right: u8) -> Int { 256 * Int(left) + right }
 
 // Returns the rules, and the top-level sequence.
 pub fn find_rules(strokes: [u8]) -> (Rules, List<Symbol>) {
+  // There are fewer than three listed gaps for each stroke, and at least two for each pair. So at
+  // this size a list's index fits in 32 bits, and a pair's id in 31.
   require strokes.size <= max_strokes
 
   bell_count = Int(strokes.max() else return (Rules.new(), [])) + 1

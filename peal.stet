@@ -15,6 +15,7 @@ import ./pairing
 import ./rules { Rules, Symbol, first_rule, max_symbols }
 import ./spelling { Spellings, Word, is_short, length, lengths_of, max_spelled }
 import ./starts { Starts, start_of }
+import ./stroke_limit
 
 pub type Grammar {
   symbols: Spellings,
@@ -54,17 +55,13 @@ pub spec fn Grammar.sequence(self) -> [u8] {
 
 // The most that `build` takes, since it keeps positions in 32 bits, and the most that any call
 // returns at once.
-pub const max_strokes = pairing.max_strokes
+pub const max_strokes = stroke_limit.max_strokes
 
-pub data TooLong { strokes: Size }
-
-TooLong is Shown {
-  fn text(self) -> Text { "{@strokes} strokes is over the limit of {max_strokes}" }
-}
+pub type TooLong = stroke_limit.TooLong
 
 // Builds a grammar by replacing the commonest adjacent pair with a new rule until no pair repeats.
 pub fn build(strokes: [u8]) -> Grammar fails TooLong {
-  claim fails == (strokes.size > 1 << 30)
+  claim fails == (strokes.size > 1 << 30)  // stroke_limit.stet says why this is spelled out.
   claim if succeeds { result.sequence() == strokes and result.row_count() is none }
 
   if strokes.size > max_strokes { fail TooLong { strokes: strokes.size } }

@@ -8,7 +8,9 @@ part proofs/ringing
 
 import random { Rng }
 import ./meaning { are_bells }
-import ./peal { TooLong, max_strokes }
+import ./stroke_limit { max_strokes }
+
+pub type TooLong = stroke_limit.TooLong
 
 // Fewer than four leaves no room for a call, and the largest rings in towers have 16.
 pub const min_bells = 4
