@@ -2,11 +2,11 @@
 
 part proofs/composition
 
-import ./notation { are_changes }
-import ./ringing {
+import ./basics {
   BellCount, Call, Change, Row, can_follow, changed, is_change, max_bells, min_bells, rounds,
   row_in, source, sources,
 }
+import ./notation { are_changes }
 import ./stroke_limit { TooLong }
 
 // The first input that's bad, in this order.

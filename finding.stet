@@ -54,7 +54,7 @@ data IndexEntry { key: Int, row: Int }
 
 // A row in four bits for each place, which are enough to tell a touch's bells apart.
 fn row_key(row: [u8]) -> Int {
-  proved require row.size <= ringing.max_bells
+  proved require row.size <= basics.max_bells
   claim every place, bell in row { digit_at(u64.wrap(result), place) == bell & 15 }
 
   var key: u64 = 0

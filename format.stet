@@ -2,7 +2,7 @@
 // layout is at the top of saving.stet.
 
 import crc
-import ./ringing { max_bells, min_bells }
+import ./basics { max_bells, min_bells }
 import ./rules { first_rule, max_symbols }
 import ./varints { is_start, numbers_in }
 

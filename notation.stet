@@ -1,6 +1,6 @@
 // Reads place notation, such as "x16x16x16,12", and rows, such as "135246".
 
-import ./ringing { BellCount, Change, is_change, source, swaps_within, symbols }
+import ./basics { BellCount, Change, is_change, source, swaps_within, symbols }
 
 const place_symbols = ascii_set(symbols)
 

@@ -1,7 +1,7 @@
 // What a touch knows besides its strokes: where its rows, leads and calls are.
 
+import ./basics { BellCount, Call }
 import ./format { are_leads, is_sound_call, is_sound_outline }
-import ./ringing { BellCount, Call }
 
 pub type CallKind = bob | single
 

@@ -7,9 +7,9 @@
 
 part proofs/repeats
 
+import ./basics { BellCount, row_in }
 import ./meaning { expansion, stacked, strokes_of }
 import ./packed { Packed }
-import ./ringing { BellCount, row_in }
 import ./rules { Symbol }
 import ./spelling { Spellings, is_short, length }
 

@@ -1,37 +1,30 @@
 // Invents simple methods, and rings them without repeating a row.
-//
-// A row has each bell once. Bells are numbered from 1, the treble, and places from 0.
 
 pub module
 
 part proofs/ringing
 
 import random { Rng }
-import ./meaning { are_bells }
+import ./basics {
+  Call, Change, Row, changed, is_change, rounds, source, sources, swaps_within, symbols,
+}
 import ./stroke_limit { max_strokes }
 
+// Programs that add the package can't see those two modules, and reach these names from here.
+pub const min_bells = basics.min_bells
+pub const max_bells = basics.max_bells
+pub type BellCount = basics.BellCount
 pub type TooLong = stroke_limit.TooLong
 
-// Fewer than four leaves no room for a call, and the largest rings in towers have 16.
-pub const min_bells = 4
-pub const max_bells = 16
-pub type BellCount = Int where min_bells <= it <= max_bells
+pub spec fn row_in(strokes: [u8], bells: Int, row: Int) -> [u8] {
+  basics.row_in(strokes, bells, row)
+}
 
-internal const symbols = "1234567890ETABCD"
-
-// The places beyond the method's bells never move.
-internal type Row = [u8; max_bells]
-internal const rounds: Row = [1, 2, 3, 4, 5, 6, 7, 8, 9, 10, 11, 12, 13, 14, 15, 16]
+pub spec fn can_follow(before: [u8], row: [u8]) -> Bool { basics.can_follow(before, row) }
 
 // For each place, the place that its bell comes from.
 type Order = [u8; max_bells]
 const unmoved: Order = [0, 1, 2, 3, 4, 5, 6, 7, 8, 9, 10, 11, 12, 13, 14, 15]
-
-// Bit n swaps the bells in places n and n + 1. No two neighboring bits are set.
-internal type Change = u16
-
-// How a lead ends. In an invented method, these are the changes 12, 14 and 1234.
-internal type Call = plain | bob | single
 
 // In each lead the treble hunts to the back, and then the same changes in reverse bring it home.
 // `changes` has all of a lead but the call that ends it.
@@ -183,23 +176,6 @@ internal simd fn Method.ring_and_call(self, rows: Size, seed: Int) -> (List<u8>,
   (strokes, calling[..leads].list())
 }
 
-pub spec fn row_in(strokes: [u8], bells: Int, row: Int) -> [u8] {
-  if 0 <= row * bells <= row * bells + bells <= strokes.size {
-    strokes[row * bells..row * bells + bells]
-  } else {
-    []
-  }
-}
-
-// Whether a row is the one before it, with some pairs of neighbors swapped.
-pub spec fn can_follow(before: [u8], row: [u8]) -> Bool {
-  row.size == before.size and every place, bell in row {
-    bell == before[place]
-      or place > 0 and bell == before[place - 1] and row[place - 1] == before[place]
-      or place + 1 < row.size and bell == before[place + 1] and row[place + 1] == before[place]
-  }
-}
-
 // Every lead moves its bells in the same way, so each of its rows is a fixed order of its first.
 fn Method.lead_orders(self) -> List<Order> {
   claim result.size == 2 * @bells
@@ -298,26 +274,4 @@ fn Method.lead_end(self, head: Row) -> Row {
   var row = head
   for change in @changes { row = changed(row, change) }
   row
-}
-
-internal fn changed(row: Row, change: Change) -> Row {
-  claim if is_change(change, max_bells) {
-    every place in 0..max_bells { result[place] == row[source(change, place)] }
-  }
-
-  var next = row
-  for place in 0..max_bells - 1 {
-    invariant if is_change(change, max_bells) {
-      every other in 0..max_bells {
-        next[other]
-          == row[
-            if min(other, source(change, other)) < place { source(change, other) } else { other }
-          ]
-      }
-    }
-
-    if (change >> place) & 1 == 1 { next.swap(place, place + 1) }
-  }
-
-  next
 }

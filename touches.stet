@@ -3,8 +3,9 @@
 
 part of peal
 
+import ./basics { BellCount, row_in }
 import ./composition { Composition }
-import ./ringing { BellCount, Method, TooManyRows, row_in }
+import ./ringing { Method, TooManyRows }
 
 pub type BadInput = composition.BadInput
 pub type FalseTouch = composition.FalseTouch
@@ -46,7 +47,7 @@ fn touch_of(given: Composition) -> Grammar fails FalseTouch | TooLong {
   var grammar = build(given.ring(max_strokes))
   rows = grammar.size / bells
   proof composition.sounds_true(given, grammar.sequence())
-  proof ringing.has_own_bells(grammar.sequence(), bells, rows)
+  proof basics.has_own_bells(grammar.sequence(), bells, rows)
   grammar.set_outline(Outline.of(bells, rows, calling, lead.size, bob.size, single.size))
   grammar
 }
@@ -63,7 +64,7 @@ pub fn ring_invented(method: Method, rows: Size, seed: Int) -> Grammar fails Too
 
   (strokes, calling) = method.ring_and_call(rows, seed)
   var grammar = build(strokes)
-  proof ringing.has_own_bells(strokes, method.bells, rows)
+  proof basics.has_own_bells(strokes, method.bells, rows)
   grammar.set_outline(
     Outline.of(method.bells, rows, calling, 2 * method.bells, bob_size: 1, single_size: 1)
   )
@@ -82,7 +83,7 @@ pub fn Grammar.call_count(self) -> Int? { @outline?.calls.size }
 pub fn Grammar.came_round(self) -> Bool? {
   claim if @outline is some(outline) {
     last = row_in(@sequence(), outline.bells, outline.rows - 1)
-    result == (outline.rows > 1 and last == ringing.rounds[..outline.bells])
+    result == (outline.rows > 1 and last == basics.rounds[..outline.bells])
   } else {
     result is none
   }
@@ -92,7 +93,7 @@ pub fn Grammar.came_round(self) -> Bool? {
   outline = try @outline
   if outline.rows <= 1 { return false }
   last = @strokes(@size - outline.bells, outline.bells) else panic("a touch has whole rows")
-  last == ringing.rounds[..outline.bells]
+  last == basics.rounds[..outline.bells]
 }
 
 // Returns the position of a row's first stroke.
