@@ -32,6 +32,14 @@ pub type Method { pub readonly bells: BellCount, changes: List<Change> }
   where changes.size == 2 * bells - 1
   claim is_lead(@changes, @bells)
 
+// The changes in a lead, and so its rows. The treble strikes in each place on its way to the back,
+// and again on its way home.
+internal inline fn Method.lead_size(self) -> Int {
+  claim result == @changes.size + 1
+
+  2 * @bells
+}
+
 // `found` is the most rows that can be had with the same method and seed.
 pub data TooManyRows { found: Int }
 
@@ -139,7 +147,7 @@ pub fn Method.ring(self, rows: Size, seed: Int) -> List<u8> fails TooManyRows | 
 internal simd fn Method.ring_and_call(self, rows: Size, seed: Int) -> (List<u8>, List<Call>)
     fails TooManyRows | TooLong {
   claim if succeeds { is_true_ringing(result.0, @bells, rows) }
-  claim if succeeds { result.1.size == rows.ceil_div(2 * @bells) }
+  claim if succeeds { result.1.size == rows.ceil_div(@lead_size()) }
 
   // One row over the limit is enough to refuse, and many more might not fit in memory.
   sought = min(rows, max_strokes / @bells + 1)
@@ -178,7 +186,7 @@ internal simd fn Method.ring_and_call(self, rows: Size, seed: Int) -> (List<u8>,
 
 // Every lead moves its bells in the same way, so each of its rows is a fixed order of its first.
 fn Method.lead_orders(self) -> List<Order> {
-  claim result.size == 2 * @bells
+  claim result.size == @lead_size()
   claim every step, order in result { is_order(order, @changes, step) }
 
   var orders: List<Order> = [unmoved]
@@ -194,10 +202,10 @@ fn Method.lead_orders(self) -> List<Order> {
 // one is the other backward. That's why only their first and last rows need remembering.
 simd fn Method.compose(self, to_end: Order, leads: Int, seed: Int) -> (List<Row>, List<Call>)
     fails TooManyRows {
-  proved require is_order(to_end, @changes, 2 * @bells - 1)
+  proved require is_order(to_end, @changes, @lead_size() - 1)
 
   // The search takes memory for each lead, so it never goes beyond the one that passes the limit.
-  proved require (leads - 1) * 2 * @bells * @bells <= 1 << 30
+  proved require (leads - 1) * @lead_size() * @bells <= 1 << 30
   claim if succeeds {
     result.1.size == result.0.size >= leads and @is_composition(result.0)
   }
@@ -212,7 +220,7 @@ simd fn Method.compose(self, to_end: Order, leads: Int, seed: Int) -> (List<Row>
       tried.has(key(earlier)) and tried.has(key(reordered(earlier, to_end)))
     }
 
-    head = heads.last() else fail TooManyRows { found: longest * 2 * @bells }
+    head = heads.last() else fail TooManyRows { found: longest * @lead_size() }
     calls = calls_to_try(edit rng)
     if calls.first_where(call => not tried.has(key(reordered(head, to_next[Int(call)]))))
         is some(call) {

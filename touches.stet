@@ -66,7 +66,7 @@ pub fn ring_invented(method: Method, rows: Size, seed: Int) -> Grammar fails Too
   var grammar = build(strokes)
   proof basics.has_own_bells(strokes, method.bells, rows)
   grammar.set_outline(
-    Outline.of(method.bells, rows, calling, 2 * method.bells, bob_size: 1, single_size: 1)
+    Outline.of(method.bells, rows, calling, method.lead_size(), bob_size: 1, single_size: 1)
   )
   grammar
 }

@@ -96,18 +96,18 @@ spec fn Method.row_after(self, head: [u8], steps: Int) -> [u8] {
   range_list(0, max_bells).map(place => head.get(origin(@changes, steps, place)) else 0)
 }
 
-spec fn Method.end_of(self, head: [u8]) -> [u8] { @row_after(head, 2 * @bells - 1) }
+spec fn Method.end_of(self, head: [u8]) -> [u8] { @row_after(head, @lead_size() - 1) }
 
 spec fn Method.is_head(self, row: [u8]) -> Bool { is_row(row, @bells) and row[0] == 1 }
 
 proof fn backward(method: Method, head: [u8], steps: Int) {
-  require head.size == max_bells, 0 <= steps < 2 * method.bells
-  claim method.row_after(head, 2 * method.bells - 1 - steps)
+  require head.size == max_bells, 0 <= steps < method.lead_size()
+  claim method.row_after(head, method.lead_size() - 1 - steps)
     == method.row_after(method.end_of(head), steps)
 
   prove every place in 0..max_bells {
-    origin(method.changes, 2 * method.bells - 1 - steps, place)
-      == origin(method.changes, 2 * method.bells - 1, origin(method.changes, steps, place))
+    origin(method.changes, method.lead_size() - 1 - steps, place)
+      == origin(method.changes, method.lead_size() - 1, origin(method.changes, steps, place))
   } by {
     lead_is_symmetrical(method.changes, method.bells, steps, place)
   }
@@ -127,9 +127,9 @@ proof fn ends(method: Method, head: [u8]) {
   claim method.is_head(end) and method.end_of(end) == head and end != head
 
   (changes, bells) = (method.changes, method.bells)
-  origins(changes, bells, 2 * bells - 1)
+  origins(changes, bells, method.lead_size() - 1)
   origins(changes, bells, bells - 1)
-  backward(method, head, 2 * bells - 1)
+  backward(method, head, method.lead_size() - 1)
   prove method.end_of(end) == head
   lead_is_symmetrical(changes, bells, bells - 1, bells - 1)
 
@@ -182,7 +182,7 @@ spec fn Method.is_composition(self, heads: [Row]) -> Bool {
 
 proof fn one_more_lead(method: Method, heads: [Row], next: Row, to_end: Order, call: Change) {
   require method.is_composition(heads), heads.size > 0
-  require is_order(to_end, method.changes, 2 * method.bells - 1)
+  require is_order(to_end, method.changes, method.lead_size() - 1)
   require is_change(call, method.bells), source(call, 0) == 0
   require next == reordered(heads[heads.size - 1], changed(to_end, call))
   require every earlier in heads { next != earlier and next != reordered(earlier, to_end) }
@@ -201,11 +201,11 @@ proof fn one_more_lead(method: Method, heads: [Row], next: Row, to_end: Order, c
 spec fn Method.rung(self, heads: [Row], row: Int) -> [u8] {
   claim result.size == @bells
 
-  @row_after(heads.get(row / (2 * @bells)) else rounds, row % (2 * @bells))[..@bells]
+  @row_after(heads.get(row / @lead_size()) else rounds, row % @lead_size())[..@bells]
 }
 
 proof fn rows_differ(method: Method, heads: [Row], earlier: Int, later: Int) {
-  spec size = 2 * method.bells
+  spec size = method.lead_size()
 
   require method.is_composition(heads), 0 <= earlier < later < heads.size * size
 
@@ -226,7 +226,7 @@ proof fn rows_differ(method: Method, heads: [Row], earlier: Int, later: Int) {
 }
 
 proof fn row_follows(method: Method, heads: [Row], row: Int) {
-  spec size = 2 * method.bells
+  spec size = method.lead_size()
 
   require method.is_composition(heads), 0 < row < heads.size * size
 
@@ -275,8 +275,8 @@ internal spec fn is_true_ringing(strokes: [u8], bells: BellCount, rows: Int) -> 
 proof fn rows_are_true(all: [u8], strokes: [u8], method: Method, heads: [Row], rows: Int) {
   spec bells = method.bells
 
-  require method.is_composition(heads), 0 <= rows <= heads.size * (2 * bells)
-  require has_rows(all, method, heads, heads.size * (2 * bells))
+  require method.is_composition(heads), 0 <= rows <= heads.size * method.lead_size()
+  require has_rows(all, method, heads, heads.size * method.lead_size())
   require strokes.size == rows * bells, strokes.is_prefix_of(all)
 
   claim is_true_ringing(strokes, bells, rows)
