@@ -62,22 +62,21 @@ fn row_key(row: [u8]) -> Int {
   Int.wrap(key)
 }
 
-// Makes bare strokes into a touch.
-fn Grammar.set_outline(edit self, take outline: Outline) {
-  proved require @size == outline.rows * outline.bells, are_bells(@sequence(), outline.bells)
-  claim @outline == outline and @size == old @size
-  claim identical(@symbols, old @symbols) and identical(@top, old @top)
+// Works out the index of strokes that are about to become a touch.
+fn Grammar.make_row_index(self, bells: BellCount, rows: Int) -> List<IndexEntry> {
+  proved require @size == rows * bells
+  claim is_in_order(result) and indexes(result, @sequence(), bells, rows)
 
   prove @sequence().size == @size
   var index = List<IndexEntry>(), from = 0
-  for repeat in repeats.find(@symbols, @top, outline.bells) {
-    @index_rows(outline.bells, from, repeat.from, edit index)
+  for repeat in repeats.find(@symbols, @top, bells) {
+    @index_rows(bells, from, repeat.from, edit index)
     from = repeat.to
   }
 
-  @index_rows(outline.bells, from, outline.rows, edit index)
+  @index_rows(bells, from, rows, edit index)
   index.sort_by_int(entry => entry.key)  // It's stable, so a key's earliest row stays first.
-  (@outline, @row_index) = (outline, index)
+  index
 }
 
 // Adds entries for the rows from..to. It reads a piece at a time, so that little is unpacked.

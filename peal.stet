@@ -2,10 +2,15 @@
 // without unpacking what comes before.
 //
 // A stroke is the number of the bell that rings, and can be any byte. Positions count from 0.
+//
+// A grammar is either of bare strokes, or is a *touch*, which also knows its rows, leads and calls.
+// making.stet makes touches, touches.stet looks things up in them by number, and finding.stet finds
+// a row by its bells.
 
 pub module
 
-part playing, saving, touches, finding, laws, proofs/playing, proofs/saving, proofs/finding
+part playing, saving, making, touches, finding, laws
+part proofs/playing, proofs/saving, proofs/making, proofs/finding
 
 import ./balancing { unpacked }
 import ./meaning { are_bells, expansion, left_of, right_of, stacked, strokes_of }

@@ -246,38 +246,12 @@ fn load_any(bytes: [u8]) -> Grammar fails Damaged {
   // A strange bell is only blamed once it's known not to be damage on the way.
   if take outline is some(touch) {
     proof top_is_within(grammar, touch.bells)
-    if not grammar.rings_only(touch.bells) { fail :no_such_bell }
-    grammar.set_outline(touch)
+    grammar = touch_of_loaded(grammar, touch) else fail :no_such_bell
   }
 
   prove grammar.numbers() == numbers_in(bytes, header.size, at)
   proof numbers_are_sound(grammar)
   grammar
-}
-
-// Whether every stroke is from 1 up to `bells`. It looks at each rule once, and unpacks none.
-fn Grammar.rings_only(self, bells: BellCount) -> Bool {
-  spec halves = @symbols.halves.items()
-
-  claim result == are_bells(@sequence(), bells)
-
-  var fits = List.filled_by(first_rule, bell => 1 <= bell <= bells)
-  for rule in first_rule..@symbols.words.size {
-    invariant fits.size == rule and every symbol in 0..rule {
-      fits[symbol] == are_bells(expansion(halves, Symbol(symbol)), bells)
-    }
-
-    (left, right) = @symbols.halves_of(Symbol(rule))
-    proof bells_of_rule(@symbols, Symbol(rule), bells)
-    fits.push(fits[left] and fits[right])
-  }
-
-  proof bells_of_symbols(halves, @top.items(), bells)
-  for index in 0..@top.size() {
-    if not fits[@top.get(index)] { return false }
-  }
-
-  true
 }
 
 fn read_rules(bytes: [u8], edit at: Int, symbol_count: Int) -> Rules fails Damaged {

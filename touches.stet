@@ -1,14 +1,10 @@
-// Touches: grammars that also know their rows, leads and calls. Everything counts from 0. Each
-// lookup gives none if it's out of range, or if the grammar is of bare strokes.
+// Looking up a touch's rows, leads and calls by number. Everything counts from 0. Each lookup gives
+// none if it's out of range, or if the grammar is of bare strokes.
 
 part of peal
 
 import ./basics { BellCount, row_in }
-import ./composition { Composition }
-import ./ringing { Method, TooManyRows }
 
-pub type BadInput = composition.BadInput
-pub type FalseTouch = composition.FalseTouch
 pub type CallKind = outlines.CallKind
 
 // `position` is the start of the row just before the call's first change.
@@ -16,60 +12,6 @@ pub data Call { kind: CallKind, lead: Int, position: Int }
 
 // `next_call` is the number of the first call at or after the stroke.
 pub data Location { lead: Int, row: Int, place: Int, next_call: Int? }
-
-// Rings a touch from rounds. `lead`, `bob` and `single` are in place notation, and `calling` has a
-// p, b or s for each lead.
-pub fn ring_composition(bells: Int, lead: Str, bob: Str, single: Str, calling: Str) -> Grammar
-    fails BadInput | FalseTouch | TooLong {
-  claim (fails BadInput(:bells)) == not (4 <= bells <= 16)
-
-  touch_of(composition.parse(bells, lead, bob, single, calling))
-}
-
-fn touch_of(given: Composition) -> Grammar fails FalseTouch | TooLong {
-  claim if succeeds { given.is_rung_as(result.sequence()) }
-  claim if succeeds {
-    result.outline is some(outline)
-      and outline.bells == given.bells
-      and outline.lead_size == given.lead.size
-      and outline.leads == given.calling.size
-      and outline.calls == outlines.calls_rung(
-        given.calling, outline.rows, given.lead.size, given.bob.size, given.single.size,
-      )
-  }
-
-  claim if fails FalseTouch(fault) { given.is_false_at(fault.row, fault.repeats) }
-  claim if fails TooLong(fault) {
-    fault.strokes > 1 << 30 and given.reaches(fault.strokes / given.bells - 1)
-  }
-
-  Composition { bells, lead, bob, single, calling } = given
-  var grammar = build(given.ring(max_strokes))
-  rows = grammar.size / bells
-  proof composition.sounds_true(given, grammar.sequence())
-  proof basics.has_own_bells(grammar.sequence(), bells, rows)
-  grammar.set_outline(Outline.of(bells, rows, calling, lead.size, bob.size, single.size))
-  grammar
-}
-
-// Makes a touch of `method.ring(rows, seed)`, with the calls that it chose.
-pub fn ring_invented(method: Method, rows: Size, seed: Int) -> Grammar fails TooManyRows | TooLong {
-  claim if succeeds {
-    ringing.is_true_ringing(result.sequence(), method.bells, rows)
-  }
-
-  claim if succeeds {
-    result.bell_count() == method.bells and result.row_count() == rows
-  }
-
-  (strokes, calling) = method.ring_and_call(rows, seed)
-  var grammar = build(strokes)
-  proof basics.has_own_bells(strokes, method.bells, rows)
-  grammar.set_outline(
-    Outline.of(method.bells, rows, calling, method.lead_size(), bob_size: 1, single_size: 1)
-  )
-  grammar
-}
 
 pub fn Grammar.bell_count(self) -> BellCount? { @outline?.bells }
 
