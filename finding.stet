@@ -25,7 +25,7 @@ BadRow is Shown {
 pub fn Grammar.find_row(self, text: Str) -> FoundRow? fails BadRow {
   claim fails == (@bell_count() is some(bells) and not notation.is_row(text.bytes, bells))
   claim if @bell_count() is none { succeeds and result is none }
-  claim if succeeds and @outline is some(outline) {
+  claim if succeeds and @outline() is some(outline) {
     wanted = notation.bells_of(text.bytes)
     if result is some(found) {
       0 <= found.row < outline.rows
@@ -40,12 +40,12 @@ pub fn Grammar.find_row(self, text: Str) -> FoundRow? fails BadRow {
   claim never panics
   claim terminates
 
-  outline = try @outline
+  TouchParts { outline, row_index } = try @touch_parts
   wanted = notation.parse_row(text, outline.bells) else fail BadRow {}
   key = row_key(wanted)
-  at = @row_index.partition_point(entry => entry.key < key)
-  proof search_is_right(@row_index, @sequence(), outline.bells, outline.rows, wanted, at)
-  entry = try @row_index.get(at)
+  at = row_index.partition_point(entry => entry.key < key)
+  proof search_is_right(row_index, @sequence(), outline.bells, outline.rows, wanted, at)
+  entry = try row_index.get(at)
   if entry.key != key { return none }
   FoundRow { row: entry.row, position: entry.row * outline.bells }
 }

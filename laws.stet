@@ -6,7 +6,7 @@ part of peal
 // leads and calls, and bare strokes still have none.
 pub proof fn saved_grammar_loads(grammar: Grammar) {
   claim load(grammar.save()).sequence() == grammar.sequence()
-  claim load(grammar.save()).outline == grammar.outline
+  claim load(grammar.save()).outline() == grammar.outline()
 
   numbers_are_sound(grammar)
   numbers_fix_grammar(load(grammar.save()), grammar)
@@ -79,7 +79,7 @@ pub proof fn call_is_found(touch: Grammar, number: Int) {
       and here.next_call == number
   }
 
-  if touch.outline is some(outline) { outlines.calls_rise(outline) }
+  if touch.outline() is some(outline) { outlines.calls_rise(outline) }
 }
 
 // The calls at or after a stroke are its next call and those that follow that.
@@ -90,7 +90,7 @@ pub proof fn no_call_is_missed(touch: Grammar, position: Int, number: Int) {
 
   claim if touch.locate(position)?.next_call is some(next) { touch.call(next) is not none }
 
-  if touch.outline is some(outline) { outlines.calls_rise(outline) }
+  if touch.outline() is some(outline) { outlines.calls_rise(outline) }
 }
 
 // A jump to a row that was found by its bells plays those bells, and asking where I am agrees.

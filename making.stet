@@ -21,7 +21,7 @@ pub fn ring_composition(bells: Int, lead: Str, bob: Str, single: Str, calling: S
 fn touch_of(given: Composition) -> Grammar fails FalseTouch | TooLong {
   claim if succeeds { given.is_rung_as(result.sequence()) }
   claim if succeeds {
-    result.outline is some(outline)
+    result.outline() is some(outline)
       and outline.bells == given.bells
       and outline.lead_size == given.lead.size
       and outline.leads == given.calling.size
@@ -69,7 +69,7 @@ fn touch_of_loaded(take bare: Grammar, take outline: Outline) -> Grammar? {
   proved require bare.size == outline.rows * outline.bells
   claim (result is not none) == are_bells((old bare).sequence(), outline.bells)
   claim if result is some(touch) {
-    touch.outline == outline and touch.stroke_numbers() == (old bare).stroke_numbers()
+    touch.outline() == outline and touch.stroke_numbers() == (old bare).stroke_numbers()
   }
 
   if not bare.rings_only(outline.bells) { return none }
@@ -105,9 +105,9 @@ fn Grammar.rings_only(self, bells: BellCount) -> Bool {
 // Makes bare strokes into a touch.
 fn Grammar.set_outline(edit self, take outline: Outline) {
   proved require @size == outline.rows * outline.bells, are_bells(@sequence(), outline.bells)
-  claim @outline == outline and @size == old @size
+  claim @outline() == outline and @size == old @size
   claim identical(@symbols, old @symbols) and identical(@top, old @top)
 
   row_index = @make_row_index(outline.bells, outline.rows)
-  (@outline, @row_index) = (outline, row_index)
+  @touch_parts = TouchParts { outline, row_index }
 }

@@ -29,8 +29,7 @@ pub type Grammar {
   pub readonly size: Int,  // The number of strokes.
   // If the rules are deep, shallow ones that are played in their place. They're never saved.
   twin: Box<Grammar>? = none,
-  outline: Outline? = none,          // Only a touch has one.
-  row_index: List<IndexEntry> = [],  // Finds a touch's rows by their bells. It's never saved.
+  touch_parts: TouchParts? = none,  // Bare strokes have none.
 }
   claim every symbol in @top.items() { @symbols.can_play(symbol) }
   // The top level's lengths add up to the number of strokes.
@@ -41,15 +40,23 @@ pub type Grammar {
     strokes_of(twin.symbols.halves.items(), twin.top.items())
       == strokes_of(@symbols.halves.items(), @top.items())
   }
-  claim if @outline is some(outline) { @size == outline.rows * outline.bells }
-  // Every stroke of a touch is one of its own bells.
-  claim if @outline is some(outline) {
-    are_bells(strokes_of(@symbols.halves.items(), @top.items()), outline.bells)
-  }
-  claim if @outline is some(outline) {
+  claim if @touch_parts is some(parts) {
+    Outline { bells, rows, .. } = parts.outline
     strokes = strokes_of(@symbols.halves.items(), @top.items())
-    is_in_order(@row_index) and indexes(@row_index, strokes, outline.bells, outline.rows)
+    @size == rows * bells
+      and are_bells(strokes, bells)  // Every stroke of a touch is one of its own bells.
+      and is_in_order(parts.row_index)
+      and indexes(parts.row_index, strokes, bells, rows)
   }
+
+// What a touch has besides its strokes.
+type TouchParts {
+  outline: Outline,
+  row_index: List<IndexEntry>,  // Finds rows by their bells. It's never saved.
+}
+
+// Only a touch has one.
+inline fn Grammar.outline(self) -> read Outline? { @touch_parts?.outline }
 
 // All the strokes that a grammar stands for.
 pub spec fn Grammar.sequence(self) -> [u8] {
@@ -124,7 +131,7 @@ simd fn Grammar.lay_out(rules: Rules, top: [Symbol], size: Int) -> Grammar? {
 
 spec fn Grammar.is_made_of(self, rules: Rules, top: [Symbol], size: Int) -> Bool {
   @size == size
-    and @outline is none
+    and @outline() is none
     and @top.items() == top
     and @symbols.words.size == rules.entries.size
     and every rule in first_rule..rules.entries.size {

@@ -58,7 +58,7 @@ Damaged is Shown {
 pub spec fn Grammar.numbers(self) -> [Int] { @stroke_numbers() + @outline_numbers() }
 
 spec fn Grammar.outline_numbers(self) -> [Int] {
-  outline = @outline else return []
+  outline = @outline() else return []
   [outline.numbers().size] + outline.numbers()
 }
 
@@ -82,7 +82,7 @@ spec fn Grammar.rule_number(self, rule: Int, field: Int) -> Int {
 }
 
 fn Grammar.header(self) -> [u8] {
-  if @outline is none { header } else { touch_header }
+  if @outline() is none { header } else { touch_header }
 }
 
 pub fn Grammar.save(self) -> List<u8> {
@@ -152,7 +152,7 @@ fn Grammar.put_outline(self, edit bytes: List<u8>) {
   claim bytes == old bytes + encodings(@outline_numbers())
   claim every number in @outline_numbers() { 0 <= number <= Int.max_value() }
 
-  numbers = @outline?.to_numbers() else return
+  numbers = @outline()?.to_numbers() else return
   for number in [numbers.size] + numbers { leb128.put(edit bytes, u64(number)) }
 }
 

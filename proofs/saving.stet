@@ -185,10 +185,10 @@ proof fn numbers_are_sound(grammar: Grammar) {
   spec numbers = grammar.numbers()
 
   claim top_end(numbers) == grammar.stroke_numbers().size
-  claim if grammar.outline is none { is_sound(numbers) } else { is_sound_touch(numbers) }
+  claim if grammar.outline() is none { is_sound(numbers) } else { is_sound_touch(numbers) }
 
   grammar_is_sound(grammar)
-  if grammar.outline is some(outline) {
+  if grammar.outline() is some(outline) {
     outline_is_sound(outline)
     top_is_within(grammar, outline.bells)
   }
@@ -201,11 +201,11 @@ proof fn numbers_fix_outline(one: Outline, other: Outline) {
 
 proof fn numbers_fix_grammar(one: Grammar, other: Grammar) {
   require one.numbers() == other.numbers()
-  claim one.sequence() == other.sequence() and one.outline == other.outline
+  claim one.sequence() == other.sequence() and one.outline() == other.outline()
 
   numbers_are_sound(one)
   numbers_fix_sequence(one, other)
-  if one.outline is some(outline) and other.outline is some(other_outline) {
+  if one.outline() is some(outline) and other.outline() is some(other_outline) {
     numbers_fix_outline(outline, other_outline)
   }
 }
