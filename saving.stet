@@ -202,7 +202,6 @@ fn load_small(bytes: [u8]) -> Grammar? {
 
 // Reads one number at a time, and says what's wrong with a file.
 fn load_any(bytes: [u8]) -> Grammar fails Damaged {
-  spec all = all_numbers(bytes)
   spec is_good = is_saved(bytes)
 
   claim succeeds == is_good
@@ -212,12 +211,45 @@ fn load_any(bytes: [u8]) -> Grammar fails Damaged {
   has_outline = bytes.starts_with(touch_header)
   if not (has_outline or bytes.starts_with(header)) { fail :not_a_grammar }
 
-  proof if is_good {
-    saved_in_order(bytes)
-    sound_start(all[..top_end(all)], all)
-  }
+  proof if is_good { saved_in_order(bytes) }
 
   var at = header.size
+  var grammar = read_strokes(bytes, edit at)
+  proof numbers_come_first(bytes, at)
+  outline = if has_outline { some(read_outline(bytes, edit at, grammar.size)) } else { none }
+
+  proof numbers_come_first(bytes, at)
+  proof if is_good { varints.more_numbers(bytes, header.size, at, bytes.size - 4) }
+
+  prove if is_good { at == bytes.size - 4 }
+  check_end(bytes, at)
+
+  // A strange bell is only blamed once it's known not to be damage on the way.
+  if take outline is some(stated) {
+    proof top_is_within(grammar, stated.bells)
+    grammar = touch_of_loaded(grammar, stated) else fail :no_such_bell
+  }
+
+  prove grammar.numbers() == numbers_in(bytes, header.size, at)
+  proof numbers_are_sound(grammar)
+  grammar
+}
+
+// Reads the counts, the rules and the top level, which make a grammar of bare strokes.
+fn read_strokes(bytes: [u8], edit at: Int) -> Grammar fails Damaged {
+  spec all = all_numbers(bytes)
+  spec is_good = 3 <= top_end(all) <= all.size and is_sound(all[..top_end(all)])
+
+  proved require at == header.size <= bytes.size, has_read(bytes, at, 0)
+  claim if is_good { succeeds }
+  claim if succeeds {
+    has_read(bytes, at, top_end(all))
+      and result.stroke_numbers() == numbers_in(bytes, header.size, at)
+      and result.outline() is none
+  }
+
+  proof if is_good { sound_start(all[..top_end(all)], all) }
+
   size = read_number(bytes, edit at)
   rule_count = read_number(bytes, edit at, limit: max_symbols - first_rule)
   top_size = read_number(bytes, edit at)
@@ -228,30 +260,17 @@ fn load_any(bytes: [u8]) -> Grammar fails Damaged {
   spec numbers = numbers_in(bytes, header.size, at)
   proof numbers_come_first(bytes, at)
   proof stated_total(numbers, rules, top, size)
-  var grammar = Grammar.assemble(rules, top, size) else fail :wrong_total
+  grammar = Grammar.assemble(rules, top, size) else fail :wrong_total
   proof made_as_stated(grammar, numbers, rules, top)
-  outline = if has_outline { some(read_outline(bytes, edit at, size)) } else { none }
+  grammar
+}
 
-  proof numbers_come_first(bytes, at)
-  proof if is_good { varints.more_numbers(bytes, header.size, at, bytes.size - 4) }
-
-  prove if is_good { at == bytes.size - 4 }
-
-  // Lengths can't show that one bell has become another. This comes after the faults above, so that
-  // they're reported by name.
+// Checks that the rest of a file is just its checksum. Lengths can't show that one bell has become
+// another, and this can. It comes after the numbers are read, so that their faults are named.
+fn check_end(bytes: [u8], at: Int) fails Damaged {
   checksum = bytes.le32(at) else fail :truncated
   if checksum != crc.crc32(0, bytes[..at]) { fail :wrong_checksum }
   if at + 4 < bytes.size { fail :trailing_bytes(at + 4) }
-
-  // A strange bell is only blamed once it's known not to be damage on the way.
-  if take outline is some(touch) {
-    proof top_is_within(grammar, touch.bells)
-    grammar = touch_of_loaded(grammar, touch) else fail :no_such_bell
-  }
-
-  prove grammar.numbers() == numbers_in(bytes, header.size, at)
-  proof numbers_are_sound(grammar)
-  grammar
 }
 
 fn read_rules(bytes: [u8], edit at: Int, symbol_count: Int) -> Rules fails Damaged {
