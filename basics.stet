@@ -20,8 +20,8 @@ pub const rounds: Row = [1, 2, 3, 4, 5, 6, 7, 8, 9, 10, 11, 12, 13, 14, 15, 16]
 // Bit n swaps the bells in places n and n + 1. No two neighboring bits are set.
 pub type Change = u16
 
-// How a lead ends. In an invented method, these are the changes 12, 14 and 1234.
-pub type Call = plain | bob | single
+// How a lead ends. A calling has one of these for each lead, and only a bob or a single is a call.
+pub type LeadEnding = plain | bob | single
 
 pub fn changed(row: Row, change: Change) -> Row {
   claim if is_change(change, max_bells) {

@@ -3,7 +3,7 @@
 part proofs/composition
 
 import ./basics {
-  BellCount, Call, Change, Row, can_follow, changed, is_change, max_bells, min_bells, rounds,
+  BellCount, Change, LeadEnding, Row, can_follow, changed, is_change, max_bells, min_bells, rounds,
   row_in, source, sources,
 }
 import ./notation { are_changes }
@@ -36,7 +36,7 @@ pub type Composition {
   pub readonly lead: List<Change>,
   pub readonly bob: List<Change>,
   pub readonly single: List<Change>,
-  pub readonly calling: List<Call>,
+  pub readonly calling: List<LeadEnding>,
 }
   claim are_changes(@lead, @bells) and are_changes(@bob, @bells) and are_changes(@single, @bells)
   claim @bob.size <= @lead.size and @single.size <= @lead.size and @calling.size >= 1
@@ -61,8 +61,8 @@ fn parse_call(text: Str, bells: BellCount, lead_size: Int) -> List<Change>? {
   if changes.size <= lead_size { changes } else { none }
 }
 
-fn parse_calling(text: Str) -> List<Call>? {
-  var calling = List<Call>()
+fn parse_calling(text: Str) -> List<LeadEnding>? {
+  var calling = List<LeadEnding>()
   for letter in text.bytes {
     match letter {
       'p' => calling.push(:plain)
@@ -76,9 +76,9 @@ fn parse_calling(text: Str) -> List<Call>? {
   if calling.is_empty() { none } else { calling }
 }
 
-// The changes of a whole lead that ends with a call.
-fn Composition.lead_with(self, call: Call) -> List<Change> {
-  match call {
+// The changes of a whole lead with a given ending.
+fn Composition.lead_with(self, ending: LeadEnding) -> List<Change> {
+  match ending {
     :plain => @lead
     :bob => @lead[..@lead.size - @bob.size] + @bob
     :single => @lead[..@lead.size - @single.size] + @single
@@ -95,13 +95,13 @@ pub fn Composition.ring(self, limit: Int) -> List<u8> fails FalseTouch | TooLong
 
   var row = rounds, strokes = rounds[..@bells].list(), numbers = Map<Row, Int>()
   numbers[rounds] = 0
-  for lead, call in @calling {
+  for lead, ending in @calling {
     // There's a row for rounds and for each change so far. They're as written, and all differ.
     invariant numbers.size == lead * @lead.size + 1
     invariant row == @whole_row(numbers.size - 1) and @has_rows(strokes, numbers.size)
     invariant @has_numbered(numbers) and @all_differ(numbers.size)
 
-    for step, change in @lead_with(call) {
+    for step, change in @lead_with(ending) {
       invariant numbers.size == lead * @lead.size + step + 1
       invariant row == @whole_row(numbers.size - 1) and @has_rows(strokes, numbers.size)
       invariant @has_numbered(numbers) and @all_differ(numbers.size)

@@ -1,19 +1,20 @@
 // What a touch knows besides its strokes: where its rows, leads and calls are.
 
-import ./basics { BellCount, Call }
+import ./basics { BellCount, LeadEnding }
 import ./format { are_leads, is_sound_call, is_sound_outline }
 
 pub type CallKind = bob | single
 
-// `row` is the one just before the call's first change.
-pub data Mark { kind: CallKind, row: Int }
+// A call is a bob or a single that's rung. An outline lists it by the row just before its first
+// change, and `peal.Call` is what's worked out from that for a caller.
+pub data ListedCall { kind: CallKind, row: Int }
 
 pub type Outline {
   pub readonly bells: BellCount,
   pub readonly rows: Int,
   pub readonly lead_size: Int,  // The number of changes in a lead.
   pub readonly leads: Int,
-  pub readonly calls: List<Mark>,
+  pub readonly calls: List<ListedCall>,
 }
   claim are_leads(@leads, @lead_size, @rows)
   // Each call's first change is rung, and each call is in a later lead than the one before it.
@@ -24,24 +25,24 @@ pub type Outline {
 
 // The bobs and singles of a calling whose first changes are rung.
 pub spec fn calls_rung(
-  calling: [Call],
+  calling: [LeadEnding],
   rows: Int,
   lead_size: Int,
   bob_size: Int,
   single_size: Int,
-) -> [Mark] {
-  call = calling.last() else return []
+) -> [ListedCall] {
+  ending = calling.last() else return []
   earlier = calls_rung(calling[..calling.size - 1], rows, lead_size, bob_size, single_size)
-  row = calling.size * lead_size - if call is :bob { bob_size } else { single_size }
-  if call is :plain or not 0 <= row < rows - 1 <= Int.max_value() { return earlier }
-  earlier + [Mark { kind: if call is :bob { :bob } else { :single }, row }]
+  row = calling.size * lead_size - if ending is :bob { bob_size } else { single_size }
+  if ending is :plain or not 0 <= row < rows - 1 <= Int.max_value() { return earlier }
+  earlier + [ListedCall { kind: if ending is :bob { :bob } else { :single }, row }]
 }
 
 // The outline of a calling's first `rows` rows. The sizes are numbers of changes.
 pub fn Outline.of(
   bells: BellCount,
   rows: Int,
-  calling: [Call],
+  calling: [LeadEnding],
   lead_size: Int,
   bob_size: Int,
   single_size: Int,
@@ -52,20 +53,20 @@ pub fn Outline.of(
   claim result.lead_size == lead_size and result.leads == calling.size
   claim result.calls == calls_rung(calling, rows, lead_size, bob_size, single_size)
 
-  var calls = List<Mark>()
-  for lead, call in calling {
+  var calls = List<ListedCall>()
+  for lead, ending in calling {
     invariant every earlier in calls {
       0 <= earlier.row < rows - 1 and earlier.row / lead_size < lead
     }
 
     lead_end = (lead + 1) * lead_size
-    mark = match call {
+    call = match ending {
       :plain => continue
-      :bob => Mark { kind: :bob, row: lead_end - bob_size }
-      :single => Mark { kind: :single, row: lead_end - single_size }
+      :bob => ListedCall { kind: :bob, row: lead_end - bob_size }
+      :single => ListedCall { kind: :single, row: lead_end - single_size }
     }
 
-    if mark.row < rows - 1 { calls.push(mark) }
+    if call.row < rows - 1 { calls.push(call) }
   }
 
   Outline { bells, rows, lead_size, leads: calling.size, calls }
@@ -114,19 +115,19 @@ pub fn Outline.from_numbers(numbers: [Int], strokes: Int) -> Outline? {
   if numbers.size % 2 != 0 or rows.checked_mul(bells) != strokes { return none }
   if not leads_fit(leads, lead_size, rows) { return none }
 
-  var calls = List<Mark>()
+  var calls = List<ListedCall>()
   for call in 0..(numbers.size - 4) / 2 {
-    invariant calls.size == call and every at, mark in calls {
+    invariant calls.size == call and every at, listed in calls {
       is_sound_call(numbers, at)
-        and numbers[4 + 2 * at] == Int(mark.kind)
-        and numbers[5 + 2 * at] == mark.row
+        and numbers[4 + 2 * at] == Int(listed.kind)
+        and numbers[5 + 2 * at] == listed.row
     }
 
     kind = try CallKind.all.get(numbers[4 + 2 * call])
     row = numbers[5 + 2 * call]
     if row < 0 or row >= rows - 1 { return none }
     if calls.last() is some(last) and last.row / lead_size >= row / lead_size { return none }
-    calls.push(Mark { kind, row })
+    calls.push(ListedCall { kind, row })
   }
 
   Outline { bells, rows, lead_size, leads, calls }

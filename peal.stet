@@ -14,7 +14,7 @@ part proofs/playing, proofs/saving, proofs/making, proofs/finding
 
 import ./balancing { unpacked }
 import ./meaning { are_bells, expansion, left_of, right_of, stacked, strokes_of }
-import ./outlines { Mark, Outline }
+import ./outlines { ListedCall, Outline }
 import ./packed { Packed }
 import ./pairing
 import ./rules { Rules, Symbol, first_rule, max_symbols }

@@ -6,7 +6,7 @@ part proofs/ringing
 
 import random { Rng }
 import ./basics {
-  Call, Change, Row, changed, is_change, rounds, source, sources, swaps_within, symbols,
+  Change, LeadEnding, Row, changed, is_change, rounds, source, sources, swaps_within, symbols,
 }
 import ./stroke_limit { max_strokes }
 
@@ -27,7 +27,7 @@ type Order = [u8; max_bells]
 const unmoved: Order = [0, 1, 2, 3, 4, 5, 6, 7, 8, 9, 10, 11, 12, 13, 14, 15]
 
 // In each lead the treble hunts to the back, and then the same changes in reverse bring it home.
-// `changes` has all of a lead but the call that ends it.
+// `changes` has all of a lead but its last change, which depends on how it ends.
 pub type Method { pub readonly bells: BellCount, changes: List<Change> }
   where changes.size == 2 * bells - 1
   claim is_lead(@changes, @bells)
@@ -91,7 +91,7 @@ fn random_swaps(from: Int, to: Int, edit rng: Rng) -> Change {
 // the distance from 2nds to 3rds on that cycle has no factor in common with its length. Since a bob
 // and a single differ by a swap of just those two places, calls can then give any order.
 fn Method.can_reach_every_row(self) -> Bool {
-  lead_head = changed(@lead_end(rounds), @call_change(:plain))
+  lead_head = changed(@lead_end(rounds), @ending_change(:plain))
   var cycle: List<Int> = [1]
   while lead_head[cycle[cycle.size - 1]] != 2 { cycle.push(lead_head[cycle[cycle.size - 1]] - 1) }
 
@@ -100,7 +100,7 @@ fn Method.can_reach_every_row(self) -> Bool {
 
 // Returns a plain lead in place notation, with a dot between changes, as in "x.14.x.14.x.14.x.12".
 pub fn Method.notation(self) -> Text {
-  (@changes + [@call_change(:plain)]).map(change => @places_made(change)).join(".")
+  (@changes + [@ending_change(:plain)]).map(change => @places_made(change)).join(".")
 }
 
 fn Method.places_made(self, change: Change) -> Text {
@@ -142,9 +142,9 @@ pub fn Method.ring(self, rows: Size, seed: Int) -> List<u8> fails TooManyRows | 
   strokes
 }
 
-// Does the same as `ring`, and also returns the call that ends each lead. The last lead's end is
-// never rung, and is given as plain.
-internal simd fn Method.ring_and_call(self, rows: Size, seed: Int) -> (List<u8>, List<Call>)
+// Does the same as `ring`, and also returns how each lead ends. The last lead's end is never rung,
+// and is given as plain.
+internal simd fn Method.ring_and_call(self, rows: Size, seed: Int) -> (List<u8>, List<LeadEnding>)
     fails TooManyRows | TooLong {
   claim if succeeds { is_true_ringing(result.0, @bells, rows) }
   claim if succeeds { result.1.size == rows.ceil_div(@lead_size()) }
@@ -195,12 +195,12 @@ fn Method.lead_orders(self) -> List<Order> {
   orders
 }
 
-// Returns the first row of each lead and the call that ends it, found by a depth-first search that
-// tries each lead once.
+// Returns the first row of each lead and how it ends, found by a depth-first search that tries each
+// lead once.
 //
 // A lead is symmetrical, so two leads have a row in common only if they start with the same row, or
 // one is the other backward. That's why only their first and last rows need remembering.
-simd fn Method.compose(self, to_end: Order, leads: Int, seed: Int) -> (List<Row>, List<Call>)
+simd fn Method.compose(self, to_end: Order, leads: Int, seed: Int) -> (List<Row>, List<LeadEnding>)
     fails TooManyRows {
   proved require is_order(to_end, @changes, @lead_size() - 1)
 
@@ -210,10 +210,13 @@ simd fn Method.compose(self, to_end: Order, leads: Int, seed: Int) -> (List<Row>
     result.1.size == result.0.size >= leads and @is_composition(result.0)
   }
 
-  to_next = Call.all.map(call => changed(to_end, @call_change(call)))
+  to_next = LeadEnding.all.map(ending => changed(to_end, @ending_change(ending)))
   var rng = random.new(seed), tried = Set.of([key(rounds), key(reordered(rounds, to_end))])
-  var heads: List<Row> = [rounds], calling: List<Call> = [:plain], longest = 1
-  prove every call: Call { to_next[Int(call)] == changed(to_end, @call_change(call)) }
+  var heads: List<Row> = [rounds], calling: List<LeadEnding> = [:plain], longest = 1
+  prove every ending: LeadEnding {
+    to_next[Int(ending)] == changed(to_end, @ending_change(ending))
+  }
+
   while heads.size < leads {
     invariant @is_composition(heads)  // No two leads so far share a row.
     invariant every earlier in heads {
@@ -221,15 +224,15 @@ simd fn Method.compose(self, to_end: Order, leads: Int, seed: Int) -> (List<Row>
     }
 
     head = heads.last() else fail TooManyRows { found: longest * @lead_size() }
-    calls = calls_to_try(edit rng)
-    if calls.first_where(call => not tried.has(key(reordered(head, to_next[Int(call)]))))
-        is some(call) {
-      next = reordered(head, to_next[Int(call)])
+    endings = endings_to_try(edit rng)
+    if endings.first_where(ending => not tried.has(key(reordered(head, to_next[Int(ending)]))))
+        is some(ending) {
+      next = reordered(head, to_next[Int(ending)])
       prove not tried.has(key(next))
-      proof one_more_lead(self, heads, next, to_end, @call_change(call))
+      proof one_more_lead(self, heads, next, to_end, @ending_change(ending))
       tried.extend([key(next), key(reordered(next, to_end))])
       heads.push(next)
-      calling[calling.size - 1] = call
+      calling[calling.size - 1] = ending
       calling.push(:plain)
       longest = max(longest, heads.size)
     } else {
@@ -256,7 +259,7 @@ inline fn reordered(row: Row, order: Order) -> Row {
 }
 
 // Most leads are plain, and singles are rare.
-fn calls_to_try(edit rng: Rng) -> [Call; 3] {
+fn endings_to_try(edit rng: Rng) -> [LeadEnding; 3] {
   match rng.below(10) {
     0 => [:single, :plain, :bob]
     1..=2 => [:bob, :plain, :single]
@@ -264,10 +267,11 @@ fn calls_to_try(edit rng: Rng) -> [Call; 3] {
   }
 }
 
-fn Method.call_change(self, call: Call) -> Change {
+// The last change of a lead, which is 12 for a plain one, 14 for a bob and 1234 for a single.
+fn Method.ending_change(self, ending: LeadEnding) -> Change {
   claim is_change(result, @bells) and source(result, 0) == 0
 
-  var change: Change = match call {
+  var change: Change = match ending {
     :plain => 0b100
     :bob => 0b010
     :single => 0

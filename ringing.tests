@@ -72,9 +72,9 @@ test "the calling says how each lead was ended, even where the search went back"
   (strokes, calling) = Method.invent(bells, seed).ring_and_call(count, seed)
   rows = strokes.chunks(bells).list()
   expect calling.size == count.ceil_div(2 * bells) and calling.last() == :plain
-  for lead, call in calling[..calling.size - 1] {
+  for lead, ending in calling[..calling.size - 1] {
     head = (lead + 1) * 2 * bells
-    expect after_places(rows[head - 1], "{["12", "14", "1234"][Int(call)]}{last}") == rows[head]
+    expect after_places(rows[head - 1], "{["12", "14", "1234"][Int(ending)]}{last}") == rows[head]
   }
 }
 
@@ -147,7 +147,7 @@ fn Method.plain_compose(self, leads: Int, seed: Int) -> List<Row> fails TooManyR
   while heads.size < leads {
     head = heads.last() else fail TooManyRows { found: longest * 2 * @bells }
     end = @lead_end(head)
-    options = calls_to_try(edit rng).map(call => changed(end, @call_change(call)))
+    options = endings_to_try(edit rng).map(ending => changed(end, @ending_change(ending)))
     if options.first_where(option => not tried.has(option)) is some(next) {
       tried.extend([next, @lead_end(next)])
       heads.push(next)

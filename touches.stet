@@ -72,7 +72,7 @@ pub fn Grammar.call(self, number: Int) -> Call? {
   claim never panics
 
   outline = try @outline()
-  Mark { kind, row } = try outline.calls.get(number)
+  ListedCall { kind, row } = try outline.calls.get(number)
   Call { kind, lead: outline.lead_of(row), position: row * outline.bells }
 }
 

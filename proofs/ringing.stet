@@ -180,21 +180,21 @@ spec fn Method.is_composition(self, heads: [Row]) -> Bool {
     }
 }
 
-proof fn one_more_lead(method: Method, heads: [Row], next: Row, to_end: Order, call: Change) {
+proof fn one_more_lead(method: Method, heads: [Row], next: Row, to_end: Order, change: Change) {
   require method.is_composition(heads), heads.size > 0
   require is_order(to_end, method.changes, method.lead_size() - 1)
-  require is_change(call, method.bells), source(call, 0) == 0
-  require next == reordered(heads[heads.size - 1], changed(to_end, call))
+  require is_change(change, method.bells), source(change, 0) == 0
+  require next == reordered(heads[heads.size - 1], changed(to_end, change))
   require every earlier in heads { next != earlier and next != reordered(earlier, to_end) }
   claim method.is_composition(heads + [next])
 
   end = method.end_of(heads[heads.size - 1])
   prove every earlier in heads { reordered(earlier, to_end) == method.end_of(earlier) }
   ends(method, heads[heads.size - 1])
-  sources(call, method.bells)
-  prove every place in 0..max_bells { next[place] == end[source(call, place)] }
+  sources(change, method.bells)
+  prove every place in 0..max_bells { next[place] == end[source(change, place)] }
   prove method.is_head(next)
-  change_can_follow(end, next, call, method.bells)
+  change_can_follow(end, next, change, method.bells)
 }
 
 // A composition's row with a given number.
