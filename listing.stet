@@ -21,9 +21,9 @@ type Neighbor = u32
 // the id of the pair that the neighbor makes. That's less than this, so it needn't be cleared.
 const unseen: u32 = 1 << 31
 
-// A gap that's next to a new symbol. Until it's tallied, `neighbor` has the gap's old pair in place
-// of a code.
-type Change { gap: Gap = 0, neighbor: Neighbor = 0 }
+// A gap that's next to a new symbol, and so gets a new pair. Until it's tallied, `neighbor` has the
+// gap's old pair in place of a code.
+type Border { gap: Gap = 0, neighbor: Neighbor = 0 }
 
 type Shape {
   span: u32 = 1,
@@ -52,7 +52,7 @@ type Lister {
   // Scratch space: the gaps that a batch will remove, those that a round gives a new pair, and
   // their different neighbors in order of first appearance.
   joined: List<Gap> = [],
-  changes: List<Change> = [],
+  borders: List<Border> = [],
   neighbors: List<Neighbor> = [],
 }
 
@@ -215,7 +215,7 @@ inline fn Lister.replace_pair(edit self, id: PairId, first: Int) {
   // Where occurrences touch, the new symbol is its own neighbor. The replaced pair is never before
   // itself, so its left half is free to say so.
   @pairs[id].left = code
-  change_count = join(
+  border_count = join(
     @joined[first..first + count],
     id,
     code,
@@ -223,16 +223,16 @@ inline fn Lister.replace_pair(edit self, id: PairId, first: Int) {
     right_shape.span,
     edit @pair_at,
     edit @pairs,
-    edit @changes,
+    edit @borders,
   )
-  neighbor_count = tally(edit @changes[..change_count], edit @pairs, edit @tallies, edit @neighbors)
+  neighbor_count = tally(edit @borders[..border_count], edit @pairs, edit @tallies, edit @neighbors)
   @pairs[id].count = 0
   first_new = @pair_count
-  @pairs[untracked].listed_from = @pairs[first_new].listed_from + u32(change_count)
+  @pairs[untracked].listed_from = @pairs[first_new].listed_from + u32(border_count)
   @pair_count = add_pairs(@neighbors[..neighbor_count], code, first_new, edit @pairs, edit @tallies)
   if @pair_count == first_new { return }
 
-  place_changes(@changes[..change_count], @tallies, edit @pairs, edit @pair_at, edit @listed)
+  place_borders(@borders[..border_count], @tallies, edit @pairs, edit @pair_at, edit @listed)
   doubled = @tallies[2 * Int(code)]
   if doubled != untracked { @track_runs(doubled) }
   for new in first_new..@pair_count { @queue.push(PairId(new), @pairs[new].count) }
@@ -278,7 +278,7 @@ fn Lister.add_twice(edit self, left: Code, right: Code, first: Gap, second: Gap)
 // cleared for them is still in the cache when it's used.
 inline fn Lister.make_room(edit self, count: Int) {
   if @neighbors.size <= 2 * count {
-    @changes.grow_to(2 * count + 1, Change {})
+    @borders.grow_to(2 * count + 1, Border {})
     @neighbors.grow_to(2 * count + 1, 0)
   }
 
@@ -298,9 +298,9 @@ inline fn join(
   right_span: u32,
   edit pair_at: [u32],
   edit pairs: [Pair],
-  edit changes: [Change],
+  edit borders: [Border],
 ) -> Int {
-  var at = 0, change_count = 0
+  var at = 0, border_count = 0
   while at < joined.size {
     gap = Int(joined[at])
     start = gap - left_span
@@ -312,8 +312,8 @@ inline fn join(
     // Occurrences that touch become a run of the new symbol.
     while at < joined.size and joined[at] == end + left_span {
       pairs[replace(edit pair_at[end], untracked)].count -= 1
-      changes[change_count] = Change { gap: Gap(end), neighbor: 2 * id }
-      change_count += 1
+      borders[border_count] = Border { gap: Gap(end), neighbor: 2 * id }
+      border_count += 1
       pair_at[end + left_span] = inside
       pair_at[end + 1] = inside | code
       end += left_span + right_span
@@ -321,31 +321,31 @@ inline fn join(
     }
 
     before = replace(edit pair_at[start], untracked)
-    changes[change_count] = Change { gap: Gap(start), neighbor: 2 * before }
-    change_count += Int(before != untracked)
+    borders[border_count] = Border { gap: Gap(start), neighbor: 2 * before }
+    border_count += Int(before != untracked)
     after = replace(edit pair_at[end], untracked)
-    changes[change_count] = Change { gap: Gap(end), neighbor: 2 * after + 1 }
-    change_count += Int(after != untracked)
+    borders[border_count] = Border { gap: Gap(end), neighbor: 2 * after + 1 }
+    border_count += Int(after != untracked)
   }
 
-  change_count
+  border_count
 }
 
-// Takes each changed gap off its old pair's count, and adds it to its neighbor's tally. Returns how
-// many different neighbors there are.
+// Takes each border off its old pair's count, and adds it to its neighbor's tally. Returns how many
+// different neighbors there are.
 inline fn tally(
-  edit changes: [Change],
+  edit borders: [Border],
   edit pairs: [Pair],
   edit tallies: [u32],
   edit neighbors: [Neighbor],
 ) -> Int {
   var neighbor_count = 0
-  for edit change in changes {
-    edit pair = pairs[change.neighbor / 2]
+  for edit border in borders {
+    edit pair = pairs[border.neighbor / 2]
     pair.count -= 1
     (left, right) = (2 * u32(pair.left), 2 * u32(pair.right) + 1)
-    neighbor = if change.neighbor % 2 == 0 { left } else { right }
-    change.neighbor = neighbor
+    neighbor = if border.neighbor % 2 == 0 { left } else { right }
+    border.neighbor = neighbor
     seen = tallies[neighbor]
     tallies[neighbor] = max(seen, unseen) + 1
     neighbors[neighbor_count] = neighbor
@@ -386,15 +386,15 @@ inline fn add_pairs(
   next
 }
 
-inline fn place_changes(
-  changes: [Change],
+inline fn place_borders(
+  borders: [Border],
   tallies: [u32],
   edit pairs: [Pair],
   edit pair_at: [u32],
   edit listed: [Gap],
 ) {
-  for change in reverse changes {
-    place(change.gap, tallies[change.neighbor], edit pairs, edit pair_at, edit listed)
+  for border in reverse borders {
+    place(border.gap, tallies[border.neighbor], edit pairs, edit pair_at, edit listed)
   }
 }
 

@@ -27,7 +27,7 @@ pub simd fn Grammar.stroke_at(self, position: Int) -> u8? {
   (index, top_offset) = grammar.starts.locate(position)
   proof sequence_from(grammar, index)
   (word, offset) = grammar.symbols.descend(grammar.top.get(index), top_offset)
-  grammar.symbols.code.stroke(word, offset)
+  grammar.symbols.alphabet.stroke(word, offset)
 }
 
 // Returns `count` strokes from a position on, or none if they aren't all there, or are more than
@@ -156,9 +156,9 @@ simd fn Grammar.unpack(self, edit cursor: Cursor, edit buffer: Buffer, count: In
       word = @symbols.words[symbol]
       if is_short(word) {
         cursor.pending.pop()
-        end = @symbols.code.spell(word, edit buffer, end)
-        prove @ahead(was) == @symbols.code.spelled(word) + @ahead(cursor)
-        proof spelled_more(self, was, spelled, cursor, @symbols.code.spelled(word), to_play)
+        end = @symbols.alphabet.spell(word, edit buffer, end)
+        prove @ahead(was) == @symbols.alphabet.spelled(word) + @ahead(cursor)
+        proof spelled_more(self, was, spelled, cursor, @symbols.alphabet.spelled(word), to_play)
         to_spell -= 1
         continue
       }
@@ -175,8 +175,8 @@ simd fn Grammar.unpack(self, edit cursor: Cursor, edit buffer: Buffer, count: In
     spec entering = cursor
     spec before = buffer[..end]
     word = @enter_long(edit cursor, is_first: end == 0)
-    end = @symbols.code.spell(word, edit buffer, end)
-    prove @is_unpacking(cursor, before + @symbols.code.spelled(word), to_play)
+    end = @symbols.alphabet.spell(word, edit buffer, end)
+    prove @is_unpacking(cursor, before + @symbols.alphabet.spelled(word), to_play)
     to_spell -= 1
   }
 
@@ -197,7 +197,7 @@ inline fn Grammar.spell_while_short(
   claim result == from or end - old end >= @starts.lengths[from]
   claim buffer[..end] + @strokes_from(result) == (old buffer)[..old end] + @strokes_from(from)
 
-  code = @symbols.code
+  alphabet = @symbols.alphabet
   words = @symbols.words[..]
   @top.visit_while(from, to, (index, symbol) => {
     invariant from <= index <= to and index - from <= end - old end <= max_spelled * (index - from)
@@ -207,7 +207,7 @@ inline fn Grammar.spell_while_short(
     word = words[symbol]
     prove symbol == @top.items()[index]
     proof sequence_from(self, index)
-    if is_short(word) { end = code.spell(word, edit buffer, end) }
+    if is_short(word) { end = alphabet.spell(word, edit buffer, end) }
 
     is_short(word)
   })
@@ -218,13 +218,13 @@ inline fn Grammar.spell_while_short(
 fn Grammar.enter_long(self, edit cursor: Cursor, is_first: Bool) -> Word {
   proved require @has_symbols_of(cursor), not is_first or @has(cursor)
   proved require not cursor.pending.is_empty() or cursor.next_top < @top.items().size
-  claim @has_symbols_of(cursor) and @symbols.code.holds(result) and result >> 56 >= 1
+  claim @has_symbols_of(cursor) and @symbols.alphabet.holds(result) and result >> 56 >= 1
   claim if is_first {
     0 <= cursor.skip < result >> 56
-      and @symbols.code.spelled(result)[cursor.skip..] + @ahead(cursor) == @to_play(old cursor)
+      and @symbols.alphabet.spelled(result)[cursor.skip..] + @ahead(cursor) == @to_play(old cursor)
   } else {
     cursor.skip == old cursor.skip
-      and @symbols.code.spelled(result) + @ahead(cursor) == @ahead(old cursor)
+      and @symbols.alphabet.spelled(result) + @ahead(cursor) == @ahead(old cursor)
   }
 
   symbol = cursor.pending.pop() else {

@@ -20,7 +20,7 @@ pub type Word = Int where -Int.max_value() <= it < (max_spelled + 1) << 56
 pub type Spellings {
   pub readonly words: List<Word>,
   pub readonly halves: Packed,  // The left and then the right half of each rule.
-  pub readonly code: Code,
+  pub readonly alphabet: Alphabet,
 }
   claim first_rule <= @words.size <= max_symbols
   claim @halves.items().size == 2 * (@words.size - first_rule)
@@ -37,60 +37,60 @@ pub type Spellings {
     length(@words[symbol]) == expansion(@halves.items(), Symbol(symbol)).size
   }
   claim every bell in 0..first_rule { is_short(@words[bell]) }
-  claim every symbol in @halves.items() { @code.covers(symbol) }
+  claim every symbol in @halves.items() { @alphabet.covers(symbol) }
   // A short symbol's word spells its expansion.
   claim every symbol in 0..@words.size {
-    if @code.covers(symbol) and is_short(@words[symbol]) {
-      @code.spells(@words[symbol], expansion(@halves.items(), Symbol(symbol)))
+    if @alphabet.covers(symbol) and is_short(@words[symbol]) {
+      @alphabet.spells(@words[symbol], expansion(@halves.items(), Symbol(symbol)))
     }
   }
 
 pub spec fn Spellings.can_play(self, symbol: Symbol) -> Bool {
-  symbol < @words.size and @code.covers(symbol)
+  symbol < @words.size and @alphabet.covers(symbol)
 }
 
 pub spec fn lengths_of(symbols: [Symbol], words: [Word]) -> [Int] {
   symbols.map(symbol => if symbol < words.size { length(words[symbol]) } else { 0 })
 }
 
-// Whether the code can spell a symbol. A tower's code has no way to write the other bells.
-pub spec fn Code.covers(self, symbol: Int) -> Bool {
-  self == byte_code or 1 <= symbol <= 16 or symbol >= first_rule
+// Whether an alphabet can spell a symbol. A tower's has no way to write the other bells.
+pub spec fn Alphabet.covers(self, symbol: Int) -> Bool {
+  self == byte_alphabet or 1 <= symbol <= 16 or symbol >= first_rule
 }
 
 // The bits that a word has for one of its strokes.
-spec fn Code.digit(self, word: Word, at: Int) -> u8 {
+spec fn Alphabet.digit(self, word: Word, at: Int) -> u8 {
   if not 0 <= at < max_spelled { return 0 }
   bits = u64.wrap(word)
   if at < 7 { return u8.wrap((bits & @mask) >> (8 * at)) }
-  if self == tower_code { u8.wrap(bits >> (8 * (at - 7))) >> 4 } else { 0 }
+  if self == tower_alphabet { u8.wrap(bits >> (8 * (at - 7))) >> 4 } else { 0 }
 }
 
 // The strokes in a short word.
-pub spec fn Code.spelled(self, word: Word) -> [u8] {
-  range_list(0, word >> 56).map(at => u8.wrap(Int(@digit(word, at)) + Int(self == tower_code)))
+pub spec fn Alphabet.spelled(self, word: Word) -> [u8] {
+  range_list(0, word >> 56).map(at => u8.wrap(Int(@digit(word, at)) + Int(self == tower_alphabet)))
 }
 
 // Whether a word is short, and has no bits set after its strokes.
-pub spec fn Code.holds(self, word: Word) -> Bool {
-  (self == tower_code or self == byte_code and word >> 56 <= 7)
+pub spec fn Alphabet.holds(self, word: Word) -> Bool {
+  (self == tower_alphabet or self == byte_alphabet and word >> 56 <= 7)
     and word >= 0
     and @widened(word) >> (8 * (word >> 56)) == 0
 }
 
-pub spec fn Code.spells(self, word: Word, strokes: [u8]) -> Bool {
+pub spec fn Alphabet.spells(self, word: Word, strokes: [u8]) -> Bool {
   @holds(word) and @spelled(word) == strokes
 }
 
 // How to get seven strokes from a word: keep the bits of `mask`, and add `lowest` to each byte.
-pub data Code { mask: u64, lowest: u64 }
+pub data Alphabet { mask: u64, lowest: u64 }
 
-const tower_code = Code { mask: 0x000f_0f0f_0f0f_0f0f, lowest: 0x0001_0101_0101_0101 }
-const byte_code = Code { mask: stroke_bytes, lowest: 0 }
+const tower_alphabet = Alphabet { mask: 0x000f_0f0f_0f0f_0f0f, lowest: 0x0001_0101_0101_0101 }
+const byte_alphabet = Alphabet { mask: stroke_bytes, lowest: 0 }
 
 pub fn Spellings.of(rules: Rules, top: [Symbol]) -> Spellings {
   claim result.words.size == rules.entries.size
-  claim every symbol in top { result.code.covers(symbol) }
+  claim every symbol in top { result.alphabet.covers(symbol) }
   claim every symbol in first_rule..rules.entries.size {
     Rule { left, right, .. } = rules.entries[symbol]
     left_of(result.halves.items(), symbol) == left
@@ -113,15 +113,15 @@ pub fn Spellings.of(rules: Rules, top: [Symbol]) -> Spellings {
   }
 
   is_tower = has_only_tower_bells(halves) and has_only_tower_bells(top)
-  (code, longest) = if is_tower { (tower_code, max_spelled) } else { (byte_code, 7) }
+  (alphabet, longest) = if is_tower { (tower_alphabet, max_spelled) } else { (byte_alphabet, 7) }
   var words = List.filled(count, Word(0))
   for bell in 0..first_rule {
     invariant every done in 0..bell { words[done] >> 56 == 1 }
     invariant every done in 0..bell {
-      if code.covers(done) { code.spells(words[done], [u8(done)]) }
+      if alphabet.covers(done) { alphabet.spells(words[done], [u8(done)]) }
     }
 
-    words[bell] = (1 << 56) | Int((u64(bell) -% code.lowest) & code.mask & 0xff)
+    words[bell] = (1 << 56) | Int((u64(bell) -% alphabet.lowest) & alphabet.mask & 0xff)
   }
 
   for symbol in first_rule..count {
@@ -135,18 +135,18 @@ pub fn Spellings.of(rules: Rules, top: [Symbol]) -> Spellings {
     }
 
     invariant every done in 0..symbol {
-      if code.covers(done) and is_short(words[done]) {
-        code.spells(words[done], expansion(halves, Symbol(done)))
+      if alphabet.covers(done) and is_short(words[done]) {
+        alphabet.spells(words[done], expansion(halves, Symbol(done)))
       }
     }
 
     rule = rules.entries[symbol]
-    prove code.covers(rule.left) and code.covers(rule.right)
+    prove alphabet.covers(rule.left) and alphabet.covers(rule.right)
     prove expansion(halves, Symbol(symbol))
       == expansion(halves, rule.left) + expansion(halves, rule.right)
     proof if rule.length <= longest {
       join_spells(
-        code,
+        alphabet,
         words[rule.left],
         words[rule.right],
         expansion(halves, rule.left),
@@ -157,15 +157,15 @@ pub fn Spellings.of(rules: Rules, top: [Symbol]) -> Spellings {
     words[symbol] = if rule.length > longest {
       -rule.length
     } else {
-      (rule.length << 56) + code.join(words[rule.left], words[rule.right])
+      (rule.length << 56) + alphabet.join(words[rule.left], words[rule.right])
     }
   }
 
-  Spellings { words, halves: Packed.of(halves, count), code }
+  Spellings { words, halves: Packed.of(halves, count), alphabet }
 }
 
 simd fn has_only_tower_bells(symbols: [Symbol]) -> Bool {
-  claim result == every symbol in symbols { tower_code.covers(symbol) }
+  claim result == every symbol in symbols { tower_alphabet.covers(symbol) }
 
   var others: u32 = 0
   for symbol in symbols {
@@ -193,8 +193,8 @@ pub inline fn Spellings.descend(self, root: Symbol, root_offset: Int) -> (Word, 
   spec halves = @halves.items()
 
   proved require @can_play(root), 0 <= root_offset < length(@words[root])
-  claim @code.holds(result.0) and 0 <= result.1 < result.0 >> 56
-  claim @code.spelled(result.0)[result.1] == expansion(halves, root)[root_offset]
+  claim @alphabet.holds(result.0) and 0 <= result.1 < result.0 >> 56
+  claim @alphabet.spelled(result.0)[result.1] == expansion(halves, root)[root_offset]
 
   var symbol = root, offset = root_offset
   loop {
@@ -230,9 +230,9 @@ pub inline fn Spellings.descend_to_play(
 
   proved require @can_play(root), 0 <= root_offset < length(@words[root])
   proved require every symbol in pending { @can_play(symbol) }
-  claim @code.holds(result.0) and 0 <= result.1 < result.0 >> 56 and result.1 <= root_offset
+  claim @alphabet.holds(result.0) and 0 <= result.1 < result.0 >> 56 and result.1 <= root_offset
   claim every symbol in pending { @can_play(symbol) }
-  claim @code.spelled(result.0)[result.1..] + stacked(halves, pending) == to_play
+  claim @alphabet.spelled(result.0)[result.1..] + stacked(halves, pending) == to_play
 
   var symbol = root, offset = root_offset
   loop {
@@ -255,7 +255,7 @@ pub inline fn Spellings.descend_to_play(
 }
 
 // Returns the strokes of two short symbols in a row, which together have to be short too.
-inline fn Code.join(self, left: Word, right: Word) -> Int {
+inline fn Alphabet.join(self, left: Word, right: Word) -> Int {
   claim 0 <= result < 1 << 56
 
   strokes = @widened(left) | (@widened(right) <<% (8 * ((left >> 56) & 15)))
@@ -263,13 +263,13 @@ inline fn Code.join(self, left: Word, right: Word) -> Int {
 }
 
 // Gives each of a short word's strokes a byte.
-inline fn Code.widened(self, word: Word) -> i128 {
+inline fn Alphabet.widened(self, word: Word) -> i128 {
   bits = u64.wrap(word) & stroke_bytes
   i128(bits & @mask) | (i128((bits & ~@mask) >> 4) << 56)
 }
 
 // Returns one of a short word's strokes.
-pub inline fn Code.stroke(self, word: Word, offset: Int) -> u8 {
+pub inline fn Alphabet.stroke(self, word: Word, offset: Int) -> u8 {
   proved require @holds(word), 0 <= offset < word >> 56
   claim result == @spelled(word)[offset]
 
@@ -278,7 +278,7 @@ pub inline fn Code.stroke(self, word: Word, offset: Int) -> u8 {
 }
 
 // Writes a short word's strokes at `at`, and returns where they end. It leaves junk after them.
-pub inline fn Code.spell(self, word: Word, edit out: [u8], at: Int) -> Int {
+pub inline fn Alphabet.spell(self, word: Word, edit out: [u8], at: Int) -> Int {
   proved require @holds(word), 0 <= at <= out.size - max_spelled - 1
   claim result == at + (word >> 56) and out[..result] == (old out)[..at] + @spelled(word)
 
