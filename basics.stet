@@ -11,7 +11,8 @@ pub const min_bells = 4
 pub const max_bells = 16
 pub type BellCount = Int where min_bells <= it <= max_bells
 
-pub const symbols = "1234567890ETABCD"
+// How each bell is written in a row, and each place in notation.
+pub const bell_letters = "1234567890ETABCD"
 
 // The places beyond the bells that are rung never move.
 pub type Row = [u8; max_bells]

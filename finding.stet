@@ -23,7 +23,7 @@ BadRow is Shown {
 // Finds the first whole row with the bells that are written, as in "15623478". Returns none if
 // it's never rung, or if the grammar is of bare strokes.
 pub fn Grammar.find_row(self, text: Str) -> FoundRow? fails BadRow {
-  claim fails == (@bell_count() is some(bells) and not notation.is_row(text.bytes, bells))
+  claim fails == (@bell_count() is some(bells) and not notation.is_written_row(text.bytes, bells))
   claim if @bell_count() is none { succeeds and result is none }
   claim if succeeds and @outline() is some(outline) {
     wanted = notation.bells_of(text.bytes)
@@ -42,7 +42,7 @@ pub fn Grammar.find_row(self, text: Str) -> FoundRow? fails BadRow {
 
   TouchParts { outline, row_index } = try @touch_parts
   wanted = notation.parse_row(text, outline.bells) else fail BadRow {}
-  key = row_key(wanted)
+  key = index_key(wanted)
   at = row_index.partition_point(entry => entry.key < key)
   proof search_is_right(row_index, @sequence(), outline.bells, outline.rows, wanted, at)
   entry = try row_index.get(at)
@@ -52,8 +52,10 @@ pub fn Grammar.find_row(self, text: Str) -> FoundRow? fails BadRow {
 
 data IndexEntry { key: Int, row: Int }
 
-// A row in four bits for each place, which are enough to tell a touch's bells apart.
-fn row_key(row: [u8]) -> Int {
+// How the index holds a row. A row that's played or typed has only the touch's own places, so it
+// can't be loaded as 16 bytes, as it is for ringing.stet's `tried_key`. Instead, the nth four bits
+// are the nth place's bell, which is how the proof shows that no two rows share a key.
+fn index_key(row: [u8]) -> Int {
   proved require row.size <= basics.max_bells
   claim every place, bell in row { digit_at(u64.wrap(result), place) == bell & 15 }
 
@@ -94,7 +96,7 @@ fn Grammar.index_rows(self, bells: BellCount, from: Int, to: Int, edit index: Li
     for at in 0..count {
       invariant indexes(index, @sequence(), bells, row + at) and rows_rise(index)
 
-      index.push(IndexEntry { key: row_key(piece[at * bells..(at + 1) * bells]), row: row + at })
+      index.push(IndexEntry { key: index_key(piece[at * bells..(at + 1) * bells]), row: row + at })
     }
 
     row += count

@@ -106,7 +106,7 @@ pub proof fn found_row_is_heard(touch: Grammar, text: Str) {
 
 // If I hear a row and write it down, it's found there or earlier.
 pub proof fn heard_row_is_found(touch: Grammar, row: Int, text: Str) {
-  require touch.bell_count() is some(bells) and notation.is_row(text.bytes, bells)
+  require touch.bell_count() is some(bells) and notation.is_written_row(text.bytes, bells)
   claim if touch.row_start(row) is some(start)
       and touch.strokes(start, text.size) is some(heard)
       and heard == notation.bells_of(text.bytes) {

@@ -1,8 +1,8 @@
 // Reads place notation, such as "x16x16x16,12", and rows, such as "135246".
 
-import ./basics { BellCount, Change, is_change, source, swaps_within, symbols }
+import ./basics { BellCount, Change, bell_letters, is_change, source, swaps_within }
 
-const place_symbols = ascii_set(symbols)
+const place_letters = ascii_set(bell_letters)
 
 pub spec fn are_changes(changes: [Change], bells: Int) -> Bool {
   changes.size >= 1 and every change in changes { is_change(change, bells) }
@@ -29,7 +29,7 @@ fn parse_side(text: [u8], bells: BellCount) -> List<Change>? {
   var changes = List<Change>(), at = 0
   while at < text.size {
     all_swap = text[at] is 'x' | '-'
-    end = if all_swap { at + 1 } else { text.skip(at, place_symbols) }
+    end = if all_swap { at + 1 } else { text.skip(at, place_letters) }
     if end == at { return none }
     changes.push(try change_making(if all_swap { [] } else { text[at..end] }, bells))
     if end == text.size { return changes }
@@ -43,7 +43,7 @@ fn parse_side(text: [u8], bells: BellCount) -> List<Change>? {
 fn change_making(places: [u8], bells: BellCount) -> Change? {
   claim if result is some(change) {
     is_change(change, bells) and every place in 0..bells {
-      (source(change, place) == place) == places.has(symbols[place])
+      (source(change, place) == place) == places.has(bell_letters[place])
     }
   }
 
@@ -51,10 +51,10 @@ fn change_making(places: [u8], bells: BellCount) -> Change? {
   while place < bells {
     invariant 0 <= place <= bells and swaps_within(change, 0, place)
     invariant 0 <= made <= places.size and every other in 0..bells {
-      places[..made].has(symbols[other]) == (other < place and source(change, other) == other)
+      places[..made].has(bell_letters[other]) == (other < place and source(change, other) == other)
     }
 
-    if places.get(made) == symbols[place] {
+    if places.get(made) == bell_letters[place] {
       made += 1
       place += 1
     } else {
@@ -68,41 +68,42 @@ fn change_making(places: [u8], bells: BellCount) -> Change? {
   if made == places.size { change } else { none }
 }
 
-// Whether a text has each bell's symbol just once, and nothing else.
-pub spec fn is_row(text: [u8], bells: BellCount) -> Bool {
-  text.size == bells and every place, symbol in text {
-    symbols.bytes[..bells].has(symbol) and not text[..place].has(symbol)
+// Whether a text has each bell's letter just once, and nothing else.
+pub spec fn is_written_row(text: [u8], bells: BellCount) -> Bool {
+  text.size == bells and every place, letter in text {
+    bell_letters.bytes[..bells].has(letter) and not text[..place].has(letter)
   }
 }
 
-// The bell that each symbol stands for.
-pub spec fn bells_of(text: [u8]) -> [u8] { text.map(symbol => bell_of(symbol)) }
+// The bell that each letter stands for.
+pub spec fn bells_of(text: [u8]) -> [u8] { text.map(letter => bell_of(letter)) }
 
-spec fn bell_of(symbol: u8) -> u8 {
-  match symbol {
-    '1'..='9' => symbol - '0'
+spec fn bell_of(letter: u8) -> u8 {
+  match letter {
+    '1'..='9' => letter - '0'
     '0' => 10
     'E' => 11
     'T' => 12
-    'A'..='D' => symbol - 'A' + 13
+    'A'..='D' => letter - 'A' + 13
     else => 0
   }
 }
 
 // Returns a row's bells in the order that they strike, or none unless it has each just once.
 pub fn parse_row(text: Str, bells: BellCount) -> List<u8>? {
-  claim (result is not none) == is_row(text.bytes, bells)
+  claim (result is not none) == is_written_row(text.bytes, bells)
   claim if result is some(row) { row == bells_of(text.bytes) }
 
   if text.size != bells { return none }
   var row = List<u8>()
-  for place, symbol in text.bytes {
+  for place, letter in text.bytes {
     invariant row == bells_of(text.bytes[..place])
     invariant every done in 0..place {
-      symbols.bytes[..bells].has(text.bytes[done]) and not text.bytes[..done].has(text.bytes[done])
+      bell_letters.bytes[..bells].has(text.bytes[done])
+        and not text.bytes[..done].has(text.bytes[done])
     }
 
-    bell = u8(1 + try symbols.bytes[..bells].find(symbol))
+    bell = u8(1 + try bell_letters.bytes[..bells].find(letter))
     if row.has(bell) { return none }
     row.push(bell)
   }

@@ -51,7 +51,7 @@ fn plain_parse(text: Str, bells: Int) -> List<List<Int>>? {
 fn plain_places(word: Str, bells: Int) -> List<Int>? {
   var places = List<Int>()
   if word != "x" {
-    for symbol in word.bytes { places.push(try "1234567890ETABCD".find(symbol)) }
+    for letter in word.bytes { places.push(try "1234567890ETABCD".find(letter)) }
   }
 
   edges = [-1] + places + [bells]
@@ -96,7 +96,7 @@ test "any text is read as the plain version reads it" (text: Text, bells: BellCo
   expect_read_plainly(text, bells)
 }
 
-test "a row has a symbol for each bell" {
+test "a row has a letter for each bell" {
   expect parse_row("2143", 4) == [2, 1, 4, 3]
   expect parse_row("DCBATE0987654321", 16) == List.filled_by(16, place => u8(16 - place))
 }

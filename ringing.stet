@@ -6,7 +6,7 @@ part proofs/ringing
 
 import random { Rng }
 import ./basics {
-  Change, LeadEnding, Row, changed, is_change, rounds, source, sources, swaps_within, symbols,
+  Change, LeadEnding, Row, bell_letters, changed, is_change, rounds, source, sources, swaps_within,
 }
 import ./stroke_limit { max_strokes }
 
@@ -107,7 +107,7 @@ fn Method.places_made(self, change: Change) -> Text {
   moving = Int(change) | (Int(change) << 1)
   var places = ""
   for place in 0..@bells {
-    if (moving >> place) & 1 == 0 { places.add(symbols[place..place + 1]) }
+    if (moving >> place) & 1 == 0 { places.add(bell_letters[place..place + 1]) }
   }
 
   if places.is_empty() { "x" } else { places }
@@ -211,7 +211,8 @@ simd fn Method.compose(self, to_end: Order, leads: Int, seed: Int) -> (List<Row>
   }
 
   to_next = LeadEnding.all.map(ending => changed(to_end, @ending_change(ending)))
-  var rng = random.new(seed), tried = Set.of([key(rounds), key(reordered(rounds, to_end))])
+  var rng = random.new(seed)
+  var tried = Set.of([tried_key(rounds), tried_key(reordered(rounds, to_end))])
   var heads: List<Row> = [rounds], calling: List<LeadEnding> = [:plain], longest = 1
   prove every ending: LeadEnding {
     to_next[Int(ending)] == changed(to_end, @ending_change(ending))
@@ -220,17 +221,18 @@ simd fn Method.compose(self, to_end: Order, leads: Int, seed: Int) -> (List<Row>
   while heads.size < leads {
     invariant @is_composition(heads)  // No two leads so far share a row.
     invariant every earlier in heads {
-      tried.has(key(earlier)) and tried.has(key(reordered(earlier, to_end)))
+      tried.has(tried_key(earlier)) and tried.has(tried_key(reordered(earlier, to_end)))
     }
 
     head = heads.last() else fail TooManyRows { found: longest * @lead_size() }
     endings = endings_to_try(edit rng)
-    if endings.first_where(ending => not tried.has(key(reordered(head, to_next[Int(ending)]))))
-        is some(ending) {
+    if endings.first_where(
+      ending => not tried.has(tried_key(reordered(head, to_next[Int(ending)])))
+    ) is some(ending) {
       next = reordered(head, to_next[Int(ending)])
-      prove not tried.has(key(next))
+      prove not tried.has(tried_key(next))
       proof one_more_lead(self, heads, next, to_end, @ending_change(ending))
-      tried.extend([key(next), key(reordered(next, to_end))])
+      tried.extend([tried_key(next), tried_key(reordered(next, to_end))])
       heads.push(next)
       calling[calling.size - 1] = ending
       calling.push(:plain)
@@ -244,8 +246,11 @@ simd fn Method.compose(self, to_end: Order, leads: Int, seed: Int) -> (List<Row>
   (heads, calling)
 }
 
-// A row in four bits for each place, which are enough to tell the bells apart.
-inline fn key(row: Row) -> u64 {
+// How the search remembers a row that it has tried: in four bits for each place, which are enough
+// to tell the bells apart. A Row always has 16 bytes, so two loads pack it with no loop. That
+// interleaves the places, unlike finding.stet's `index_key`, but the keys are only tested for
+// equality.
+inline fn tried_key(row: Row) -> u64 {
   low_bits: u64 = 0x0f0f_0f0f_0f0f_0f0f
   (row.load_le64(0) & low_bits) | ((row.load_le64(8) & low_bits) << 4)
 }

@@ -7,7 +7,7 @@ spec fn digit_at(key: u64, place: Int) -> u8 {
 }
 
 spec fn key_at(strokes: [u8], bells: BellCount, row: Int) -> Int {
-  row_key(row_in(strokes, bells, row))
+  index_key(row_in(strokes, bells, row))
 }
 
 // Whether each entry is of one of the first `rows` rows, and each of those has an entry unless it's
@@ -36,7 +36,7 @@ spec fn is_in_order(index: [IndexEntry]) -> Bool {
 // This is why an entry's bells needn't be played to check them.
 proof fn key_fixes_row(one: [u8], other: [u8], bells: BellCount) {
   require one.size == bells == other.size, are_bells(one, bells), are_bells(other, bells)
-  claim if row_key(one) == row_key(other) { one == other }
+  claim if index_key(one) == index_key(other) { one == other }
 }
 
 // If none of the first `rows` rows is the first with some bells, then none has them at all.
@@ -64,15 +64,15 @@ proof fn search_is_right(
   require strokes.size == rows * bells, are_bells(strokes, bells)
   require indexes(index, strokes, bells, rows), is_in_order(index)
   require wanted.size == bells, are_bells(wanted, bells), 0 <= at <= index.size
-  require every other, entry in index { (entry.key < row_key(wanted)) == (other < at) }
-  claim if at < index.size and index[at].key == row_key(wanted) {
+  require every other, entry in index { (entry.key < index_key(wanted)) == (other < at) }
+  claim if at < index.size and index[at].key == index_key(wanted) {
     row_in(strokes, bells, index[at].row) == wanted
       and every row in 0..index[at].row { row_in(strokes, bells, row) != wanted }
   } else {
     every row in 0..rows { row_in(strokes, bells, row) != wanted }
   }
 
-  if at < index.size and index[at].key == row_key(wanted) {
+  if at < index.size and index[at].key == index_key(wanted) {
     key_fixes_row(row_in(strokes, bells, index[at].row), wanted, bells)
     no_first_row(strokes, bells, wanted, index[at].row)
   } else {

@@ -79,7 +79,7 @@ proof fn lead_is_symmetrical(changes: [Change], bells: Int, steps: Int, place: I
 // ## Rows
 
 // Each bell is in one place, and those beyond the method's are at home.
-spec fn is_row(row: [u8], bells: Int) -> Bool {
+spec fn has_each_bell_once(row: [u8], bells: Int) -> Bool {
   row.size == max_bells
     and (every place in 0..max_bells { place < bells or row[place] == place + 1 })
     and every place in 0..max_bells {
@@ -98,7 +98,7 @@ spec fn Method.row_after(self, head: [u8], steps: Int) -> [u8] {
 
 spec fn Method.end_of(self, head: [u8]) -> [u8] { @row_after(head, @lead_size() - 1) }
 
-spec fn Method.is_head(self, row: [u8]) -> Bool { is_row(row, @bells) and row[0] == 1 }
+spec fn Method.is_head(self, row: [u8]) -> Bool { has_each_bell_once(row, @bells) and row[0] == 1 }
 
 proof fn backward(method: Method, head: [u8], steps: Int) {
   require head.size == max_bells, 0 <= steps < method.lead_size()

@@ -7,7 +7,7 @@ import peal { FoundRow, Grammar }
 import random
 import ../ringing { BellCount, Method }
 
-const symbols = "1234567890ETABCD"
+const bell_letters = "1234567890ETABCD"
 const lookups = 100_000
 
 // The lookups get a second on a million strokes, and a few tries in case the machine is busy.
@@ -68,7 +68,7 @@ fn measure_false_touches() {
 // Draws a million strokes from `variety` rows that are each a swap or a slip away from one row.
 // That row is sought where it's missing, and where it's last, and so is a row that may repeat.
 fn measure_near_misses(row_size: Int, variety: Int, edit rng: random.Rng) {
-  var sought = copy symbols.bytes[..row_size]
+  var sought = copy bell_letters.bytes[..row_size]
   rng.shuffle(edit sought)
   misses = List.filled_by(variety, _ => {
     var row = copy sought
@@ -111,7 +111,7 @@ fn time_finding(touch: Grammar, text: Str, expected: FoundRow?) {
 
 // A touch's file with no rules, one lead and no calls.
 fn unruled_file(row_size: Int, written: Str) -> List<u8> {
-  strokes = written.bytes.map(symbol => 1 + (symbols.find(symbol) else panic("it's a bell")))
+  strokes = written.bytes.map(letter => 1 + (bell_letters.find(letter) else panic("it's a bell")))
   rows = strokes.size / row_size
   touch_file([strokes.size, 0, strokes.size] + strokes + [4, row_size, rows, rows, 1])
 }
@@ -216,7 +216,7 @@ fn look_up(touch: Grammar, lookup: Lookup, strokes: [u8], edit rng: random.Rng) 
     :bells => {
       position = try touch.row_start(rng.below(try touch.row_count()))
       row = strokes[position..].first_items(try touch.bell_count())
-      text = try row.map(bell => symbols[bell - 1]).into_text()
+      text = try row.map(bell => bell_letters[bell - 1]).into_text()
       if touch.find_row(text)?.position != position { panic("the wrong row was found") }
       position
     }
