@@ -1,5 +1,6 @@
 import random
 import ./ringing
+import ./test/support/files { bare_file, with_checksum, without_checksum }
 
 // Makes a grammar from the halves of its rules, whose symbols count up from 256.
 pub fn written(halves: [(Symbol, Symbol)], top: [Symbol]) -> Grammar {
@@ -178,14 +179,6 @@ test "the last symbol of 16 bits and the first of 17 both play" {
   expect_plays(load(written(halves, top).save()), expanded(halves, top))
 }
 
-// The plain version of `save`, given the file's numbers.
-fn plain_file(numbers: [u64]) -> List<u8> {
-  var bytes = header.list()
-  for number in numbers { leb128.put(edit bytes, number) }
-  bytes.put_le32(crc.crc32(0, bytes))
-  bytes
-}
-
 fn plain_numbers(strokes: [u8]) -> List<u64> {
   (table, top) = pairing.find_rules(strokes)
   entries = table.entries[first_rule..]
@@ -200,7 +193,7 @@ fn plain_numbers(strokes: [u8]) -> List<u64> {
 test "a full peal is saved as the plain version would, and takes the quick way back" {
   original = ringing.Method.invent(each(8, 12), 1).ring(5040, 1)
   saved = build(original).save()
-  expect saved == plain_file(plain_numbers(original))
+  expect saved == bare_file(plain_numbers(original))
   expect load_small(saved)?.strokes(0, original.size) == original
   expect load_any(saved).save() == saved
 }
@@ -209,8 +202,7 @@ test "a full peal is saved as the plain version would, and takes the quick way b
 test "the quick loader takes just the files that the plain one does" (seed: u32) {
   var rng = random.new(seed)
   strokes = List.filled_by(rng.below(80), _ => u8(rng.below(4)))
-  var bytes = plain_file(plain_numbers(strokes))
-  bytes.truncate(bytes.size - 4)
+  var bytes = without_checksum(bare_file(plain_numbers(strokes)))
   for _ in 0..rng.below(3) {
     at = header.size + rng.below(bytes.size - header.size)
     match rng.below(4) {
@@ -222,7 +214,7 @@ test "the quick loader takes just the files that the plain one does" (seed: u32)
     }
   }
 
-  bytes.put_le32(crc.crc32(0, bytes))
+  bytes = with_checksum(bytes)
   plain = load_any(bytes) catch _ {
     expect load_small(bytes) is none
     return

@@ -1,9 +1,9 @@
 // Asks for as many strokes as one request may give, and for more. It needs just over 1 GB.
 
 import crc
-import leb128
 import peal
 import ../ringing { BellCount, Method }
+import ./support/files { bare_file }
 
 const limit = 1 << 30
 
@@ -61,8 +61,5 @@ fn read_the_most() {
 fn vast_file() -> List<u8> {
   var numbers: List<Int> = [1 << 62, 62, 1, 1, 1, 2]
   for rule in 1..62 { numbers.extend([255 + rule, 255 + rule, 2 << rule]) }
-  var bytes = copy "PEAL\x01".bytes
-  for number in numbers + [317] { leb128.put(edit bytes, u64(number)) }
-  bytes.put_le32(crc.crc32(0, bytes))
-  bytes
+  bare_file((numbers + [317]).map(number => u64(number)))
 }

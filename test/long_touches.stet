@@ -1,11 +1,10 @@
 // Times making touches, and lookups that are each followed by a jump. The argument is the number of
 // strokes, a million by default.
 
-import crc
-import leb128
 import peal { FoundRow, Grammar }
 import random
 import ../ringing { BellCount, Method }
+import ./support/files { one_lead_file, touch_file }
 
 const bell_letters = "1234567890ETABCD"
 const lookups = 100_000
@@ -112,8 +111,7 @@ fn time_finding(touch: Grammar, text: Str, expected: FoundRow?) {
 // A touch's file with no rules, one lead and no calls.
 fn unruled_file(row_size: Int, written: Str) -> List<u8> {
   strokes = written.bytes.map(letter => 1 + (bell_letters.find(letter) else panic("it's a bell")))
-  rows = strokes.size / row_size
-  touch_file([strokes.size, 0, strokes.size] + strokes + [4, row_size, rows, rows, 1])
+  one_lead_file(row_size, strokes.size / row_size, top: strokes.map(bell => u64(bell)))
 }
 
 // A touch's file with a chain of rules that each add a stroke, and the other strokes on top. It has
@@ -128,14 +126,7 @@ fn chained_file(strokes: [u8]) -> List<u8> {
 
   rows = strokes.size / bells
   numbers += [chain] + strokes[chained + 1..].map(bell => Int(bell))
-  touch_file(numbers + [6, bells, rows, rows, 1, 0, 0])
-}
-
-fn touch_file(numbers: [Int]) -> List<u8> {
-  var bytes = copy "PEALT".bytes
-  for number in numbers { leb128.put(edit bytes, u64(number)) }
-  bytes.put_le32(crc.crc32(0, bytes))
-  bytes
+  touch_file((numbers + [6, bells, rows, rows, 1, 0, 0]).map(number => u64(number)))
 }
 
 const bells = 15

@@ -2,11 +2,10 @@
 // checks the rules and every stroke that it reads. It also times seeks in loaded grammars of any
 // depth. The argument is the number of strokes, a million by default.
 
-import crc
-import leb128
 import peal
 import random
 import ../ringing
+import ./support/files { bare_file, numbers_in }
 
 const seeks = 100_000
 const strokes_per_seek = 24
@@ -117,13 +116,6 @@ fn deep_numbers(size: Int, edit rng: random.Rng) -> List<Int> {
   [lengths[lengths.size - 1], lengths.size - 256, 1] + rules + [lengths.size - 1]
 }
 
-fn file_of(numbers: [Int]) -> List<u8> {
-  var bytes: List<u8> = ['P', 'E', 'A', 'L', 1]
-  for number in numbers { leb128.put(edit bytes, u64(number)) }
-  bytes.put_le32(crc.crc32(0, bytes))
-  bytes
-}
-
 fn expanded(numbers: [Int]) -> List<u8> {
   var strokes = List<u8>(), pending = numbers[3 + 3 * numbers[1]..].reversed()
   while pending.pop() is some(symbol) {
@@ -147,11 +139,7 @@ fn Deepest.then(self, right: Deepest) -> Deepest {
   Deepest { length, position: @length + right.position, depth: right.depth }
 }
 
-fn numbers_in(saved: [u8]) -> List<Int> {
-  var numbers = List<Int>(), at = 5
-  while leb128.read(saved[..saved.size - 4], edit at) is some(number) { numbers.push(Int(number)) }
-  numbers
-}
+fn numbers_of(saved: [u8]) -> List<Int> { numbers_in(saved).map(number => Int(number)) }
 
 // Recounting for each rule would take hours. But if each pair was the commonest, then no rule is
 // used more often than the one before it, and each is used twice or more.
@@ -230,7 +218,7 @@ fn measure(name: Str, strokes: [u8], least_depth: Int = 0) {
   if all != strokes { panic("playback gave the wrong strokes") }
   playing = next_lap(edit lap)
 
-  numbers = numbers_in(saved)
+  numbers = numbers_of(saved)
   check_pairs(numbers)
   deepest = find_deepest(numbers)
   if deepest.depth < least_depth { panic("these rules no longer test deep seeks") }
@@ -255,7 +243,7 @@ fn measure_seeks(grammar: peal.Grammar, strokes: [u8], deepest: Deepest) {
 }
 
 fn measure_loaded(numbers: [Int]) {
-  file = file_of(numbers)
+  file = bare_file(numbers.map(number => u64(number)))
   var lap = Clock.monotonic()
   grammar = peal.load(file)
   loading = next_lap(edit lap)
@@ -268,7 +256,7 @@ fn measure_loaded(numbers: [Int]) {
 
 fn measure_meeting(size: Int) {
   (ends, starts) = meeting(size)
-  depth = [ends, starts].sum(half => find_deepest(numbers_in(peal.build(half).save())).depth)
+  depth = [ends, starts].sum(half => find_deepest(numbers_of(peal.build(half).save())).depth)
   if size == 1_000_000 and depth < 2650 { panic("these rules no longer test deep seeks") }
   Console.print("meeting: {depth} deep in two descents")
 

@@ -1,16 +1,8 @@
-import crc
-import leb128
 import peal
 import random
 import ../ringing
-
-// Writes any numbers in the saved format, with a true checksum, so only their meaning can be wrong.
-// The first is at byte 5.
-fn file(numbers: [u64], version: u8 = 1) -> List<u8> {
-  var bytes: List<u8> = ['P', 'E', 'A', 'L', version]
-  for number in numbers { leb128.put(edit bytes, number) }
-  bytes.put_le32(crc.crc32(0, bytes))
-  bytes
+import ../test/support/files {
+  bare_file, numbers_in, one_lead_file, touch_file, with_checksum, without_checksum,
 }
 
 fn sample() -> List<u8> { peal.build(ringing.Method.invent(6, 1).ring(60, 1)).save() }
@@ -18,9 +10,9 @@ fn sample() -> List<u8> { peal.build(ringing.Method.invent(6, 1).ring(60, 1)).sa
 test "the format, worked by hand" {
   saved = peal.build([1, 2, 3, 1, 2]).save()
   expect saved[..saved.size - 4] == ['P', 'E', 'A', 'L', 1, 5, 1, 3, 1, 2, 2, 0x80, 2, 3, 0x80, 2]
-  expect saved == file([5, 1, 3, 1, 2, 2, 256, 3, 256])
+  expect saved == bare_file([5, 1, 3, 1, 2, 2, 256, 3, 256])
   expect peal.load(saved).strokes(0, 5) == [1, 2, 3, 1, 2]
-  expect peal.build([]).save() == file([0, 0, 0]) and peal.load(file([0, 0, 0])).size == 0
+  expect peal.build([]).save() == bare_file([0, 0, 0]) and peal.load(bare_file([0, 0, 0])).size == 0
 }
 
 test "a saved grammar loads as the same sequence" (strokes: List<u8>, copies: u8) {
@@ -48,22 +40,22 @@ test "a file with any one bit flipped is refused" {
 }
 
 test "a bell that has become another is caught by the checksum" {
-  var saved = file([5, 1, 3, 1, 2, 2, 256, 3, 256])
+  var saved = bare_file([5, 1, 3, 1, 2, 2, 256, 3, 256])
   saved[8] = 4
   expect peal.load(saved) fails :wrong_checksum
 }
 
 test "circular rules are refused, even if nothing uses them" {
-  expect peal.load(file([2, 1, 1, 256, 1, 2, 256])) fails :circular_rule(8)
-  expect peal.load(file([2, 1, 1, 1, 256, 2, 256])) fails :circular_rule(8)
-  expect peal.load(file([3, 2, 1, 257, 1, 3, 256, 1, 2, 256])) fails :circular_rule(8)
-  expect peal.load(file([0, 1, 0, 256, 256, 0])) fails :circular_rule(8)
+  expect peal.load(bare_file([2, 1, 1, 256, 1, 2, 256])) fails :circular_rule(8)
+  expect peal.load(bare_file([2, 1, 1, 1, 256, 2, 256])) fails :circular_rule(8)
+  expect peal.load(bare_file([3, 2, 1, 257, 1, 3, 256, 1, 2, 256])) fails :circular_rule(8)
+  expect peal.load(bare_file([0, 1, 0, 256, 256, 0])) fails :circular_rule(8)
 }
 
 test "lengths that don't add up are refused" {
   wrong = each(u64(0), 1, 3)
-  expect peal.load(file([wrong, 1, 1, 1, 2, wrong, 256])) fails :wrong_length(8)
-  expect peal.load(file([wrong, 1, 1, 1, 2, 2, 256])) fails :wrong_total
+  expect peal.load(bare_file([wrong, 1, 1, 1, 2, wrong, 256])) fails :wrong_length(8)
+  expect peal.load(bare_file([wrong, 1, 1, 1, 2, 2, 256])) fails :wrong_total
 }
 
 // The numbers of rules whose lengths are 2, 4, 8 and so on.
@@ -75,44 +67,46 @@ fn doublings(count: Size) -> List<u64> {
 
 test "a huge peal loads without being unpacked, but lengths can't wrap around" {
   huge = u64(1) << 62
-  expect peal.load(file([huge, 62, 1] + doublings(62) + [317])).stroke_at((1 << 62) - 1) == 2
-  expect peal.load(file([0, 62, 4] + doublings(62) + [317, 317, 317, 317])) fails :wrong_total
-  expect peal.load(file([0, 63, 0] + doublings(62) + [317, 317, 0])) fails :wrong_length(_)
-  expect peal.load(file([0, 63, 0] + doublings(63))) fails :number_too_large(_)
+  expect peal.load(bare_file([huge, 62, 1] + doublings(62) + [317])).stroke_at((1 << 62) - 1) == 2
+  expect peal.load(bare_file([0, 62, 4] + doublings(62) + [317, 317, 317, 317])) fails :wrong_total
+  expect peal.load(bare_file([0, 63, 0] + doublings(62) + [317, 317, 0])) fails :wrong_length(_)
+  expect peal.load(bare_file([0, 63, 0] + doublings(63))) fails :number_too_large(_)
 }
 
 test "a huge peal can't be had as one passage, but can be read anywhere" {
-  huge = peal.load(file([1 << 62, 62, 1] + doublings(62) + [317]))
+  huge = peal.load(bare_file([1 << 62, 62, 1] + doublings(62) + [317]))
   count = each((1 << 30) + 1, 1 << 33, 1 << 62)
   expect huge.strokes(each(0, huge.size - count), count) is none
   expect huge.strokes(huge.size - 3, 3) == [2, 1, 2]
 }
 
 test "a symbol has to be a bell or a rule" {
-  expect peal.load(file([1, 0, 1, 256])) fails :unknown_symbol(8)
-  expect peal.load(file([2, 1, 1, 1, 257, 2, 256])) fails :unknown_symbol(9)
-  expect peal.load(file([1, 0, 1, 1 << 32])) fails :unknown_symbol(8)
+  expect peal.load(bare_file([1, 0, 1, 256])) fails :unknown_symbol(8)
+  expect peal.load(bare_file([2, 1, 1, 1, 257, 2, 256])) fails :unknown_symbol(9)
+  expect peal.load(bare_file([1, 0, 1, 1 << 32])) fails :unknown_symbol(8)
 }
 
 test "a file with a true checksum but too few or too many numbers is refused" {
   numbers: List<u64> = [5, 1, 3, 1, 2, 2, 256, 3, 256, 1]
   for count in 0..=numbers.size {
     if count == 9 { continue }
-    expect peal.load(file(numbers[..count])) fails _
+    expect peal.load(bare_file(numbers[..count])) fails _
   }
 }
 
 test "counts aren't trusted" {
-  expect peal.load(file([0, 1 << 32, 0])) fails :number_too_large(6)
-  expect peal.load(file([0, 1 << 31, 0]).first_items(12)) fails :truncated
-  expect peal.load(file([0, 0, 1 << 62]).first_items(16)) fails :truncated
-  expect peal.load(file([]).first_items(5) + List.filled(10, u8(0xff))) fails :number_too_large(5)
+  expect peal.load(bare_file([0, 1 << 32, 0])) fails :number_too_large(6)
+  expect peal.load(bare_file([0, 1 << 31, 0]).first_items(12)) fails :truncated
+  expect peal.load(bare_file([0, 0, 1 << 62]).first_items(16)) fails :truncated
+  expect peal.load(
+    bare_file([]).first_items(5) + List.filled(10, u8(0xff))
+  ) fails :number_too_large(5)
 }
 
 test "other files are refused" {
   expect peal.load("12345678") fails :not_a_grammar
   expect peal.load("PEAL\x02") fails :not_a_grammar
-  expect peal.load(file([0, 0, 0]) + [0]) fails :trailing_bytes(12)
+  expect peal.load(bare_file([0, 0, 0]) + [0]) fails :trailing_bytes(12)
 }
 
 fn refusal(saved: [u8]) -> Text {
@@ -123,41 +117,38 @@ fn refusal(saved: [u8]) -> Text {
 test "a refused file says what's wrong, and where" {
   expect refusal("PEAL") == "the grammar is cut short"
   expect refusal("12345678") == "this isn't a saved grammar, or it's from another version"
-  expect refusal(file([1, 0, 1, 256])) == "the symbol at byte 8 is neither a bell nor a rule"
-  expect refusal(file([2, 1, 1, 256, 1, 2, 256]))
+  expect refusal(bare_file([1, 0, 1, 256])) == "the symbol at byte 8 is neither a bell nor a rule"
+  expect refusal(bare_file([2, 1, 1, 256, 1, 2, 256]))
     == "the rule at byte 8 uses itself or a later rule"
-  expect refusal(file([3, 1, 1, 1, 2, 3, 256]))
+  expect refusal(bare_file([3, 1, 1, 1, 2, 3, 256]))
     == "the length of the rule at byte 8 isn't the sum of its halves"
-  expect refusal(file([3, 1, 1, 1, 2, 2, 256]))
+  expect refusal(bare_file([3, 1, 1, 1, 2, 2, 256]))
     == "the top level's lengths don't add up to the number of strokes"
-  expect refusal(file([0, 0, 0]) + [0]) == "there's more data after the grammar, at byte 12"
+  expect refusal(bare_file([0, 0, 0]) + [0]) == "there's more data after the grammar, at byte 12"
 }
 
 // The rows 1234 2143 2413 4231 4321, with any numbers for an outline.
-fn touch_file(outline: [u64]) -> List<u8> {
+fn five_row_file(outline: [u64]) -> List<u8> {
   strokes = "12342143241342314321".bytes.map(digit => u64(digit - '0'))
-  file([20, 0, 20] + strokes + [u64(outline.size)] + outline, 'T')
+  touch_file([20, 0, 20] + strokes + [u64(outline.size)] + outline)
 }
 
 test "a touch's format, worked by hand" {
   expect peal.ring_composition(4, "14", "12", "x", "s").save()
-    == file([8, 0, 8, 1, 2, 3, 4, 2, 1, 4, 3, 6, 4, 2, 1, 1, 1, 0], 'T')
-  saved = touch_file([4, 5, 2, 2, 0, 1, 1, 3])
+    == touch_file([8, 0, 8, 1, 2, 3, 4, 2, 1, 4, 3, 6, 4, 2, 1, 1, 1, 0])
+  saved = five_row_file([4, 5, 2, 2, 0, 1, 1, 3])
   expect peal.load(saved).call(1) == peal.Call { kind: :single, lead: 1, position: 12 }
   expect peal.load(saved).save() == saved
 }
 
 // The rows 1234 2143, with the number of bells padded with zero digits to `width` bytes.
 fn padded_file(width: Size) -> List<u8> {
-  var bytes = file([8, 0, 8, 1, 2, 3, 4, 2, 1, 4, 3, 4], 'T')
-  bytes.truncate(bytes.size - 4)
-  bytes += [u8(0x84)] + List.filled(width - 2, u8(0x80)) + [0, 2, 1, 1]
-  bytes.put_le32(crc.crc32(0, bytes))
-  bytes
+  before = without_checksum(touch_file([8, 0, 8, 1, 2, 3, 4, 2, 1, 4, 3, 4]))
+  with_checksum(before + [0x84] + List.filled(width - 2, u8(0x80)) + [0, 2, 1, 1])
 }
 
 test "a number in a touch's file may be padded to ten bytes, and is saved without that" {
-  plain = file([8, 0, 8, 1, 2, 3, 4, 2, 1, 4, 3, 4, 4, 2, 1, 1], 'T')
+  plain = touch_file([8, 0, 8, 1, 2, 3, 4, 2, 1, 4, 3, 4, 4, 2, 1, 1])
   expect plain.size == 25
   expect peal.load(padded_file(each(2, 10))).save() == plain
   expect refusal(padded_file(11)) == "the number at byte 17 is too large"
@@ -165,7 +156,7 @@ test "a number in a touch's file may be padded to ten bytes, and is saved withou
 
 test "a touch's bells and rows have to make up its strokes" {
   (bells, rows) = each((u64(4), u64(4)), (4, 6), (2, 10), (20, 1), (0, 5), (4, (1 << 62) + 5))
-  expect peal.load(touch_file([bells, rows, rows, 1])) fails :wrong_outline
+  expect peal.load(five_row_file([bells, rows, rows, 1])) fails :wrong_outline
 }
 
 test "a touch's leads have to fit its rows" {
@@ -185,7 +176,7 @@ test "a touch's leads have to fit its rows" {
   counts: List<u64> = [0, 1, 2, 3, 4, 5, 6, huge]
   for lead_size in counts {
     for leads in counts {
-      saved = touch_file([4, 5, lead_size, leads])
+      saved = five_row_file([4, 5, lead_size, leads])
       if fitting.has((lead_size, leads)) {
         expect peal.load(saved).locate(19)?.lead == Int(leads) - 1
       } else {
@@ -198,22 +189,22 @@ test "a touch's leads have to fit its rows" {
 test "a touch's calls have to be bobs or singles that are rung, in order and one to a lead" {
   cases: List<List<u64>> = [[2, 1], [0, 4], [0, 1 << 62], [0, 3, 0, 1], [0, 2, 1, 3], [0, 1, 0]]
   for calls in cases {
-    expect peal.load(touch_file([4, 5, 2, 2] + calls)) fails :wrong_outline
+    expect peal.load(five_row_file([4, 5, 2, 2] + calls)) fails :wrong_outline
   }
 }
 
 test "a touch needs a whole outline, and bare strokes can't have one" {
-  expect peal.load(file([0, 0, 0, 4, 4, 0, 8, 0], 'T')).row_count() == 0
-  expect peal.load(file([0, 0, 0, 4, 4, 0, 8, 0])) fails :wrong_checksum
-  expect peal.load(file([0, 0, 0], 'T')) fails :truncated
-  expect peal.load(file([0, 0, 0, 3, 4, 0, 8], 'T')) fails :wrong_outline
-  expect peal.load(file([0, 0, 0, 4, 4, 0, 8, 1], 'T')) fails :wrong_outline
-  expect peal.load(file([0, 0, 0, 1 << 62, 4, 0, 8, 0], 'T')) fails :truncated
+  expect peal.load(touch_file([0, 0, 0, 4, 4, 0, 8, 0])).row_count() == 0
+  expect peal.load(bare_file([0, 0, 0, 4, 4, 0, 8, 0])) fails :wrong_checksum
+  expect peal.load(touch_file([0, 0, 0])) fails :truncated
+  expect peal.load(touch_file([0, 0, 0, 3, 4, 0, 8])) fails :wrong_outline
+  expect peal.load(touch_file([0, 0, 0, 4, 4, 0, 8, 1])) fails :wrong_outline
+  expect peal.load(touch_file([0, 0, 0, 1 << 62, 4, 0, 8, 0])) fails :truncated
 }
 
 test "lookups work in a touch that no memory could hold unpacked" {
   outline: List<u64> = [4, 1 << 60, 8, 1 << 57, 0, (1 << 60) - 9]
-  touch = peal.load(file([1 << 62, 62, 1] + doublings(62) + [317, 6] + outline, 'T'))
+  touch = peal.load(touch_file([1 << 62, 62, 1] + doublings(62) + [317, 6] + outline))
   call = try touch.call(0)
   expect call == peal.Call { kind: :bob, lead: (1 << 57) - 2, position: (1 << 62) - 36 }
   expect touch.strokes(call.position, 2) == [1, 2] and touch.came_round() == false
@@ -226,7 +217,7 @@ test "a row is found at the far end of a touch that no memory could hold unpacke
   // Its rows are 1212 over and over, then 3412, then 1212 as many times again, and then 1243.
   outline: List<u64> = [4, (1 << 60) + 1, 1, 1 << 60]
   top: List<u64> = [316, 3, 4, 316, 4, 3]
-  touch = peal.load(file([(1 << 62) + 4, 61, 6] + doublings(61) + top + [4] + outline, 'T'))
+  touch = peal.load(touch_file([(1 << 62) + 4, 61, 6] + doublings(61) + top + [4] + outline))
   expect touch.find_row("3412") == peal.FoundRow { row: 1 << 59, position: 1 << 61 }
   expect touch.find_row("1243") == peal.FoundRow { row: 1 << 60, position: 1 << 62 }
   expect touch.find_row("1234") is none
@@ -235,13 +226,8 @@ test "a row is found at the far end of a touch that no memory could hold unpacke
 
 // Gives any strokes the outline of a touch, as only a hand-made file can.
 fn hand_made(strokes: [u8], bells: Int) -> peal.Grammar {
-  var bytes = peal.build(strokes).save()
-  bytes.truncate(bytes.size - 4)
-  bytes[4] = 'T'
-  rows = strokes.size / bells
-  for number in [4, bells, rows, 1, rows] { leb128.put(edit bytes, u64(number)) }
-  bytes.put_le32(crc.crc32(0, bytes))
-  peal.load(bytes)
+  rows = u64(strokes.size / bells)
+  peal.load(touch_file(numbers_in(peal.build(strokes).save()) + [4, u64(bells), rows, 1, rows]))
 }
 
 test "in a false touch, the row that's found is the first that a plain search meets" {
@@ -272,13 +258,6 @@ test "in a false touch, the row that's found is the first that a plain search me
 
 // ## A touch's own bells
 
-// A touch with no calls, and one lead unless it has no rows. `rules` has each rule's halves and its
-// length.
-fn one_lead_file(bells: u64, rows: u64, top: [u64], rules: [u64] = []) -> List<u8> {
-  counts = [bells * rows, u64(rules.size / 3), u64(top.size)]
-  file(counts + rules + top + [4, bells, rows, max(rows, 1), min(rows, 1)], 'T')
-}
-
 const strange_rows: List<u64> = [1, 2, 3, 4, 0, 200, 9, 9, 1, 2, 3, 4]
 
 test "a touch that rings a bell that it doesn't have is refused" {
@@ -296,7 +275,7 @@ test "any other fault in a file is reported ahead of a bell that it doesn't have
   var saved = one_lead_file(4, 3, strange_rows)
   for size in 0..saved.size { expect peal.load(saved[..size]) fails :truncated }
   expect peal.load(saved + [0]) fails :trailing_bytes(_)
-  expect peal.load(file([12, 0, 12] + strange_rows + [4, 4, 3, 1, 9], 'T')) fails :wrong_outline
+  expect peal.load(touch_file([12, 0, 12] + strange_rows + [4, 4, 3, 1, 9])) fails :wrong_outline
   expect peal.load(one_lead_file(4, 2, strange_rows)) fails :wrong_total
   saved[saved.size - 1] ^= 1
   expect peal.load(saved) fails :wrong_checksum
@@ -367,7 +346,7 @@ test "a hand-made touch loads just when it only plays its own bells" (seed: Int)
     strokes.extend(played[symbol])
   }
 
-  saved = one_lead_file(u64(bells), u64(strokes.size / bells), top, rules)
+  saved = one_lead_file(bells, strokes.size / bells, top, rules)
   if strokes.all(bell => 1 <= bell <= bells) {
     expect peal.load(saved).strokes(0, strokes.size) == strokes
   } else {
