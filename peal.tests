@@ -1,6 +1,7 @@
 import random
 import ./ringing
 import ./test/support/files { bare_file, with_checksum, without_checksum }
+import ./test/support/sample_rules { doublings }
 
 // Makes a grammar from the halves of its rules, whose symbols count up from 256.
 pub fn written(halves: [(Symbol, Symbol)], top: [Symbol]) -> Grammar {
@@ -18,11 +19,6 @@ pub fn expect_plays(grammar: Grammar, original: [u8]) {
     count = min(5, original.size - position)
     expect grammar.strokes(position, count) == original[position..position + count].list()
   }
-}
-
-// The halves of rules that expand to 1 2, then that twice, and so on.
-pub fn doublings(count: Size) -> List<(Symbol, Symbol)> {
-  List.filled_by(count, i => if i == 0 { (1, 2) } else { (Symbol(255 + i), Symbol(255 + i)) })
 }
 
 test "a grammar worked by hand" {

@@ -4,6 +4,7 @@ import crc
 import peal
 import ../ringing { BellCount, Method }
 import ./support/files { bare_file }
+import ./support/sample_rules { doubled, last_symbol, rule_numbers }
 
 const limit = 1 << 30
 
@@ -59,7 +60,6 @@ fn read_the_most() {
 
 // The first rule is 1 1, and each of the others is the one before it twice.
 fn vast_file() -> List<u8> {
-  var numbers: List<Int> = [1 << 62, 62, 1, 1, 1, 2]
-  for rule in 1..62 { numbers.extend([255 + rule, 255 + rule, 2 << rule]) }
-  bare_file((numbers + [317]).map(number => u64(number)))
+  rules = doubled([(1, 1)], times: 61)
+  bare_file([1 << 62, 62, 1] + rule_numbers(rules) + [last_symbol(rules)])
 }

@@ -5,6 +5,7 @@ import peal { FoundRow, Grammar }
 import random
 import ../ringing { BellCount, Method }
 import ./support/files { one_lead_file, touch_file }
+import ./support/sample_rules { chain_of, last_symbol, rule_numbers }
 
 const bell_letters = "1234567890ETABCD"
 const lookups = 100_000
@@ -117,16 +118,11 @@ fn unruled_file(row_size: Int, written: Str) -> List<u8> {
 // A touch's file with a chain of rules that each add a stroke, and the other strokes on top. It has
 // one lead, with a bob.
 fn chained_file(strokes: [u8]) -> List<u8> {
-  chained = strokes.size / 5
-  var numbers: List<Int> = [strokes.size, chained, strokes.size - chained], chain = Int(strokes[0])
-  for rule in 0..chained {
-    numbers.extend([chain, strokes[rule + 1], rule + 2])
-    chain = 256 + rule
-  }
-
-  rows = strokes.size / bells
-  numbers += [chain] + strokes[chained + 1..].map(bell => Int(bell))
-  touch_file((numbers + [6, bells, rows, rows, 1, 0, 0]).map(number => u64(number)))
+  rules = chain_of(strokes[..=strokes.size / 5])
+  top = [u64(last_symbol(rules))] + strokes[rules.size + 1..].map(bell => u64(bell))
+  rows = u64(strokes.size / bells)
+  counts = [u64(strokes.size), u64(rules.size), u64(top.size)]
+  touch_file(counts + rule_numbers(rules) + top + [6, bells, rows, rows, 1, 0, 0])
 }
 
 const bells = 15

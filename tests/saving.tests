@@ -4,6 +4,7 @@ import ../ringing
 import ../test/support/files {
   bare_file, numbers_in, one_lead_file, touch_file, with_checksum, without_checksum,
 }
+import ../test/support/sample_rules { chain_of, doubled, doublings, last_symbol, rule_numbers }
 
 fn sample() -> List<u8> { peal.build(ringing.Method.invent(6, 1).ring(60, 1)).save() }
 
@@ -58,23 +59,16 @@ test "lengths that don't add up are refused" {
   expect peal.load(bare_file([wrong, 1, 1, 1, 2, 2, 256])) fails :wrong_total
 }
 
-// The numbers of rules whose lengths are 2, 4, 8 and so on.
-fn doublings(count: Size) -> List<u64> {
-  var numbers: List<u64> = [1, 2, 2]
-  for i in 1..count { numbers.extend([u64(255 + i), u64(255 + i), u64(2) << i]) }
-  numbers
-}
-
 test "a huge peal loads without being unpacked, but lengths can't wrap around" {
-  huge = u64(1) << 62
-  expect peal.load(bare_file([huge, 62, 1] + doublings(62) + [317])).stroke_at((1 << 62) - 1) == 2
-  expect peal.load(bare_file([0, 62, 4] + doublings(62) + [317, 317, 317, 317])) fails :wrong_total
-  expect peal.load(bare_file([0, 63, 0] + doublings(62) + [317, 317, 0])) fails :wrong_length(_)
-  expect peal.load(bare_file([0, 63, 0] + doublings(63))) fails :number_too_large(_)
+  rules = rule_numbers(doublings(62))
+  expect peal.load(bare_file([1 << 62, 62, 1] + rules + [317])).stroke_at((1 << 62) - 1) == 2
+  expect peal.load(bare_file([0, 62, 4] + rules + [317, 317, 317, 317])) fails :wrong_total
+  expect peal.load(bare_file([0, 63, 0] + rules + [317, 317, 0])) fails :wrong_length(_)
+  expect peal.load(bare_file([0, 63, 0] + rule_numbers(doublings(63)))) fails :number_too_large(_)
 }
 
 test "a huge peal can't be had as one passage, but can be read anywhere" {
-  huge = peal.load(bare_file([1 << 62, 62, 1] + doublings(62) + [317]))
+  huge = peal.load(bare_file([1 << 62, 62, 1] + rule_numbers(doublings(62)) + [317]))
   count = each((1 << 30) + 1, 1 << 33, 1 << 62)
   expect huge.strokes(each(0, huge.size - count), count) is none
   expect huge.strokes(huge.size - 3, 3) == [2, 1, 2]
@@ -204,7 +198,7 @@ test "a touch needs a whole outline, and bare strokes can't have one" {
 
 test "lookups work in a touch that no memory could hold unpacked" {
   outline: List<u64> = [4, 1 << 60, 8, 1 << 57, 0, (1 << 60) - 9]
-  touch = peal.load(touch_file([1 << 62, 62, 1] + doublings(62) + [317, 6] + outline))
+  touch = peal.load(touch_file([1 << 62, 62, 1] + rule_numbers(doublings(62)) + [317, 6] + outline))
   call = try touch.call(0)
   expect call == peal.Call { kind: :bob, lead: (1 << 57) - 2, position: (1 << 62) - 36 }
   expect touch.strokes(call.position, 2) == [1, 2] and touch.came_round() == false
@@ -217,7 +211,8 @@ test "a row is found at the far end of a touch that no memory could hold unpacke
   // Its rows are 1212 over and over, then 3412, then 1212 as many times again, and then 1243.
   outline: List<u64> = [4, (1 << 60) + 1, 1, 1 << 60]
   top: List<u64> = [316, 3, 4, 316, 4, 3]
-  touch = peal.load(touch_file([(1 << 62) + 4, 61, 6] + doublings(61) + top + [4] + outline))
+  rules = rule_numbers(doublings(61))
+  touch = peal.load(touch_file([(1 << 62) + 4, 61, 6] + rules + top + [4] + outline))
   expect touch.find_row("3412") == peal.FoundRow { row: 1 << 59, position: 1 << 61 }
   expect touch.find_row("1243") == peal.FoundRow { row: 1 << 60, position: 1 << 62 }
   expect touch.find_row("1234") is none
@@ -290,11 +285,9 @@ test "a row may have a bell twice, and unplayed rules and bare strokes may have 
 }
 
 // 1234 49 times and then 4321, but with any first stroke, as one chain of rules.
-fn deep_touch_file(first: u64) -> List<u8> {
-  strokes = [first, 2, 3, 4] + [u64(1), 2, 3, 4].repeat(48) + [4, 3, 2, 1]
-  var rules: List<u64> = [strokes[0], strokes[1], 2]
-  for at in 2..200 { rules.extend([u64(254 + at), strokes[at], u64(at + 1)]) }
-  one_lead_file(4, 50, [256 + 198], rules)
+fn deep_touch_file(first: u8) -> List<u8> {
+  rules = chain_of([first, 2, 3, 4] + [u8(1), 2, 3, 4].repeat(48) + [4, 3, 2, 1])
+  one_lead_file(4, 50, [last_symbol(rules)], rule_numbers(rules))
 }
 
 test "a deep touch loads and saves its own rules, unless its deepest stroke is a strange bell" {
@@ -311,10 +304,9 @@ test "rows are found in a deep touch" {
 
 // Rounds on 8 bells, doubled to 2^62 strokes, and then 1 3 5 7 2 4 6 and one more.
 fn vast_touch_file(last: u64) -> List<u8> {
-  var rules: List<u64> = [1, 2, 2]
-  for bell in 3..=8 { rules.extend([u64(253 + bell), u64(bell), u64(bell)]) }
-  for i in 0..59 { rules.extend([u64(262 + i), u64(262 + i), u64(16) << i]) }
-  one_lead_file(8, (1 << 59) + 1, [321, 1, 3, 5, 7, 2, 4, 6, last], rules)
+  rules = doubled(chain_of([1, 2, 3, 4, 5, 6, 7, 8]), times: 59)
+  top: List<u64> = [last_symbol(rules), 1, 3, 5, 7, 2, 4, 6, last]
+  one_lead_file(8, (1 << 59) + 1, top, rule_numbers(rules))
 }
 
 test "a vast touch's bells are checked without unpacking it" {
