@@ -6,13 +6,9 @@ import random
 import ../ringing { BellCount, Method }
 import ./support/files { one_lead_file, touch_file }
 import ./support/sample_rules { chain_of, last_symbol, rule_numbers }
+import ./support/timing { requests, time_requests }
 
 const bell_letters = "1234567890ETABCD"
-const lookups = 100_000
-
-// The lookups get a second on a million strokes, and a few tries in case the machine is busy.
-const lookup_limit = 1s
-const lookup_tries = 5
 
 // Making a touch takes under a tenth of a second for each million strokes.
 const making_limit_per_million = 3s
@@ -92,21 +88,14 @@ fn measure_near_misses(row_size: Int, variety: Int, edit rng: random.Rng) {
 }
 
 fn time_finding(touch: Grammar, text: Str, expected: FoundRow?) {
-  for _ in 0..lookup_tries {
-    start = Clock.monotonic()
-    var done = 0
-    while done < lookups and Clock.monotonic() - start <= lookup_limit {
+  time = time_requests("lookups of {text}", has_limit: true, deadline => {
+    for _ in 0..requests {
+      if Clock.monotonic() > deadline { return }
       if touch.find_row(text) != expected { panic("the wrong row was found") }
-      done += 1
     }
+  })
 
-    if done == lookups {
-      Console.print("{text} in a false touch: {(Clock.monotonic() - start).ms()} ms")
-      return
-    }
-  }
-
-  panic("slow lookups of {text}")
+  Console.print("{text} in a false touch: {time.ms()} ms")
 }
 
 // A touch's file with no rules, one lead and no calls.
@@ -177,20 +166,14 @@ fn measure<E>(name: Str, strokes: [u8], make: fn() -> Grammar fails E) {
 type Lookup = row | lead | call | position | bells
 
 fn time_lookups(touch: Grammar, lookup: Lookup, strokes: [u8]) -> Duration {
-  for _ in 0..lookup_tries {
+  time_requests("lookups", has_limit: strokes.size < 2_000_000, _ => {
     var rng = random.new(2)
-    start = Clock.monotonic()
-    for _ in 0..lookups {
+    for _ in 0..requests {
       at = look_up(touch, lookup, strokes, edit rng) else panic("a lookup found nothing")
       passage = strokes[at..].first_items(24)
       if touch.strokes(at, passage.size) != passage.list() { panic("a jump went wrong") }
     }
-
-    time = Clock.monotonic() - start
-    if time <= lookup_limit or strokes.size >= 2_000_000 { return time }
-  }
-
-  panic("slow lookups")
+  })
 }
 
 // Looks something up at random, and returns the position to jump to.

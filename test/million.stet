@@ -6,13 +6,9 @@ import peal
 import random
 import ../ringing
 import ./support/files { bare_file, numbers_in }
+import ./support/timing { requests, time_requests }
 
-const seeks = 100_000
 const strokes_per_seek = 24
-
-// The seeks get a second on up to a million strokes, and a few tries in case the machine is busy.
-const seek_limit = 1s
-const seek_tries = 5
 
 // Building takes a tenth of a second or less for each million strokes, and would take many minutes
 // if it were quadratic.
@@ -192,17 +188,11 @@ fn reads_truly(grammar: peal.Grammar, reader: Reader, original: [u8], at: Int) -
 }
 
 fn time_seeks(grammar: peal.Grammar, reader: Reader, original: [u8], positions: [Int]) -> Duration {
-  for _ in 0..seek_tries {
-    start = Clock.monotonic()
+  time_requests("seeks", has_limit: original.size <= 1_000_000, _ => {
     for at in positions {
       if not reads_truly(grammar, reader, original, at) { panic("a seek gave the wrong strokes") }
     }
-
-    time = Clock.monotonic() - start
-    if time <= seek_limit or original.size > 1_000_000 { return time }
-  }
-
-  panic("slow seeks")
+  })
 }
 
 fn measure(name: Str, strokes: [u8], least_depth: Int = 0) {
@@ -234,10 +224,10 @@ fn measure(name: Str, strokes: [u8], least_depth: Int = 0) {
 
 fn measure_seeks(grammar: peal.Grammar, strokes: [u8], deepest: Deepest) {
   var rng = random.new(2)
-  anywhere = List.filled_by(seeks, _ => rng.below(strokes.size))
+  anywhere = List.filled_by(requests, _ => rng.below(strokes.size))
   for reader in Reader.all {
     usual = time_seeks(grammar, reader, strokes, anywhere)
-    worst = time_seeks(grammar, reader, strokes, List.filled(seeks, deepest.position))
+    worst = time_seeks(grammar, reader, strokes, List.filled(requests, deepest.position))
     Console.print("  {reader}: {ms(usual)} anywhere, {ms(worst)} to the deepest stroke")
   }
 }
@@ -263,7 +253,7 @@ fn measure_meeting(size: Int) {
   strokes = ends + starts
   grammar = peal.build(strokes)
   for reader in Reader.all {
-    time = time_seeks(grammar, reader, strokes, List.filled(seeks, ends.size - 1))
+    time = time_seeks(grammar, reader, strokes, List.filled(requests, ends.size - 1))
     Console.print("  {reader}: {ms(time)} to where they meet")
   }
 }
