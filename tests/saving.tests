@@ -2,9 +2,10 @@ import peal
 import random
 import ../ringing
 import ../test/support/files {
-  bare_file, numbers_in, one_lead_file, touch_file, with_checksum, without_checksum,
+  bare_file, one_lead_file, touch_file, with_checksum, without_checksum,
 }
-import ../test/support/sample_rules { chain_of, doubled, doublings, last_symbol, rule_numbers }
+import ../test/support/sample_rules { doublings, rule_numbers }
+import ./samples { deep_touch_file, vast_touch_file }
 
 fn sample() -> List<u8> { peal.build(ringing.Method.invent(6, 1).ring(60, 1)).save() }
 
@@ -207,50 +208,6 @@ test "lookups work in a touch that no memory could hold unpacked" {
     == peal.Location { lead: (1 << 57) - 1, row: (1 << 60) - 1, place: 3, next_call: none }
 }
 
-test "a row is found at the far end of a touch that no memory could hold unpacked" {
-  // Its rows are 1212 over and over, then 3412, then 1212 as many times again, and then 1243.
-  outline: List<u64> = [4, (1 << 60) + 1, 1, 1 << 60]
-  top: List<u64> = [316, 3, 4, 316, 4, 3]
-  rules = rule_numbers(doublings(61))
-  touch = peal.load(touch_file([(1 << 62) + 4, 61, 6] + rules + top + [4] + outline))
-  expect touch.find_row("3412") == peal.FoundRow { row: 1 << 59, position: 1 << 61 }
-  expect touch.find_row("1243") == peal.FoundRow { row: 1 << 60, position: 1 << 62 }
-  expect touch.find_row("1234") is none
-  expect touch.find_row("1212") fails peal.BadRow {}
-}
-
-// Gives any strokes the outline of a touch, as only a hand-made file can.
-fn hand_made(strokes: [u8], bells: Int) -> peal.Grammar {
-  rows = u64(strokes.size / bells)
-  peal.load(touch_file(numbers_in(peal.build(strokes).save()) + [4, u64(bells), rows, 1, rows]))
-}
-
-test "in a false touch, the row that's found is the first that a plain search meets" {
-  bells = each(4..=16)
-  var rng = random.new(each(0..8)), strokes = List<u8>()
-  rounds = List.filled_by(bells, place => u8(place + 1))
-  var shuffled = copy rounds
-
-  // Passages come back at any place in a row, so the rules are long and straddle rows.
-  while strokes.size < 300 * bells {
-    rng.shuffle(edit shuffled)
-    strokes.extend(shuffled)
-    passage = strokes[rng.below(strokes.size)..].first_items(rng.below(20 * bells)).list()
-    strokes.extend(passage)
-  }
-
-  strokes.truncate(300 * bells)
-  touch = hand_made(strokes, bells)
-  rows = strokes.chunks(bells).map(row => row.list())
-  for at in 0..=strokes.size - bells {
-    wanted = strokes[at..at + bells].list()
-    if wanted.sorted() != rounds { continue }
-    text = try wanted.map(bell => "1234567890ETABCD"[bell - 1]).into_text()
-    first = rows.find(wanted).map(row => peal.FoundRow { row, position: row * bells })
-    expect touch.find_row(text) == first
-  }
-}
-
 // ## A touch's own bells
 
 const strange_rows: List<u64> = [1, 2, 3, 4, 0, 200, 9, 9, 1, 2, 3, 4]
@@ -284,35 +241,14 @@ test "a row may have a bell twice, and unplayed rules and bare strokes may have 
   expect peal.load(peal.build(strokes).save()).strokes(0, 12) == strokes
 }
 
-// 1234 49 times and then 4321, but with any first stroke, as one chain of rules.
-fn deep_touch_file(first: u8) -> List<u8> {
-  rules = chain_of([first, 2, 3, 4] + [u8(1), 2, 3, 4].repeat(48) + [4, 3, 2, 1])
-  one_lead_file(4, 50, [last_symbol(rules)], rule_numbers(rules))
-}
-
 test "a deep touch loads and saves its own rules, unless its deepest stroke is a strange bell" {
   expect peal.load(deep_touch_file(1)).save() == deep_touch_file(1)
   expect peal.load(deep_touch_file(5)) fails :no_such_bell
 }
 
-test "rows are found in a deep touch" {
-  touch = peal.load(deep_touch_file(1))
-  expect touch.find_row("1234") == peal.FoundRow { row: 0, position: 0 }
-  expect touch.find_row("4321") == peal.FoundRow { row: 49, position: 196 }
-  expect touch.find_row("2143") is none
-}
-
-// Rounds on 8 bells, doubled to 2^62 strokes, and then 1 3 5 7 2 4 6 and one more.
-fn vast_touch_file(last: u64) -> List<u8> {
-  rules = doubled(chain_of([1, 2, 3, 4, 5, 6, 7, 8]), times: 59)
-  top: List<u64> = [last_symbol(rules), 1, 3, 5, 7, 2, 4, 6, last]
-  one_lead_file(8, (1 << 59) + 1, top, rule_numbers(rules))
-}
-
 test "a vast touch's bells are checked without unpacking it" {
   expect peal.load(vast_touch_file(9)) fails :no_such_bell
-  touch = peal.load(vast_touch_file(8))
-  expect touch.find_row("13572468") == peal.FoundRow { row: 1 << 59, position: 1 << 62 }
+  expect peal.load(vast_touch_file(8)).row_count() == (1 << 59) + 1
 }
 
 // A strange bell may be on top, at any depth in a rule, or in a rule that's never played.

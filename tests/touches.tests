@@ -1,45 +1,8 @@
 import codec
 import crc
-import peal { BadRow, Call, FoundRow, Grammar, Location }
+import peal { Call, Grammar, Location }
 import ../ringing { Method }
-
-// Runs a test on a touch as it was made, and again once it's been saved and loaded.
-fn made_or_loaded(take touch: Grammar) -> Grammar {
-  if each(false, true) { peal.load(touch.save()) } else { touch }
-}
-
-fn cambridge() -> Grammar {
-  calling = "ppbpppp ppbbppp pppbppb ppppppb ppppppb".repeat(5)
-  peal.ring_composition(8, "x38x14x1258x36x14x58x16x78,12", "14", "1234", calling)
-}
-
-fn grandsire(calling: Str, single: Str = "3.123") -> Grammar {
-  peal.ring_composition(5, "3,1.5.1.5.1", "3.1", single, calling)
-}
-
-fn plain_bob(calling: Str, lead: Str = "x16x16x16,12") -> Grammar {
-  peal.ring_composition(6, lead, "14", "1234", calling)
-}
-
-fn stedman(calling: Str) -> Grammar {
-  bob = "5.3.1.3.1.3.7.1.3.1"
-  single = "567.3.1.3.1.3.7.1.3.1"
-  peal.ring_composition(7, "3.1.7.3.1.3,1", bob, single, calling)
-}
-
-fn invented(rows: Size) -> Grammar { peal.ring_invented(Method.invent(8, 1), rows, seed: 1) }
-
-// What a simulator would play from a position, with a space between rows.
-fn heard(touch: Grammar, position: Int, rows: Size) -> Text? {
-  bells = try touch.bell_count()
-  var player = try touch.play_from(position), text = ""
-  for row in 0..rows {
-    if row > 0 { text.add(" ") }
-    for _ in 0..bells { text.add("{try player.next()}") }
-  }
-
-  text
-}
+import ./samples { cambridge, grandsire, heard, invented, made_or_loaded, plain_bob, stedman }
 
 fn expect_counts(touch: Grammar, bells: Int, rows: Int, leads: Int, calls: Int, came_round: Bool) {
   expect try touch.bell_count() == bells and touch.row_count() == rows
@@ -95,7 +58,6 @@ test "Grandsire Doubles, whose calls have two changes" {
 test "a plain course of Stedman Triples" {
   touch = made_or_loaded(stedman("ppppppp"))
   expect_counts(touch, bells: 7, rows: 85, leads: 7, calls: 0, came_round: true)
-  expect touch.find_row("6347251") == FoundRow { row: 12, position: 84 }
   expect_lookups_agree(touch)
 }
 
@@ -191,7 +153,6 @@ test "an invented touch on an odd number of bells" {
   expect_counts(touch, bells: 7, rows: 100, leads: 8, calls: 2, came_round: false)
   expect touch.call(0) == Call { kind: :bob, lead: 5, position: 581 }
   expect touch.call(1) == Call { kind: :single, lead: 6, position: 679 }
-  expect touch.find_row("3145276") == FoundRow { row: 99, position: 693 }
   expect_lookups_agree(touch)
 }
 
@@ -313,113 +274,4 @@ test "an old file loads, and its strokes still save as the same bytes" {
   strokes = try grandsire("pbpbps pbpbps").strokes(0, 605)
   expect peal.build(strokes).save() == saved
   expect peal.load(saved).play_from(0)?.list() == strokes and peal.load(saved).row_start(0) is none
-}
-
-// ## Finding a row by its bells
-
-test "Cambridge's course ends are found" {
-  touch = made_or_loaded(cambridge())
-  expect touch.find_row("14365278") == FoundRow { row: 224, position: 1792 }
-  expect touch.find_row("15623478") == FoundRow { row: 448, position: 3584 }
-  expect heard(touch, 3584, 3) == "15623478 51264387 15246837"
-  expect touch.locate(3584) == Location { lead: 14, row: 448, place: 0, next_call: 3 }
-}
-
-test "rounds is the first row, and a row that's never rung gives none" {
-  touch = made_or_loaded(cambridge())
-  expect touch.find_row("12345678") == FoundRow { row: 0, position: 0 }
-  expect touch.find_row("13246587") == FoundRow { row: 5599, position: 44_792 }
-  expect touch.find_row("15263748") == FoundRow { row: 1117, position: 8936 }
-  expect touch.find_row("13572468") is none and touch.find_row("87654321") is none
-}
-
-test "only a whole row is found" {
-  touch = made_or_loaded(plain_bob("ppppp"))
-  expect heard(touch, 2, 1) == "345621" and touch.find_row("345621") is none
-  expect heard(touch, 67, 1) == "325461"
-  expect touch.find_row("325461") == FoundRow { row: 42, position: 252 }
-  expect plain_bob("pb").find_row("135642") == FoundRow { row: 24, position: 144 }
-}
-
-test "a row has to have each of the touch's bells just once, and nothing else" {
-  touch = cambridge()
-  for text in ["", "1234567", "123456789", "12345679", "12345677", "1234 5678", "1234567x"] {
-    expect touch.find_row(text) fails BadRow {}
-  }
-}
-
-test "a bad row's refusal says what a row needs" {
-  touch = stedman("ppppppp")
-  said = touch.find_row("123").map(_ => "it was found") catch e { some("{e}") }
-  expect said == "a row needs each of the touch's bells just once, and nothing else"
-}
-
-test "a row of more than nine bells is written with 0 and capitals" {
-  maximus = peal.ring_composition(12, "x1Tx1Tx1Tx1Tx1Tx1T,12", "14", "1234", "p".repeat(11))
-  expect maximus.find_row("13527496E8T0") == FoundRow { row: 24, position: 288 }
-  expect maximus.find_row("13527496e8t0") fails BadRow {}
-  sixteen = peal.ring_invented(Method.invent(16, 1), rows: 100, seed: 1)
-  expect sixteen.find_row("DE01T98A574C236B") == FoundRow { row: 99, position: 1584 }
-}
-
-test "an invented touch's rows are found, however few it has" {
-  touch = made_or_loaded(invented(5040))
-  expect touch.find_row("16437258") == FoundRow { row: 3200, position: 25_600 }
-  expect touch.find_row("14283657") == FoundRow { row: 5039, position: 40_312 }
-  expect made_or_loaded(invented(1)).find_row("12345678") == FoundRow { row: 0, position: 0 }
-  empty = made_or_loaded(invented(0))
-  expect empty.find_row("12345678") is none
-  expect empty.find_row("1234") fails BadRow {}
-}
-
-// The Grandsire, as the package saved it before it could find a row by its bells.
-const old_touch_file = """
-  5045414c54dd044f7b010202040502010302050402020302030202010402010502018102030305020205020304020204
-  02038002030282020301830203860289020486028a020481028002048102820204830282020483028002048402040385
-  020403058b0203058c02038402880205850288020587028b020487028c0204820283020480028302048d029802068e02
-  990206860284020486028502040288020403880204800281020482028102048a0290020689029102068e029202079302
-  0205870285020487028402049a029702089b02960208840205038502050380028b020482028c02040381020304020204
-  03028d029402078e02950207039502059e028402069f02850206a0020207a10203078a02a202068902a302069c02a802
-  0a9d02a9020aab029402098d02930207ac029202088f02b002068f02b102069002b202089102b30208aa02b602099702
-  ba02099602bb0209c302b50209c502a6020ac602a7020a8002b4028e028302ae02c002a402b702be029d02bc02ce02ae
-  029e02c9029d028202a8028e02048a02a502cb02cd02b7020502c7028702ca02c1028b029f029b028402c802ac029002
-  a60203a20295029802bd02ad02c20205a402cc028f02af02c402038302a102a0028002bf028f028d02c2020281028d02
-  8302af02c102a502b802bf029c02bd02cd02af029f02cc029c028002a9028d02048902a402ca02ce02b8020503c80287
-  02cb02c0028c029e029a028502c702ad029102a70202a30294029902bc02c402b90205a502c9028f02ae02ad02ab0283
-  02a002a1028202be028f02aa02b902b4021005790a0c00120026013a004e006201761a7bb41f
-  """
-
-fn orders_of(bells: Str) -> List<Text> {
-  if bells.is_empty() { return [""] }
-  bells.char_list().flat_map(first => {
-    orders_of(bells.replace("{first}", "")).map(rest => "{first}{rest}")
-  })
-}
-
-test "every order of five bells is found in an extent, even from an old file" {
-  saved = try codec.from_hex(old_touch_file.replace("\n", ""))
-  touch = if each(false, true) {
-    peal.load(saved)
-  } else {
-    made_or_loaded(grandsire("pbpbps pbpbps"))
-  }
-
-  expect touch.save() == saved
-  expect touch.find_row("13524") == FoundRow { row: 70, position: 350 }
-  expect touch.find_row("54321") == FoundRow { row: 34, position: 170 }
-
-  var rows = Set<Int>()
-  for text in orders_of("12345") {
-    FoundRow { row, position } = try touch.find_row(text)
-    here = try touch.locate(position)
-    expect heard(touch, position, 1) == text and here.row == row and here.place == 0
-    rows.add(row)
-  }
-
-  expect rows.size == 120
-}
-
-test "no row is found in bare strokes, whatever the text" {
-  bare = made_or_loaded(peal.build(try grandsire("pbpbps pbpbps").strokes(0, 605)))
-  expect bare.find_row(each("12345", "q", "")) is none
 }
