@@ -71,7 +71,8 @@ fn random_places(bells: Int, edit rng: random.Rng) -> Text {
   if places.is_empty() { "x" } else { places }
 }
 
-// The plain version, from the ticket's words. It rings every lead in full, whatever comes up.
+// The plain version, which follows README.md's rules for a composition. It rings every lead in
+// full, whatever comes up.
 fn plain_rows(bells: Int, notations: [List<Text>], calling: [Int]) -> List<List<u8>> {
   var rows: List<List<u8>> = [List.filled_by(bells, place => u8(place + 1))]
   for call in calling {

@@ -27,7 +27,8 @@ test "anything else is bad notation" {
   expect parse("x", 5) is none and parse("1t", 12) is none
 }
 
-// The plain version, from the ticket's words. It gives each change as the places that stay.
+// The plain version, which follows README.md's rules for notation. It gives each change as the
+// places that stay.
 fn plain_parse(text: Str, bells: Int) -> List<List<Int>>? {
   sides = text.split(',').list()
   if sides.size > 2 { return none }

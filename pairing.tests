@@ -28,8 +28,9 @@ fn highest_count(symbols: [Symbol]) -> Int {
   counts.values().max() else 0
 }
 
-// The first builder fixes how ties are broken, and is quick enough for a whole peal.
-fn expect_first_builders_result(strokes: [u8]) {
+// The simple builder in plain_pairing.tests fixes how ties are broken. Unlike the plain version,
+// it's quick enough for a whole peal.
+fn expect_simple_builders_result(strokes: [u8]) {
   (table, top) = find_rules(strokes)
   (plain_table, plain_top) = plain_pairing.find_rules(strokes)
   expect table.entries == plain_table.entries
@@ -37,7 +38,7 @@ fn expect_first_builders_result(strokes: [u8]) {
 }
 
 fn expect_plain_result(strokes: [u8]) {
-  expect_first_builders_result(strokes)
+  expect_simple_builders_result(strokes)
   (table, top) = find_rules(strokes)
   var symbols = strokes.map(bell => Symbol(bell))
   for symbol in first_rule..table.entries.size {
@@ -104,9 +105,9 @@ test "ringing gets the plain version's result" {
   expect_plain_result(ringing.Method.invent(each(6, 7, 12), 1).ring(120, 1))
 }
 
-test "a full peal gets the first builder's result" {
+test "a full peal gets the simple builder's result" {
   bells = each(8, 12, 16)
-  expect_first_builders_result(ringing.Method.invent(bells, 2).ring(5040, 2))
+  expect_simple_builders_result(ringing.Method.invent(bells, 2).ring(5040, 2))
 }
 
 // No bell comes twice in a row, so these are scanned until two occurrences touch, no pair is common
@@ -120,27 +121,27 @@ test "so do bells that never repeat at once" (seed: u32) {
     u8(lowest + bell)
   })
 
-  expect_first_builders_result(strokes)
+  expect_simple_builders_result(strokes)
 }
 
 test "and a passage that's repeated, ending anywhere in a block" {
   passage = ringing.Method.invent(6, 3).ring(each(1, 2, 9), 3)
   for size in 500..=500 + block_size {
-    expect_first_builders_result(passage.repeat(100).first_items(size))
+    expect_simple_builders_result(passage.repeat(100).first_items(size))
   }
 }
 
 test "bell 255 isn't taken for a blank" { expect find_rules([255, 0]).1 == [255, 0] }
 
-test "a long length, whose pairs are prefetched, gets the first builder's result" {
+test "a long length, whose pairs are prefetched, gets the simple builder's result" {
   set_time_limit(120s)
-  expect_first_builders_result(ringing.Method.invent(12, 4).ring(18_000, 4))
+  expect_simple_builders_result(ringing.Method.invent(12, 4).ring(18_000, 4))
 }
 
 test "so does a long length with runs in it" {
   set_time_limit(120s)
   var rng = random.new(1)
-  expect_first_builders_result(List.filled_by(prefetched_size + 1000, _ => u8(rng.below(3))))
+  expect_simple_builders_result(List.filled_by(prefetched_size + 1000, _ => u8(rng.below(3))))
 }
 
 test "a scan is undone if two occurrences touch, even across chunks" {
@@ -148,7 +149,7 @@ test "a scan is undone if two occurrences touch, even across chunks" {
   var rng = random.new(before), strokes = List<u8>()
   while strokes.size < before { strokes.extend([1, 2, u8(3 + rng.below(9))]) }
   strokes.truncate(before - 1)
-  expect_first_builders_result(strokes + [20, 1, 2, 1, 2, 21, 1, 2])
+  expect_simple_builders_result(strokes + [20, 1, 2, 1, 2, 21, 1, 2])
 }
 
 // ## Ties

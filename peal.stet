@@ -73,7 +73,8 @@ pub type TooLong = stroke_limit.TooLong
 
 // Builds a grammar by replacing the commonest adjacent pair with a new rule until no pair repeats.
 pub fn build(strokes: [u8]) -> Grammar fails TooLong {
-  claim fails == (strokes.size > 1 << 30)  // stroke_limit.stet says why this is spelled out.
+  // stroke_limit.stet says why the limit is spelled out.
+  claim fails == (strokes.size > 1 << 30)
   claim if succeeds { result.sequence() == strokes and result.row_count() is none }
 
   if strokes.size > max_strokes { fail TooLong { strokes: strokes.size } }

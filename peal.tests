@@ -110,7 +110,7 @@ test "the shortest peals build" {
   expect_plays(build(original), original)
 }
 
-test "a saved touch plays the original from every position" {
+test "saved ringing plays the original from every position" {
   original = ringing.Method.invent(8, 1).ring(64, 1)
   expect_plays(load(build(original).save()), original)
 }

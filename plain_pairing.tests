@@ -1,4 +1,4 @@
-// The first builder, which the tuned one has to match rule for rule, ties included.
+// The simple builder, which the tuned one has to match rule for rule, ties included.
 //
 // It finds a grammar by replacing the commonest adjacent pair until none repeats (Re-Pair), in time
 // and memory that are linear in the number of strokes.

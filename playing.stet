@@ -33,10 +33,10 @@ pub simd fn Grammar.stroke_at(self, position: Int) -> u8? {
 // Returns `count` strokes from a position on, or none if they aren't all there, or are more than
 // `max_strokes`.
 pub simd fn Grammar.strokes(self, position: Int, count: Int) -> List<u8>? {
+  // stroke_limit.stet says why the limit is spelled out.
   claim (result is not none)
     == (position >= 0 and 0 <= count <= 1 << 30 and position + count <= @size)
   claim if result is some(strokes) { strokes == @sequence()[position..position + count] }
-  claim if result is some(strokes) { strokes.size <= 1 << 30 }  // Whatever the file stood for.
   claim never panics
   claim terminates
 

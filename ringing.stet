@@ -116,6 +116,7 @@ fn Method.places_made(self, change: Change) -> Text {
 // Returns the strokes of `rows` different rows, starting with rounds. The seed chooses the calls.
 // It gives up at the first row that takes them over `peal.max_strokes`.
 pub fn Method.ring(self, rows: Size, seed: Int) -> List<u8> fails TooManyRows | TooLong {
+  // stroke_limit.stet says why the limit is spelled out.
   claim if succeeds { result.size == rows * @bells and result.size <= 1 << 30 }
   claim if fails TooLong(fault) {
     rows * @bells > 1 << 30 and fault.strokes == ((1 << 30) / @bells + 1) * @bells

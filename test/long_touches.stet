@@ -52,7 +52,8 @@ fn main() {
   }
 }
 
-// In each of these, the row that's repeated has nearly the same FNV hash as the one that's sought.
+// Each of these repeats one row for a million strokes. If a lookup had to pass over the repeats, to
+// reach the last row or to rule out a missing one, it would take minutes.
 fn measure_false_touches() {
   (common, last) = ("365B7AE802TD94C1", "TB857CADE3241960")
   touch = peal.load(unruled_file(16, common.repeat(62_499) + last))
