@@ -1,7 +1,7 @@
 # Notes
 
 ## Open questions about the spec
-- Should rule 5's second hold for a file that was crafted to be slow? In one with 15,384 shuffled chains of 64 rules and 16 million unused rules, 100,000 jumps take 0.9 to 1.2 s. The rule stands until the owner decides, so that file sometimes breaks it.
+- Should rule 5's second hold for a file that was crafted to be slow? In one with 15,384 shuffled chains of 64 rules and 16 million unused rules, 100,000 jumps take 0.9 to 1.2 s. Without the unused rules they have taken from 0.4 s to just over 1 s. The rule stands until the owner decides, so those files sometimes break it.
 
 ## Rules that must always hold
 1. Wherever I start playing, I hear exactly the strokes that the original has there, up to its end. Jumping to a stroke, a row, a lead or a call never unpacks what comes before it.
@@ -23,11 +23,14 @@
 - A saved rule may only use earlier rules. One that uses a later rule is refused as circular, even if it closes no circle.
 - A saved number that's padded with zero digits is accepted, up to ten bytes.
 - Bytes after the end of a saved grammar are refused.
-- Invented ringing starts in rounds and stops after the rows that were asked for, so it never comes round.
-- The search for calls tries each lead once, so `ring` may fail before every possible row is used, even on seven bells. On 6 to 9 bells it typically reaches two thirds of them or more. It searches before it refuses, even if the count is impossible, but only as far as the first row that passes 2^30 strokes.
+- A touch's file is refused for a bell that it doesn't have only if it has no other fault. A rule that's never played may have any bell.
+- A player may start at the very end, where it has nothing to play.
+- Invented ringing stops after the rows that were asked for, so it never comes round.
+- The search for calls tries each lead once, so `ring` may fail before every possible row is used, even on seven bells. On 6 to 9 bells it typically reaches two thirds of them or more, and a million strokes need 9. It searches before it refuses, even if the count is impossible, but only as far as the first row that passes 2^30 strokes.
 - An invented touch has each lead that it has a row of, so its final row may start a lead. A calling's final row never does.
+- A composition's inputs are checked in this order: bells, lead, bob, single and calling.
 - A bob or a single may be written with a comma, as a lead may. Its length is counted once that's written out.
-- Case matters in notation and in a calling, and a tab or a line break isn't a space.
+- Case matters in notation, in a calling and in a row, and a tab or a line break isn't a space.
 - A change in which every place stays is good notation. It repeats a row, so it's false unless that row is closing rounds.
-- A call counts even if its changes are the same as those that it replaces.
+- A call counts just when its first change is rung, even if its changes are the same as those that it replaces.
 - A touch or bare ringing that's too long and has another fault gets the refusal that ringing meets first. Ringing stops at the first row that passes the limit, and `TooLong` counts the strokes to there.

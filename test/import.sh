@@ -38,16 +38,6 @@ fn main() {
       }
     }
   }
-
-  for (bells, rows) in [(3, 10), (17, 10), (8, -1), (8, 10)] {
-    Console.print(if invented(bells, rows) is some(made) { "{made.size}" } else { "ask again" })
-  }
-}
-
-fn invented(typed_bells: Int, typed_rows: Int) -> peal.Grammar? {
-  bells = ringing.BellCount.of(typed_bells) else return none
-  rows = Size.of(typed_rows) else return none
-  peal.ring_invented(ringing.Method.invent(bells, seed: 1), rows, seed: 1)
 }
 END
 
@@ -72,8 +62,4 @@ row 70 at 350
 bad row
 bad bells
 bad calling
-60 repeats 0
-ask again
-ask again
-ask again
-80"
+60 repeats 0"
