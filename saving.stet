@@ -248,8 +248,6 @@ fn read_strokes(bytes: [u8], edit at: Int) -> Grammar fails Damaged {
       and result.outline() is none
   }
 
-  proof if is_good { sound_start(all[..top_end(all)], all) }
-
   size = read_number(bytes, edit at)
   rule_count = read_number(bytes, edit at, limit: max_symbols - first_rule)
   top_size = read_number(bytes, edit at)

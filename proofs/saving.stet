@@ -28,18 +28,6 @@ proof fn next_number(file: [u8], at: Int) {
     == varints.number_at(file, at)
 }
 
-// What follows sound numbers makes no difference to them.
-proof fn sound_start(numbers: [Int], all: [Int]) {
-  spec symbol_count = first_rule + nth(numbers, 1)
-
-  require is_sound(numbers), numbers.size <= all.size, numbers == all[..numbers.size]
-
-  claim every index in 0..3 { nth(all, index) == nth(numbers, index) }
-  claim every rule in first_rule..symbol_count { is_sound_rule(all, rule) }
-
-  claim every index in rule_at(symbol_count)..numbers.size { 0 <= nth(all, index) < symbol_count }
-}
-
 // ## What the numbers state
 
 spec fn states_rules(numbers: [Int], rules: Rules) -> Bool {
