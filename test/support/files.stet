@@ -30,11 +30,18 @@ pub fn with_checksum(take bytes: List<u8>) -> List<u8> {
   bytes
 }
 
-pub fn without_checksum(file: [u8]) -> List<u8> { file[..file.size - 4].list() }
+pub fn without_checksum(file: [u8]) -> List<u8> {
+  require file.size >= 4
+
+  file[..file.size - 4].list()
+}
 
 // The numbers between a good file's header and its checksum.
 pub fn numbers_in(file: [u8]) -> List<u64> {
+  require file.size >= 9
+
+  body = without_checksum(file)
   var numbers = List<u64>(), at = 5
-  while leb128.read(file[..file.size - 4], edit at) is some(number) { numbers.push(number) }
+  while leb128.read(body, edit at) is some(number) { numbers.push(number) }
   numbers
 }

@@ -13,6 +13,8 @@ pub fn doubled(take rules: List<(u32, u32)>, times: Size) -> List<(u32, u32)> {
 // The first rule joins the first two strokes, and each of the others adds the next stroke to the
 // rule before it.
 pub fn chain_of(strokes: [u8]) -> List<(u32, u32)> {
+  require strokes.size >= 2
+
   var rules: List<(u32, u32)> = [(strokes[0], strokes[1])]
   for bell in strokes[2..] { rules.push((last_symbol(rules), bell)) }
   rules
